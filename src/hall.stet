@@ -1,0 +1,120 @@
+// The state that all connections share: the workshops, and what each client has yet to be sent. A
+// change runs on a draft, so a command that's refused or panics leaves the state as it was.
+import shared_state { SharedState, Table, Tx, Visitor }
+import tasks
+import ./command { Command, Name }
+import ./refusal { refusal }
+import ./workshop { ClientId, Letter, Workshop }
+
+const max_workshops = 1000
+const max_outbox_size = 256 << 10  // A client that falls further behind than this is disconnected.
+const output_added = tasks.Notify.new()
+
+// What a client has yet to be sent. If `is_last` is set, its connection ends after that.
+pub data Outbox { text: Text = "", is_last: Bool = false }
+
+data Client { outbox: Outbox = Outbox {}, workshop: Name? = none }
+
+pub type Hall {
+  clients: Table<ClientId, Client> = Table(),
+  workshops: Table<Name, Workshop> = Table(),
+  clients_ever: Int = 0,
+}
+
+pub shared port Shared = SharedState<Hall>
+
+fn Hall.visit_tables(edit self, edit visitor: Visitor) {
+  @clients.visit(edit visitor)
+  @workshops.visit(edit visitor)
+}
+
+pub fn new() -> SharedState<Hall> { shared_state.new(Hall {}, Hall.visit_tables) }
+
+// ## Connections
+
+pub fn Hall.connect(edit self) -> ClientId {
+  @clients_ever += 1
+  client = ClientId(@clients_ever)
+  @clients.put(client, Client {})
+  client
+}
+
+pub fn Hall.disconnect(edit self, edit tx: Tx, client: ClientId) {
+  if @clients.at(client).workshop is some(name) { @leave(edit tx, client, name) }
+  @clients.remove(client)
+}
+
+// Woken whenever the client's outbox is added to.
+pub fn doorbell(client: ClientId) -> tasks.Notify { output_added.derive(Int(client)) }
+
+pub fn Hall.has_output(self, client: ClientId) -> Bool { @clients.at(client).outbox.text != "" }
+
+pub fn Hall.take_output(edit self, client: ClientId) -> Outbox {
+  replace(edit @clients.at_to_edit(client).outbox, Outbox {})
+}
+
+// Sends one or more lines. The last one's line ending is added here.
+pub fn Hall.tell(edit self, edit tx: Tx, client: ClientId, text: Str) {
+  edit outbox = @clients.at_to_edit(client).outbox
+  if outbox.is_last { return }
+  outbox.is_last = outbox.text.size + text.size > max_outbox_size
+  outbox.text.add(if outbox.is_last { "You fell too far behind.\n" } else { "{text}\n" })
+  tx.wake_all(doorbell(client))
+}
+
+fn Hall.hang_up(edit self, edit tx: Tx, client: ClientId, last_words: Str) {
+  @tell(edit tx, client, last_words)
+  @clients.at_to_edit(client).outbox.is_last = true
+}
+
+// ## Commands
+
+pub fn Hall.obey(edit self, edit tx: Tx, client: ClientId, order: Command) {
+  match order {
+    :join(name, player) => @join(edit tx, client, name, player)
+    :say(words) => @in_workshop(
+      edit tx,
+      @workshop_of(client),
+      (shop, mail) => shop.say(edit mail, client, words),
+    )
+    :leave => {
+      @leave(edit tx, client, @workshop_of(client))
+      @tell(edit tx, client, "You have left the workshop.")
+    }
+    :help => @tell(edit tx, client, command.help())
+    :quit => @hang_up(edit tx, client, "Goodbye.")
+  }
+}
+
+fn Hall.workshop_of(self, client: ClientId) -> Name {
+  @clients.at(client).workshop else fail refusal("Sit down first, with: join WORKSHOP NAME")
+}
+
+fn Hall.join(edit self, edit tx: Tx, client: ClientId, name: Name, player: Name) {
+  if @clients.at(client).workshop is not none { fail refusal("You already have a seat.") }
+  if not @workshops.has(name) {
+    if @workshops.size() >= max_workshops { fail refusal("There's no room for a new workshop.") }
+    @workshops.put(name, Workshop.new())
+  }
+
+  @in_workshop(edit tx, name, (shop, mail) => shop.join(edit mail, client, player))
+  @clients.at_to_edit(client).workshop = name
+}
+
+fn Hall.leave(edit self, edit tx: Tx, client: ClientId, name: Name) {
+  @in_workshop(edit tx, name, (shop, mail) => shop.leave(edit mail, client))
+  @clients.at_to_edit(client).workshop = none
+}
+
+// Changes a workshop, delivers its letters, and closes it if that leaves it empty.
+fn Hall.in_workshop<E>(
+  edit self,
+  edit tx: Tx,
+  name: Name,
+  change: fn(edit Workshop, edit List<Letter>) fails E,
+) {
+  var mail = List<Letter>()
+  change(edit @workshops.at_to_edit(name), edit mail)
+  for letter in mail { @tell(edit tx, letter.to, letter.text) }
+  if @workshops.at(name).is_empty() { @workshops.remove(name) }
+}

@@ -1,0 +1,76 @@
+// Handles one connection: it passes each line to the hall, and sends what's in the client's outbox.
+import net
+import shared_state
+import tasks
+import server/listener
+import ./command
+import ./hall { Shared }
+import ./workshop { ClientId }
+
+const max_line_size = 400
+
+const welcome = """
+  GUARANTEED GOOD VALVES
+  Sit down with `join WORKSHOP NAME`, and give your friends the workshop's name.
+  Type `help` for the commands.
+  """
+
+pub const options: listener.Options = listener.Options {
+  idle_timeout: 1h,
+  shutdown_timeout: 4s,
+  files_per_connection: 0,
+  limits: tasks.Limits { cpu: :per_slice(10s), memory: 4 << 20 },
+}
+
+// However the connection ends, even in a panic, its Session is dropped, and that runs the cleanup.
+unique type Session { client: ClientId } cleanup disconnect(client)
+
+fn disconnect(client: ClientId) {
+  shared_state.change(Shared, (state, tx) => state.disconnect(edit tx, client))
+}
+
+pub fn handle_connection(edit connection: listener.Connection) {
+  session = Session { client: shared_state.change(Shared, (state, _) => state.connect()) }
+  client = session.client
+  connection.send("{welcome}\n")
+  loop {
+    outbox = shared_state.change(Shared, (state, _) => state.take_output(client))
+    connection.send(outbox.text)
+    if outbox.is_last { return }
+
+    connection.mark_idle()
+    line = connection.read_line_or(
+      max_line_size,
+      hall.doorbell(client),
+      () => shared_state.read(Shared, state => state.has_output(client)),
+    ) catch :too_long {
+      connection.skip_line()
+      complain(client, "That line is too long.")
+      continue
+    }
+
+    if line is some(bytes) and not bytes.trim().is_empty() {
+      obey(client, bytes) catch refused { complain(client, refused.reason) }
+    }
+  }
+}
+
+fn obey(client: ClientId, line: [u8]) {
+  order = command.parse(line)
+  shared_state.change(Shared, (state, tx) => state.obey(edit tx, client, order))
+}
+
+// Players are people, who make typing mistakes, so a bad line doesn't end the connection.
+fn complain(client: ClientId, reason: Str) {
+  shared_state.change(Shared, (state, tx) => state.tell(edit tx, client, "! {reason}"))
+}
+
+// The listener calls this whenever a connection ends, unless handle_connection returned normally.
+pub fn send_goodbye(socket: net.Conn, reason: listener.EndReason) {
+  match reason {
+    :full => _ = Net.write(socket, "The server is full. Try again later.\n")
+    :draining => _ = Net.write(socket, "The server is shutting down.\n")
+    :idle => _ = Net.write(socket, "You have been quiet for an hour. Goodbye.\n")
+    :too_long | :stopped(_) | :closed | :aborted => {}
+  }
+}
