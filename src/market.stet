@@ -1,14 +1,15 @@
 // Who holds each valve and each coin, and every sale that has been made. Other modules can only
 // change these through the methods here, so the rules below hold whatever the rest of the game
 // does.
-import ./valve { Coins, Condition, Guarantee, Kind, ValveId }
+import ./settlement { Debt }
+import ./valve { Coins, Condition, Guarantee, Kind, ValveId, covers, max_coins }
 
 pub const starting_coins = 15
 
 // A repairer's position in the order of play.
 pub type Seat = Size
 
-pub type Fate = in_hand | fitted
+pub type Fate = in_hand | fitted | condemned
 
 pub data Valve {
   kind: Kind,
@@ -18,7 +19,19 @@ pub data Valve {
   fate: Fate = :in_hand,
 }
 
-pub data Sale { valve: ValveId, seller: Seat, buyer: Seat, price: Coins, guarantee: Guarantee }
+// How far a claim on a sale's guarantee has got.
+pub type Stage = unclaimed | due | settled
+
+pub data Sale {
+  valve: ValveId,
+  seller: Seat,
+  buyer: Seat,
+  price: Coins,
+  guarantee: Guarantee,
+  stage: Stage = :unclaimed,
+  claimed: u8 = 0,
+  paid: u8 = 0,  // all that its guarantee has ever paid
+}
 
 pub type Market {
   pub readonly purses: List<Int>,
@@ -38,6 +51,25 @@ pub type Market {
       and every id, valve in old @valves { @valves[id].condition == valve.condition }
   }
 
+  // A guarantee pays only for a proved fault that it covered, and never above its limit.
+  claim every sale in @sales { sale.paid <= sale.claimed <= sale.guarantee.limit }
+  claim every sale in @sales { sale.stage is :settled or sale.paid == 0 }
+  claim every sale in @sales {
+    if sale.stage is :unclaimed {
+      sale.claimed == 0
+    } else {
+      @valves[sale.valve].fate is :condemned
+        and covers(sale.guarantee.promise, @valves[sale.valve].condition)
+    }
+  }
+
+  // A guarantee pays at most once, and its terms never change.
+  claim every method {
+    @sales.size >= (old @sales).size and every i, sale in old @sales {
+      has_same_terms(@sales[i], sale) and (sale.stage is not :settled or @sales[i] == sale)
+    }
+  }
+
   // Only customers bring coins in, every coin in a purse is accounted for, and none is overdrawn.
   claim @purses.sum() == starting_coins * @purses.size + @fees_earned.sum()
   claim every seat, purse in @purses {
@@ -47,8 +79,12 @@ pub type Market {
 
 // What a sale has added to a purse.
 spec fn takings(sale: Sale, seat: Int) -> Int {
-  spec net = Int(sale.price)
+  spec net = Int(sale.price) - Int(sale.paid)
   (if sale.seller == seat { net } else { 0 }) - (if sale.buyer == seat { net } else { 0 })
+}
+
+spec fn has_same_terms(a: Sale, b: Sale) -> Bool {
+  a == Sale { ..b, stage: a.stage, claimed: a.claimed, paid: a.paid }
 }
 
 pub fn Market.new(repairers: Size) -> Market {
@@ -93,4 +129,110 @@ pub fn Market.deliver(edit self, seat: Seat, ids: [ValveId], fee: Size) {
 
   @purses[seat] += fee
   @fees_earned[seat] += fee
+}
+
+// ## Claims
+
+// What's claimed through a valve's sales from `first` on. Each guarantee cuts the claim down to its
+// limit, or stops it if it didn't cover the fault.
+spec fn passed_back(sales: [Sale], id: Int, fault: Condition, first: Int) -> Int {
+  decreases sales.size - first
+
+  sale = sales.get(first) else return max_coins
+  later = passed_back(sales, id, fault, first + 1)
+  if sale.valve != id { return later }
+  if covers(sale.guarantee.promise, fault) { min(later, Int(sale.guarantee.limit)) } else { 0 }
+}
+
+// Takes a faulty valve out of the game, and starts the claims against its sellers.
+pub fn Market.condemn(edit self, id: ValveId) {
+  require id < @valves.size, @valves[id].fate is :in_hand, @valves[id].condition is not :good
+
+  // Every seller that the claim reaches is claimed against, and nobody else is.
+  claim @sales.size == (old @sales).size
+  claim every i, sale in @sales {
+    if sale.valve == id {
+      sale.claimed == passed_back(old @sales, id, @valves[id].condition, i)
+        and (sale.stage is :due) == (sale.claimed > 0)
+    } else {
+      sale == (old @sales)[i]
+    }
+  }
+
+  fault = @valves[id].condition
+  @valves[id].fate = :condemned
+  var amount: u8 = max_coins
+  for i in reverse 0..@sales.size {
+    invariant amount == passed_back(old @sales, id, fault, i)
+    invariant every at, sale in @sales {
+      if at >= i and sale.valve == id {
+        sale.claimed == passed_back(old @sales, id, fault, at)
+          and (sale.stage is :due) == (sale.claimed > 0)
+      } else {
+        sale == (old @sales)[at]
+      }
+    }
+
+    if @sales[i].valve != id { continue }
+    guarantee = @sales[i].guarantee
+    amount = if covers(guarantee.promise, fault) { min(amount, guarantee.limit) } else { 0 }
+    if amount > 0 {
+      @sales[i] = Sale { ..@sales[i], stage: :due, claimed: amount }
+    }
+  }
+}
+
+// What a sale's seller owes its buyer now, which is nothing unless a claim is due.
+fn Sale.debt(self) -> Debt {
+  Debt { debtor: @seller, creditor: @buyer, owed: if @stage is :due { @claimed } else { 0 } }
+}
+
+// The claims against a repairer that will be settled when the round ends.
+pub fn Market.owed_by(self, seat: Seat) -> Int {
+  @sales.sum(sale => if sale.seller == seat { Int(sale.debt().owed) } else { 0 })
+}
+
+// The part of the settled claims against a repairer that they couldn't pay.
+pub fn Market.unpaid_by(self, seat: Seat) -> Int {
+  @sales
+    .filter(sale => sale.seller == seat and sale.stage is :settled)
+    .sum(sale => Int(sale.claimed) - sale.paid)
+}
+
+// Settles every claim that's due, and returns those sales.
+pub fn Market.settle(edit self) -> List<Sale> {
+  claim @sales.size == (old @sales).size
+  claim every i, sale in old @sales {
+    if sale.stage is :due {
+      @sales[i].stage is :settled and @sales[i].claimed == sale.claimed
+    } else {
+      @sales[i] == sale
+    }
+  }
+
+  // A claim is paid in full, unless its seller is left with nothing.
+  claim every i, sale in old @sales {
+    if sale.stage is :due { @sales[i].paid == sale.claimed or @purses[sale.seller] == 0 }
+  }
+
+  // A seller who's short splits what they have by settlement's rule.
+  claim every i, a in @sales {
+    every j, b in @sales {
+      if (old @sales)[i].stage is :due and (old @sales)[j].stage is :due and a.seller == b.seller {
+        settlement.is_not_passed_over(a.paid, a.claimed, b.paid, b.claimed, j < i)
+      }
+    }
+  }
+
+  var debts = @sales.map(sale => sale.debt())
+  settlement.settle(edit @purses, edit debts)
+
+  var settled = List<Sale>()
+  for i, debt in debts {
+    if @sales[i].stage is not :due { continue }
+    @sales[i] = Sale { ..@sales[i], stage: :settled, paid: debt.paid }
+    settled.push(@sales[i])
+  }
+
+  settled
 }

@@ -19,15 +19,25 @@ pub spec fn has_same_terms(a: Debt, b: Debt) -> Bool {
   a.debtor == b.debtor and a.creditor == b.creditor and a.owed == b.owed
 }
 
-// With one more coin, any debt would be more fully paid than each other of the same debtor's, or
-// as fully as an earlier one. Only one way to split a sum does that, so this fixes every coin.
+// A rival debt's last coin isn't one that this debt should have had. With it, this debt would be
+// more fully paid than the rival is, or as fully as an earlier rival.
+pub spec fn is_not_passed_over(
+  paid: Int,
+  owed: Int,
+  rival_paid: Int,
+  rival_owed: Int,
+  is_rival_earlier: Bool,
+) -> Bool {
+  owed == 0
+    or rival_paid == 0
+    or rival_paid * owed < (paid + 1) * rival_owed
+    or (rival_paid * owed == (paid + 1) * rival_owed and is_rival_earlier)
+}
+
 pub spec fn is_split_by_the_rule(debts: [Debt]) -> Bool {
   every i, a in debts {
     every j, b in debts {
-      if a.debtor == b.debtor and b.paid > 0 and a.owed > 0 {
-        b.paid * a.owed < (a.paid + 1) * b.owed
-          or (b.paid * a.owed == (a.paid + 1) * b.owed and j < i)
-      }
+      if a.debtor == b.debtor { is_not_passed_over(a.paid, a.owed, b.paid, b.owed, j < i) }
     }
   }
 }

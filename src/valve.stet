@@ -6,8 +6,10 @@ pub type Condition = good | weak | dead
 // A valve's position in the market's list. Players see it as a number from 1.
 pub type ValveId = Size
 
+pub const max_coins = 99
+
 // A price, or a guarantee's limit.
-pub type Coins = u8 where it <= 99
+pub type Coins = u8 where it <= max_coins
 
 // What the seller says that the valve is: nothing, at least alive, or good.
 pub type Promise = as_is | alive | good
