@@ -28,3 +28,6 @@ pub table covers(promise: Promise, condition: Condition) -> Bool {
 claim every promise: Promise { not covers(promise, :good) }
 claim every condition: Condition { not covers(:as_is, condition) }
 claim not covers(:alive, :weak)
+
+// How players refer to a valve.
+pub fn tag(id: ValveId) -> Text { "#{id + 1}" }

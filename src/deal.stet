@@ -1,0 +1,31 @@
+// All of a game's luck, which is drawn before it starts.
+import random
+import ./radio { Radio }
+import ./valve { Condition, Kind }
+
+pub const rounds = 12
+pub const box_size = 3
+
+// A valve's condition is a throw of this die.
+const die: [Condition; 6] = [:good, :good, :good, :good, :weak, :dead]
+
+pub data Deal {
+  conditions: List<Condition>,  // of the valves, in the order that they're found
+  radios: List<List<Radio>>,    // for each seat, in the order that they're brought in
+}
+
+// Draws enough for every repairer to open a box, or to mend a radio, in every round.
+pub fn draw(edit rng: random.Rng, repairers: Size) -> Deal {
+  Deal {
+    conditions: List.filled_by(repairers * (rounds + 1) * box_size, _ => die[rng.below(die.size)]),
+    radios: List.filled_by(
+      repairers,
+      _ => List.filled_by(rounds + 1, n => draw_radio(edit rng, n)),
+    ),
+  }
+}
+
+fn draw_radio(edit rng: random.Rng, radios_mended: Size) -> Radio {
+  model = radio.model_after(radios_mended)
+  Radio { model, sockets: rng.sample(Kind.all, model.valves).sorted_by(kind => Int(kind)) }
+}
