@@ -1,9 +1,22 @@
 import ./refusal { Refusal }
 
 expect parse("  JOIN Attic   Ann ") == :join("attic", "ann")
-expect parse("say  Mind the GAP, señor") == :say("Mind the GAP, señor")
+expect parse("say  Mind the GAP, señor") == :seated(:say("Mind the GAP, señor"))
 expect parse("join attic") fails Refusal { reason: "Write it as: join WORKSHOP NAME" }
 expect parse("say") fails Refusal { reason: "Write it as: say WORDS" }
+
+expect parse("switch #3 1") == :seated(:work(:switch_on([2, 0])))
+expect parse("switch 3 x") fails Refusal { reason: "Write it as: switch VALVE VALVE ..." }
+
+expect parse("rummage coil") fails Refusal {
+  reason: "The kinds are: rectifier, mixer, detector, output.",
+}
+
+test "a valve is a number from 1" {
+  expect parse(
+    "test {each("0", "-1", "#", "1.5", "9223372036854775807", "99999999999999999999")}"
+  ) fails Refusal { reason: "Write it as: test VALVE" }
+}
 
 test "a name can't pass for other text" {
   expect parse("join attic {each("ann:", "añn", "abcdefghijklmnopq")}") fails Refusal {

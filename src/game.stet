@@ -1,5 +1,5 @@
-// One game, from the deal to the last round. Its secrets are private, and only get out as events,
-// each of which says who may see it.
+// One game, from the deal to the last round. Its secrets are private, and only get out as views
+// and as events, each of which says who may see it.
 import ./deal { Deal, box_size, rounds }
 import ./market { Market, Seat }
 import ./radio { Model, Radio, Symptom }
@@ -24,6 +24,14 @@ pub fn Event.is_seen_by(self, viewer: Seat) -> Bool {
 
 // A set of valves that didn't work together.
 pub data Trial { valves: List<ValveId>, symptom: Symptom }
+
+// A valve as one viewer knows it.
+pub data Label { id: ValveId, kind: Kind, condition: Condition? }
+
+pub data Bench { coins: Int, radio: Radio, valves: List<Label> }
+
+// All that one repairer may see. `trials` has those of theirs that involve a valve they still hold.
+pub data View { viewer: Seat, round: Int, turn: Seat, benches: List<Bench>, trials: List<Trial> }
 
 data Repairer { radios_mended: Size = 0, tested: Set<ValveId> = Set(), trials: List<Trial> = [] }
 
@@ -106,7 +114,7 @@ fn Game.switch_on(edit self, seat: Seat, ids: [ValveId]) -> Event {
 
   set = @radio_of(seat)
   if not set.fits(ids.map(id => @market.valves[id].kind)) {
-    fail refusal("Your radio needs one of each: {set.sockets.map(kind => kind.name).join(", ")}.")
+    fail refusal("Your radio needs one of each: {valve.list_kinds(set.sockets)}.")
   }
 
   symptom = radio.symptom(ids.map(id => @market.valves[id].condition))
@@ -118,4 +126,30 @@ fn Game.switch_on(edit self, seat: Seat, ids: [ValveId]) -> Event {
   }
 
   :switched_on(seat, set.model, symptom)
+}
+
+// ## Looking
+
+pub fn Game.view(self, viewer: Seat) -> View {
+  View {
+    viewer,
+    round: @round,
+    turn: @turn,
+    benches: List.filled_by(@repairers.size, seat => @bench(viewer, seat)),
+    trials: @repairers[viewer].trials.filter(
+      trial => trial.valves.any(id => @market.holds(viewer, id))
+    ),
+  }
+}
+
+fn Game.bench(self, viewer: Seat, seat: Seat) -> Bench {
+  Bench {
+    coins: @market.purses[seat],
+    radio: @radio_of(seat),
+    valves: @market.hand(seat).map(id => @label(viewer, id)),
+  }
+}
+
+fn Game.label(self, viewer: Seat, id: ValveId) -> Label {
+  Label { id, kind: @market.valves[id].kind, condition: @known_condition(viewer, id) }
 }

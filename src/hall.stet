@@ -72,10 +72,10 @@ fn Hall.hang_up(edit self, edit tx: Tx, client: ClientId, last_words: Str) {
 pub fn Hall.obey(edit self, edit tx: Tx, client: ClientId, order: Command) {
   match order {
     :join(name, player) => @join(edit tx, client, name, player)
-    :say(words) => @in_workshop(
+    :seated(request) => @in_workshop(
       edit tx,
       @workshop_of(client),
-      (shop, mail) => shop.say(edit mail, client, words),
+      (shop, mail) => shop.obey(edit mail, client, request),
     )
     :leave => {
       @leave(edit tx, client, @workshop_of(client))

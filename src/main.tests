@@ -74,3 +74,62 @@ test "a shutdown tells the players, and doesn't wait for them" with scenarios {
     expect receive("ann") == "The server is shutting down.\n"
   })
 }
+
+// ## Playing
+
+// Seats the players in the attic and starts a game. The first has the rectifiers #1 to #3, and the
+// second has the mixers #4 to #6.
+fn begin_game(players: [Str]) {
+  seat("attic", players)
+  _ = send(players[0], "start")
+  for player in players { _ = receive(player) }
+}
+
+test "a game needs two players, and takes no latecomers" with scenarios {
+  with_server(() => {
+    seat("attic", ["ann"])
+    expect send("ann", "start") == "! It takes at least 2 to trade.\n"
+    expect send("ann", "look") == "! No game is under way. Begin one with: start\n"
+
+    seat("attic", ["bob"])
+    expect send("bob", "start").ends_with("It's ann's turn.\n")
+    expect receive("ann").contains("YOUR TURN")
+    expect send("ann", "start") == "! The game has already begun.\n"
+    expect send("cy", "join attic cy").ends_with("! A game is under way there.\n")
+  })
+}
+
+test "a test's result goes only to the tester" with scenarios {
+  with_server(() => {
+    begin_game(["ann", "bob"])
+    expect send("bob", "test 4") == "! It isn't your turn.\n"
+    expect send("ann", "test 2").contains("Only you see the meter: #2 is ")
+    expect send("ann", "look").contains("#2  rectifier  tested ")
+
+    expect receive("bob")
+      .starts_with("ann takes a valve behind the curtain to test it.\n\nYOUR TURN")
+    expect send("bob", "look").contains("#2  rectifier  ?")
+  })
+}
+
+test "a game goes on without someone who leaves, and can be played again" with scenarios {
+  with_server(() => {
+    begin_game(["ann", "bob"])
+    _ = send("ann", "leave")
+    expect receive("bob").starts_with("ann has left.\nann passes.\n\nYOUR TURN")
+    for _ in 1..12 { expect send("bob", "pass").contains("ann passes.") }
+
+    expect send("bob", "pass").ends_with("Type `start` to play again.\n")
+    expect send("ann", "join attic ann") == "ann sits down. Here now: bob, ann.\n"
+    expect send("ann", "start").ends_with("It's bob's turn.\n")
+  })
+}
+
+test "a workshop closes when everyone has left" with scenarios {
+  with_server(() => {
+    begin_game(["ann", "bob"])
+    _ = send("bob", "leave")
+    _ = send("ann", "leave")
+    expect send("ann", "join attic ann") == "ann sits down. Here now: ann.\n"
+  })
+}

@@ -31,3 +31,5 @@ claim not covers(:alive, :weak)
 
 // How players refer to a valve.
 pub fn tag(id: ValveId) -> Text { "#{id + 1}" }
+
+pub fn list_kinds(kinds: [Kind]) -> Text { kinds.map(kind => kind.name).join(", ") }

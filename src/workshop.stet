@@ -1,48 +1,135 @@
-// One workshop, where a group of players sits. Nothing here waits or touches a connection: each
-// method adds what the players should be told to a list of letters.
-import ./command { Name }
-import ./refusal { refusal }
+// One workshop, where a group of players sits and plays. Nothing here waits or touches a
+// connection: each method adds what the players should be told to a list of letters.
+import random
+import ./command { Name, Request }
+import ./deal
+import ./game { Event, Game }
+import ./market { Seat }
+import ./refusal { Refusal, refusal }
+import ./wording
 
-pub const max_players = 6
+const min_players = 2
+const max_players = 6
 
 // Stands for one connection, and is never used again.
 pub type ClientId = distinct Int
 
 pub data Letter { to: ClientId, text: Text }
 
-data Member { name: Name, client: ClientId }
+type Presence = here(ClientId) | gone
 
-pub type Workshop { members: List<Member> = [] }
+data Member { name: Name, presence: Presence }
+
+// During a game, a member's position is their seat, so one who leaves stays listed until it ends.
+pub type Workshop { members: List<Member> = [], game: Game? = none }
 
 pub fn Workshop.new() -> Workshop { Workshop {} }
 
 pub fn Workshop.is_empty(self) -> Bool { @members.is_empty() }
 
+// ## Coming and going
+
 pub fn Workshop.join(edit self, edit mail: List<Letter>, client: ClientId, name: Name) {
+  if @game is not none { fail refusal("A game is under way there.") }
   if @members.any(member => member.name == name) { fail refusal("That name is taken there.") }
   if @members.size >= max_players { fail refusal("That workshop is full.") }
 
-  @members.push(Member { name, client })
-  @announce(
-    edit mail,
-    "{name} sits down. Here now: {@members.map(member => member.name).join(", ")}.",
-  )
+  @members.push(Member { name, presence: :here(client) })
+  @announce(edit mail, "{name} sits down. Here now: {@names().join(", ")}.")
 }
 
 pub fn Workshop.leave(edit self, edit mail: List<Letter>, client: ClientId) {
-  member = @members.remove(@seat_of(client))
-  @announce(edit mail, "{member.name} has left.")
+  seat = @seat_of(client)
+  @members[seat].presence = :gone
+  @announce(edit mail, "{@members[seat].name} has left.")
+  if @game is none {
+    _ = @members.remove(seat)
+  } else if @game?.turn == seat {
+    @begin_turn(edit mail)
+  }
 }
 
-pub fn Workshop.say(self, edit mail: List<Letter>, client: ClientId, words: Str) {
-  @announce(edit mail, "<{@members[@seat_of(client)].name}> {words}")
-}
-
-fn Workshop.seat_of(self, client: ClientId) -> Int {
-  @members.find_where(member => member.client == client)
+fn Workshop.seat_of(self, client: ClientId) -> Seat {
+  @members.find_where(member => member.presence == :here(client))
     else panic("the hall only passes on the commands of a workshop's own members")
 }
 
+fn Workshop.names(self) -> List<Name> { @members.map(member => member.name) }
+
+// ## Playing
+
+// The seat comes from the connection, and never from the request, so nobody can act for another.
+pub fn Workshop.obey(edit self, edit mail: List<Letter>, client: ClientId, request: Request) {
+  seat = @seat_of(client)
+  match request {
+    :say(words) => @announce(edit mail, "<{@members[seat].name}> {words}")
+    :start => @start(edit mail)
+    :look => @tell(edit mail, seat, wording.whole_view(@names(), @playing().view(seat)))
+    :work(job) => {
+      @report(edit mail, @playing().work(seat, job))
+      @begin_turn(edit mail)
+    }
+  }
+}
+
+fn Workshop.playing(self) -> edit Game fails Refusal {
+  @game else fail refusal("No game is under way. Begin one with: start")
+}
+
+fn Workshop.start(edit self, edit mail: List<Letter>) {
+  if @game is not none { fail refusal("The game has already begun.") }
+  if @members.size < min_players { fail refusal("It takes at least {min_players} to trade.") }
+
+  var rng = random.new(Random.below(Int.max_value()))
+  @game = Game(deal.draw(edit rng, @members.size))
+  @announce(edit mail, "The workshop opens. The order of play is: {@names().join(", ")}.")
+  for seat in 0..@members.size {
+    @tell(edit mail, seat, wording.whole_view(@names(), @playing().view(seat)))
+  }
+
+  @begin_turn(edit mail)
+}
+
+// Passes for those who have gone, and then either prompts the next player or clears up the game.
+fn Workshop.begin_turn(edit self, edit mail: List<Letter>) {
+  while @game is some(game) and not game.is_over() {
+    turn = game.turn
+    if @members[turn].presence is not :gone { return @prompt(edit mail, game) }
+    @report(edit mail, @playing().work(turn, :pass) catch _ {
+      panic("the player whose turn it is can pass")
+    })
+  }
+
+  @game = none
+  @members.retain(member => member.presence is :here(_))
+  @announce(edit mail, "Type `start` to play again.")
+}
+
+// ## Telling
+
+fn Workshop.prompt(self, edit mail: List<Letter>, game: Game) {
+  for seat in 0..@members.size {
+    if seat == game.turn {
+      @tell(edit mail, seat, wording.own_turn(game.view(seat)))
+    } else {
+      @tell(edit mail, seat, "It's {@members[game.turn].name}'s turn.")
+    }
+  }
+}
+
+fn Workshop.report(self, edit mail: List<Letter>, events: [Event]) {
+  for event in events {
+    text = wording.event(@names(), event)
+    for seat in 0..@members.size {
+      if event.is_seen_by(seat) { @tell(edit mail, seat, text) }
+    }
+  }
+}
+
 fn Workshop.announce(self, edit mail: List<Letter>, text: Str) {
-  for member in @members { mail.push(Letter { to: member.client, text }) }
+  for seat in 0..@members.size { @tell(edit mail, seat, text) }
+}
+
+fn Workshop.tell(self, edit mail: List<Letter>, seat: Seat, text: Str) {
+  if @members[seat].presence is :here(client) { mail.push(Letter { to: client, text }) }
 }

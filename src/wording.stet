@@ -1,0 +1,76 @@
+// Puts events and views into words. It's never given a game, so it has no secrets to let slip.
+import unicode
+import ./command { Name }
+import ./deal { rounds }
+import ./game { Bench, Event, Label, View }
+import ./valve { ValveId, list_kinds, tag }
+
+fn tags(ids: [ValveId]) -> Text { ids.map(id => tag(id)).join(" ") }
+
+fn coins(count: Int) -> Text { count.with_noun("coin", "coins") }
+
+// Lines up the columns, and indents each row.
+fn columns(rows: [List<Text>]) -> List<Text> {
+  unicode.format_table(rows, []).lines().map(line => "  {line.trim_end()}")
+}
+
+// ## Events
+
+// `names` has a name for each seat.
+pub fn event(names: [Name], what: Event) -> Text {
+  match what {
+    :round_began(round) => "\n=== Round {round} of {rounds} ==="
+    :rummaged(seat, kind, ids) => "{names[seat]} turns up a box of {kind} valves: {tags(ids)}."
+    :tested(seat) => "{names[seat]} takes a valve behind the curtain to test it."
+    :read_meter(_, id, condition) =>
+      "Only you see the meter: {tag(id)} is {condition.name.upper_ascii()}."
+    :switched_on(seat, model, symptom) => {
+      sound = match symptom {
+        :plays => "it PLAYS! The customer pays {coins(model.fee)}."
+        :faint => "a FAINT voice, lost in the hum."
+        :silent => "SILENCE."
+      }
+
+      "{names[seat]} switches on the {model.title}... {sound}"
+    }
+    :passed(seat) => "{names[seat]} passes."
+    :ended => "\n=== The workshop closes ==="
+  }
+}
+
+// ## Views
+
+// What a repairer is shown when their turn comes.
+pub fn own_turn(view: View) -> Text {
+  (["\nYOUR TURN: rummage, test, switch or pass."] + own_bench(view)).join("\n")
+}
+
+pub fn whole_view(names: [Name], view: View) -> Text {
+  var lines: List<Text> = ["Round {view.round} of {rounds}, {names[view.turn]}'s turn."]
+  for seat, bench in view.benches {
+    if seat != view.viewer { lines += bench_lines("{names[seat]} has", bench) }
+  }
+
+  (lines + own_bench(view)).join("\n")
+}
+
+fn own_bench(view: View) -> List<Text> {
+  bench_lines("You have", view.benches[view.viewer])
+    + view.trials.map(trial => "  You tried {tags(trial.valves)} together: {trial.symptom}.")
+}
+
+fn bench_lines(owner_has: Str, bench: Bench) -> List<Text> {
+  model = bench.radio.model
+  heading = "{owner_has} {coins(bench.coins)}. The {model.title} pays {model.fee}, and needs: "
+    + "{list_kinds(bench.radio.sockets)}."
+  [heading]
+    + columns(bench.valves.sorted_by(label => Int(label.kind)).map(label => label_row(label)))
+}
+
+fn label_row(label: Label) -> List<Text> {
+  [
+    tag(label.id),
+    label.kind.name,
+    if label.condition is some(known) { "tested {known}" } else { "?" },
+  ]
+}
