@@ -1,7 +1,8 @@
 // Reads the lines that players send.
-import ./game { Job }
+import unicode
+import ./game { Job, Trade }
 import ./refusal { refusal }
-import ./valve { Kind, ValveId }
+import ./valve { Coins, Guarantee, Kind, Promise, ValveId, max_coins, no_guarantee }
 
 // A player's or a workshop's name. It begins many lines, so it can't hold anything that would let
 // it pass for other text.
@@ -9,26 +10,29 @@ pub type Name = Text
   where 1 <= it.size <= 16 and it.bytes.all(byte => byte is 'a'..='z' | '0'..='9')
 
 // A command that needs a seat, and is carried out by its workshop.
-pub type Request = say(Text) | start | look | work(Job)
+pub type Request = say(Text) | start | look | work(Job) | trade(Trade)
 
 pub type Command = join(workshop: Name, player: Name) | seated(Request) | leave | help | quit
 
-table Verb | usage: Str               | purpose: Str {
-  join     | "join WORKSHOP NAME"     | "sit down in a workshop, opening it if it's new"
-  start    | "start"                  | "begin a game, once 2 to 6 have sat down"
-  look     | "look"                   | "see every bench"
-  rummage  | "rummage KIND"           | "(a turn) find 3 untested valves of one kind"
-  test     | "test VALVE"             | "(a turn) learn its condition in private"
-  switch   | "switch VALVE VALVE ..." | "(a turn) try those valves in your radio"
-  pass     | "pass"                   | "(a turn) do nothing"
-  say      | "say WORDS"              | "talk to the workshop"
-  leave    | "leave"                  | "give up your seat"
-  help     | "help"                   | "list these commands"
-  quit     | "quit"                   | "give up your seat and hang up"
+table Verb | usage: Str                                | purpose: Str {
+  join     | "join WORKSHOP NAME"                      | "sit down in a workshop, opening it if it's new"
+  start    | "start"                                   | "begin a game, once 2 to 6 have sat down"
+  look     | "look"                                    | "see every bench"
+  rummage  | "rummage KIND"                            | "(a turn) find 3 untested valves of one kind"
+  test     | "test VALVE"                              | "(a turn) learn its condition in private"
+  switch   | "switch VALVE VALVE ..."                  | "(a turn) try those valves in your radio"
+  pass     | "pass"                                    | "(a turn) do nothing"
+  sell     | "sell VALVE for PRICE [alive|good LIMIT]" | "offer it, as is or guaranteed"
+  withdraw | "withdraw VALVE"                          | "take your offer back"
+  buy      | "buy OFFER"                               | "accept an offer, by its letter"
+  say      | "say WORDS"                               | "talk to the workshop"
+  leave    | "leave"                                   | "give up your seat"
+  help     | "help"                                    | "list these commands"
+  quit     | "quit"                                    | "give up your seat and hang up"
 }
 
 pub fn help() -> Text {
-  Verb.all.map(verb => "  {verb.usage.pad_end(26)}{verb.purpose}").join("\n")
+  unicode.format_table(Verb.all.map(verb => ["  {verb.usage}", verb.purpose]), []).trim_end()
 }
 
 pub fn parse(line: [u8]) -> Command {
@@ -70,12 +74,42 @@ fn parse_request(verb: Verb, words: [Str]) -> Request? {
       if ids.size == words.size { :work(:switch_on(ids)) } else { none }
     }
     (:pass, []) => :work(:pass)
+    (:sell, [id, "for", price, ..]) =>
+      :trade(:offer(try parse_valve(id), parse_coins(price), try parse_guarantee(words[3..])))
+    (:withdraw, [id]) => :trade(:withdraw(try parse_valve(id)))
+    (:buy, [code]) => :trade(:buy(parse_offer_code(code)))
     else => none
   }
 }
 
 fn parse_kind(word: Str) -> Kind {
   Kind.from_name(word) else fail refusal("The kinds are: {valve.list_kinds(Kind.all)}.")
+}
+
+fn parse_coins(word: Str) -> Coins {
+  if word.parse_digits(10) is some(count) and Coins.of(count) is some(coins) { return coins }
+  fail refusal("A price or a limit is a whole number of coins, up to {max_coins}.")
+}
+
+fn parse_guarantee(words: [Str]) -> Guarantee? {
+  (promise, limit): (Promise, Str) = match words {
+    [] => return no_guarantee
+    ["alive", count] => (:alive, count)
+    ["good", count] => (:good, count)
+    else => return none
+  }
+
+  guarantee = Guarantee { promise, limit: parse_coins(limit) }
+  if guarantee.limit == 0 { fail refusal("A guarantee has to be worth at least 1 coin.") }
+  guarantee
+}
+
+fn parse_offer_code(word: Str) -> Text {
+  if not word.bytes.all(byte => byte.is_letter()) {
+    fail refusal("Give the offer's letter, as in: buy A")
+  }
+
+  word.upper_ascii()
 }
 
 // Reads "7" or "#7".

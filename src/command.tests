@@ -12,6 +12,19 @@ expect parse("rummage coil") fails Refusal {
   reason: "The kinds are: rectifier, mixer, detector, output.",
 }
 
+expect parse("sell 4 for 0") == :seated(:trade(:offer(3, 0, no_guarantee)))
+
+expect parse("sell #4 for 6 Alive 99")
+  == :seated(:trade(:offer(3, 6, Guarantee { promise: :alive, limit: 99 })))
+
+expect parse("buy ab") == :seated(:trade(:buy("AB")))
+expect parse("buy 4") fails Refusal { reason: "Give the offer's letter, as in: buy A" }
+
+test "a sale with unclear terms is refused" {
+  terms = each("-1", "100", "5 good", "5 good 0", "5 good 100", "5 dead 9", "5 good 9 9")
+  expect parse("sell 4 for {terms}") fails Refusal { .. }
+}
+
 test "a valve is a number from 1" {
   expect parse(
     "test {each("0", "-1", "#", "1.5", "9223372036854775807", "99999999999999999999")}"

@@ -1,13 +1,29 @@
 // One game, from the deal to the last round. Its secrets are private, and only get out as views
 // and as events, each of which says who may see it.
 import ./deal { Deal, box_size, rounds }
-import ./market { Market, Seat }
+import ./market { Market, Sale, Seat }
 import ./radio { Model, Radio, Symptom }
 import ./refusal { refusal }
-import ./valve { Condition, Kind, ValveId, tag }
+import ./valve { Coins, Condition, Guarantee, Kind, ValveId, tag }
+
+// This keeps a valve's travels, and the work of settling them, to a bounded size.
+const max_purchases_per_round = 10
 
 // Work at the bench, which takes a turn.
 pub type Job = rummage(Kind) | test(ValveId) | switch_on(List<ValveId>) | pass
+
+// Dealing, which anyone may do at any time.
+pub type Trade = offer(ValveId, Coins, Guarantee) | withdraw(ValveId) | buy(code: Text)
+
+// New terms get a new code, so a buyer never gets terms that they haven't seen.
+pub data Offer {
+  code: Text,
+  seller: Seat,
+  valve: ValveId,
+  kind: Kind,
+  price: Coins,
+  guarantee: Guarantee,
+}
 
 pub type Event =
   | round_began(Int)
@@ -16,6 +32,9 @@ pub type Event =
   | read_meter(seat: Seat, valve: ValveId, condition: Condition)
   | switched_on(seat: Seat, model: Model, symptom: Symptom)
   | passed(seat: Seat)
+  | offered(Offer)
+  | withdrew(Offer)
+  | sold(Offer, buyer: Seat)
   | ended
 
 pub fn Event.is_seen_by(self, viewer: Seat) -> Bool {
@@ -25,20 +44,34 @@ pub fn Event.is_seen_by(self, viewer: Seat) -> Bool {
 // A set of valves that didn't work together.
 pub data Trial { valves: List<ValveId>, symptom: Symptom }
 
-// A valve as one viewer knows it.
-pub data Label { id: ValveId, kind: Kind, condition: Condition? }
+// A valve as one viewer knows it, with the sale that its holder got it by.
+pub data Label { id: ValveId, kind: Kind, condition: Condition?, last_sale: Sale? }
 
 pub data Bench { coins: Int, radio: Radio, valves: List<Label> }
 
 // All that one repairer may see. `trials` has those of theirs that involve a valve they still hold.
-pub data View { viewer: Seat, round: Int, turn: Seat, benches: List<Bench>, trials: List<Trial> }
+pub data View {
+  viewer: Seat,
+  round: Int,
+  turn: Seat,
+  benches: List<Bench>,
+  trials: List<Trial>,
+  offers: List<Offer>,
+}
 
-data Repairer { radios_mended: Size = 0, tested: Set<ValveId> = Set(), trials: List<Trial> = [] }
+data Repairer {
+  radios_mended: Size = 0,
+  purchases_this_round: Size = 0,
+  tested: Set<ValveId> = Set(),
+  trials: List<Trial> = [],
+}
 
 pub type Game {
   luck: Deal,
   market: Market,
   repairers: List<Repairer>,
+  offers: List<Offer> = [],
+  offers_ever: Size = 0,
   pub readonly round: Int = 1,
   pub readonly turn: Seat = 0,
 }
@@ -70,12 +103,15 @@ pub fn Game.work(edit self, seat: Seat, job: Job) -> List<Event> {
     :pass => [:passed(seat)]
   }
 
+  @drop_stale_offers()
   events + @end_turn()
 }
 
 fn Game.end_turn(edit self) -> List<Event> {
   @turn = (@turn + 1) % @repairers.size
   if @turn != 0 { return [] }
+
+  for edit repairer in @repairers { repairer.purchases_this_round = 0 }
 
   @round += 1
   [if @is_over() { :ended } else { :round_began(@round) }]
@@ -128,6 +164,58 @@ fn Game.switch_on(edit self, seat: Seat, ids: [ValveId]) -> Event {
   :switched_on(seat, set.model, symptom)
 }
 
+// ## Trading
+
+pub fn Game.trade(edit self, seat: Seat, request: Trade) -> Event {
+  require not @is_over()
+
+  match request {
+    :offer(id, price, guarantee) => @offer(seat, id, price, guarantee)
+    :withdraw(id) => {
+      at = @offers.find_where(offer => offer.valve == id and offer.seller == seat)
+        else fail refusal("You aren't offering {tag(id)}.")
+      :withdrew(@offers.remove(at))
+    }
+    :buy(code) => @buy(seat, code)
+  }
+}
+
+fn Game.offer(edit self, seller: Seat, id: ValveId, price: Coins, guarantee: Guarantee) -> Event {
+  @check_holds(seller, id)
+  kind = @market.valves[id].kind
+  offer = Offer { code: offer_code(@offers_ever), seller, valve: id, kind, price, guarantee }
+  @offers_ever += 1
+  @offers.retain(earlier => earlier.valve != id)
+  @offers.push(offer)
+  :offered(offer)
+}
+
+// A to Z, then AA and so on. They're letters so that nobody takes one for a valve's number.
+fn offer_code(number: Size) -> Text {
+  letter = Char('A' + u8(number % 26))
+  if number < 26 { "{letter}" } else { "{offer_code(number / 26 - 1)}{letter}" }
+}
+
+fn Game.buy(edit self, buyer: Seat, code: Str) -> Event {
+  offer =
+    @offers.first_where(open => open.code == code) else fail refusal("Offer {code} isn't open.")
+  if offer.seller == buyer { fail refusal("That's your own offer.") }
+  if offer.price > @market.purses[buyer] { fail refusal("You can't afford that.") }
+  if @repairers[buyer].purchases_this_round >= max_purchases_per_round {
+    fail refusal("You can buy only {max_purchases_per_round} valves in a round.")
+  }
+
+  @market.sell(offer.valve, buyer, offer.price, offer.guarantee)
+  @repairers[buyer].purchases_this_round += 1
+  @drop_stale_offers()
+  :sold(offer, buyer)
+}
+
+// An offer ends when its valve leaves the seller's hands.
+fn Game.drop_stale_offers(edit self) {
+  @offers.retain(offer => @market.holds(offer.seller, offer.valve))
+}
+
 // ## Looking
 
 pub fn Game.view(self, viewer: Seat) -> View {
@@ -135,6 +223,7 @@ pub fn Game.view(self, viewer: Seat) -> View {
     viewer,
     round: @round,
     turn: @turn,
+    offers: @offers,
     benches: List.filled_by(@repairers.size, seat => @bench(viewer, seat)),
     trials: @repairers[viewer].trials.filter(
       trial => trial.valves.any(id => @market.holds(viewer, id))
@@ -151,5 +240,10 @@ fn Game.bench(self, viewer: Seat, seat: Seat) -> Bench {
 }
 
 fn Game.label(self, viewer: Seat, id: ValveId) -> Label {
-  Label { id, kind: @market.valves[id].kind, condition: @known_condition(viewer, id) }
+  Label {
+    id,
+    kind: @market.valves[id].kind,
+    condition: @known_condition(viewer, id),
+    last_sale: @market.sales.last_where(sale => sale.valve == id),
+  }
 }

@@ -2,6 +2,7 @@ import random
 import ./market { starting_coins }
 import ./refusal { Refusal }
 import ./rigged { rigged_deal }
+import ./valve { no_guarantee }
 
 fn Game.pass_until(edit self, seat: Seat) {
   while @turn != seat { _ = @work(@turn, :pass) }
@@ -65,4 +66,63 @@ test "a deal has enough valves for everyone to rummage in every round" (seed: In
 
   expect game.market.valves.size == game.luck.conditions.size
   expect game.luck.radios.all(sets => sets.all(set => Set.of(set.sockets).size == set.model.valves))
+}
+
+// ## Trading
+
+expect [0, 25, 26, 27, 701, 702].map(n => offer_code(Size(n)))
+  == ["A", "Z", "AA", "AB", "ZZ", "AAA"]
+
+// The holder offers the valve, and the buyer accepts.
+fn Game.pass_on(edit self, id: ValveId, buyer: Seat, price: Coins, guarantee: Guarantee) {
+  :offered(offer) = @trade(@market.valves[id].holder, :offer(id, price, guarantee))
+    else panic("an offer is announced")
+  _ = @trade(buyer, :buy(offer.code))
+}
+
+test "a sale takes no turn, and doesn't pass on what the seller knew" {
+  var game = Game(rigged_deal(2, [:dead]))
+  _ = game.work(0, :test(0))
+  game.pass_on(0, 1, starting_coins, no_guarantee)
+  expect game.turn == 1 and game.market.purses == [2 * starting_coins, 0]
+  expect game.label(0, 0).condition == :dead and game.label(1, 0).condition is none
+  expect game.pass_on(1, 1, 1, no_guarantee) fails Refusal { reason: "You can't afford that." }
+}
+
+test "an offer ends when it's replaced, withdrawn or taken, or its valve is used" {
+  var game = Game(rigged_deal(3, []))
+  game.pass_on(3, 0, 0, no_guarantee)
+  _ = game.trade(0, :offer(0, 1, no_guarantee))
+  match each(0..4) {
+    0 => _ = game.trade(0, :offer(0, 9, no_guarantee))
+    1 => _ = game.trade(0, :withdraw(0))
+    2 => _ = game.work(0, :switch_on([0, 3]))
+    else => {
+      _ = game.trade(2, :buy("B"))
+      game.pass_on(0, 0, 0, no_guarantee)
+    }
+  }
+
+  expect game.trade(1, :buy("B")) fails Refusal { reason: "Offer B isn't open." }
+}
+
+test "only a valve's holder can offer or withdraw it, and only another can buy it" {
+  var game = Game(rigged_deal(2, []))
+  _ = game.trade(0, :offer(0, 1, no_guarantee))
+  expect game.trade(1, :offer(0, 0, no_guarantee)) fails Refusal { reason: "You don't have #1." }
+  expect game.trade(1, :withdraw(0)) fails Refusal { reason: "You aren't offering #1." }
+  expect game.trade(0, :buy("A")) fails Refusal { reason: "That's your own offer." }
+}
+
+test "a repairer can buy ten valves in each round" {
+  var game = Game(rigged_deal(2, []))
+  for sale in 1..=20 { game.pass_on(0, sale % 2, 0, no_guarantee) }
+
+  expect game.pass_on(0, 1, 0, no_guarantee) fails Refusal {
+    reason: "You can buy only 10 valves in a round.",
+  }
+
+  for seat in 0..2 { _ = game.work(seat, :pass) }
+
+  game.pass_on(0, 1, 0, no_guarantee)
 }

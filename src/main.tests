@@ -133,3 +133,19 @@ test "a workshop closes when everyone has left" with scenarios {
     expect send("ann", "join attic ann") == "ann sits down. Here now: ann.\n"
   })
 }
+
+test "of those who accept an offer at once, one gets the valve and only they pay" with scenarios {
+  with_server(() => {
+    players = ["ann", "bob", "cy", "di"]
+    begin_game(players)
+    expect send("ann", "sell 1 for 4 good 9")
+      == "Offer A: ann's rectifier #1 for 4, guaranteed good up to 9.\n"
+
+    replies = simulate(only: [], () => tasks.map(players[1..], player => send(player, "buy a")))
+    expect replies.count(reply => reply.contains("! Offer A isn't open.")) == 2
+
+    view = send("ann", "look")
+    expect view.contains("You have 19 coins") and view.count("has 11 coins") == 1
+    expect view.count("from ann, guaranteed good up to 9") == 1
+  })
+}

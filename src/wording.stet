@@ -2,12 +2,21 @@
 import unicode
 import ./command { Name }
 import ./deal { rounds }
-import ./game { Bench, Event, Label, View }
-import ./valve { ValveId, list_kinds, tag }
+import ./game { Bench, Event, Label, Offer, View }
+import ./valve { Guarantee, ValveId, list_kinds, tag }
 
 fn tags(ids: [ValveId]) -> Text { ids.map(id => tag(id)).join(" ") }
 
 fn coins(count: Int) -> Text { count.with_noun("coin", "coins") }
+
+fn terms(guarantee: Guarantee) -> Text {
+  if guarantee.promise is :as_is { return "as is" }
+  "guaranteed {guarantee.promise} up to {guarantee.limit}"
+}
+
+fn goods(offer: Offer) -> Text {
+  "{offer.kind} {tag(offer.valve)} for {offer.price}, {terms(offer.guarantee)}"
+}
 
 // Lines up the columns, and indents each row.
 fn columns(rows: [List<Text>]) -> List<Text> {
@@ -34,6 +43,9 @@ pub fn event(names: [Name], what: Event) -> Text {
       "{names[seat]} switches on the {model.title}... {sound}"
     }
     :passed(seat) => "{names[seat]} passes."
+    :offered(offer) => "Offer {offer.code}: {names[offer.seller]}'s {goods(offer)}."
+    :withdrew(offer) => "{names[offer.seller]} withdraws offer {offer.code}."
+    :sold(offer, buyer) => "{names[buyer]} buys {names[offer.seller]}'s {goods(offer)}."
     :ended => "\n=== The workshop closes ==="
   }
 }
@@ -41,36 +53,35 @@ pub fn event(names: [Name], what: Event) -> Text {
 // ## Views
 
 // What a repairer is shown when their turn comes.
-pub fn own_turn(view: View) -> Text {
-  (["\nYOUR TURN: rummage, test, switch or pass."] + own_bench(view)).join("\n")
+pub fn own_turn(names: [Name], view: View) -> Text {
+  (["\nYOUR TURN: rummage, test, switch or pass."] + own_bench(names, view)).join("\n")
 }
 
 pub fn whole_view(names: [Name], view: View) -> Text {
   var lines: List<Text> = ["Round {view.round} of {rounds}, {names[view.turn]}'s turn."]
   for seat, bench in view.benches {
-    if seat != view.viewer { lines += bench_lines("{names[seat]} has", bench) }
+    if seat != view.viewer { lines += bench_lines(names, "{names[seat]} has", bench) }
   }
 
-  (lines + own_bench(view)).join("\n")
+  (lines + own_bench(names, view)).join("\n")
 }
 
-fn own_bench(view: View) -> List<Text> {
-  bench_lines("You have", view.benches[view.viewer])
+fn own_bench(names: [Name], view: View) -> List<Text> {
+  bench_lines(names, "You have", view.benches[view.viewer])
     + view.trials.map(trial => "  You tried {tags(trial.valves)} together: {trial.symptom}.")
+    + view.offers.map(offer => event(names, :offered(offer)))
 }
 
-fn bench_lines(owner_has: Str, bench: Bench) -> List<Text> {
+fn bench_lines(names: [Name], owner_has: Str, bench: Bench) -> List<Text> {
   model = bench.radio.model
   heading = "{owner_has} {coins(bench.coins)}. The {model.title} pays {model.fee}, and needs: "
     + "{list_kinds(bench.radio.sockets)}."
-  [heading]
-    + columns(bench.valves.sorted_by(label => Int(label.kind)).map(label => label_row(label)))
+  by_kind = bench.valves.sorted_by(label => Int(label.kind))
+  [heading] + columns(by_kind.map(label => label_row(names, label)))
 }
 
-fn label_row(label: Label) -> List<Text> {
-  [
-    tag(label.id),
-    label.kind.name,
-    if label.condition is some(known) { "tested {known}" } else { "?" },
-  ]
+fn label_row(names: [Name], label: Label) -> List<Text> {
+  known = if label.condition is some(condition) { "tested {condition}" } else { "?" }
+  source = label.last_sale.map(sale => "from {names[sale.seller]}, {terms(sale.guarantee)}")
+  [tag(label.id), label.kind.name, known, source else ""]
 }

@@ -69,6 +69,7 @@ pub fn Workshop.obey(edit self, edit mail: List<Letter>, client: ClientId, reque
       @report(edit mail, @playing().work(seat, job))
       @begin_turn(edit mail)
     }
+    :trade(trade) => @report(edit mail, [@playing().trade(seat, trade)])
   }
 }
 
@@ -110,7 +111,7 @@ fn Workshop.begin_turn(edit self, edit mail: List<Letter>) {
 fn Workshop.prompt(self, edit mail: List<Letter>, game: Game) {
   for seat in 0..@members.size {
     if seat == game.turn {
-      @tell(edit mail, seat, wording.own_turn(game.view(seat)))
+      @tell(edit mail, seat, wording.own_turn(@names(), game.view(seat)))
     } else {
       @tell(edit mail, seat, "It's {@members[game.turn].name}'s turn.")
     }
