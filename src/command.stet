@@ -21,6 +21,7 @@ table Verb | usage: Str                                | purpose: Str {
   rummage  | "rummage KIND"                            | "(a turn) find 3 untested valves of one kind"
   test     | "test VALVE"                              | "(a turn) learn its condition in private"
   switch   | "switch VALVE VALVE ..."                  | "(a turn) try those valves in your radio"
+  prove    | "prove VALVE"                             | "(a turn) have it inspected in public, and claim"
   pass     | "pass"                                    | "(a turn) do nothing"
   sell     | "sell VALVE for PRICE [alive|good LIMIT]" | "offer it, as is or guaranteed"
   withdraw | "withdraw VALVE"                          | "take your offer back"
@@ -73,6 +74,7 @@ fn parse_request(verb: Verb, words: [Str]) -> Request? {
       ids = words.filter_map(word => parse_valve(word))
       if ids.size == words.size { :work(:switch_on(ids)) } else { none }
     }
+    (:prove, [id]) => :work(:prove(try parse_valve(id)))
     (:pass, []) => :work(:pass)
     (:sell, [id, "for", price, ..]) =>
       :trade(:offer(try parse_valve(id), parse_coins(price), try parse_guarantee(words[3..])))

@@ -1,7 +1,7 @@
 // One game, from the deal to the last round. Its secrets are private, and only get out as views
 // and as events, each of which says who may see it.
 import ./deal { Deal, box_size, rounds }
-import ./market { Market, Sale, Seat }
+import ./market { Market, Sale, Seat, Valve }
 import ./radio { Model, Radio, Symptom }
 import ./refusal { refusal }
 import ./valve { Coins, Condition, Guarantee, Kind, ValveId, tag }
@@ -10,7 +10,7 @@ import ./valve { Coins, Condition, Guarantee, Kind, ValveId, tag }
 const max_purchases_per_round = 10
 
 // Work at the bench, which takes a turn.
-pub type Job = rummage(Kind) | test(ValveId) | switch_on(List<ValveId>) | pass
+pub type Job = rummage(Kind) | test(ValveId) | switch_on(List<ValveId>) | prove(ValveId) | pass
 
 // Dealing, which anyone may do at any time.
 pub type Trade = offer(ValveId, Coins, Guarantee) | withdraw(ValveId) | buy(code: Text)
@@ -25,12 +25,18 @@ pub data Offer {
   guarantee: Guarantee,
 }
 
+// A bad valve's story, with its sales from first to last.
+pub data Travels { id: ValveId, valve: Valve, sales: List<Sale> }
+
 pub type Event =
   | round_began(Int)
   | rummaged(seat: Seat, kind: Kind, valves: List<ValveId>)
   | tested(seat: Seat)
   | read_meter(seat: Seat, valve: ValveId, condition: Condition)
   | switched_on(seat: Seat, model: Model, symptom: Symptom)
+  | proved_good(seat: Seat, valve: ValveId)
+  | proved_faulty(Travels)
+  | settled(claims: List<Sale>, purses: List<Int>)
   | passed(seat: Seat)
   | offered(Offer)
   | withdrew(Offer)
@@ -45,9 +51,15 @@ pub fn Event.is_seen_by(self, viewer: Seat) -> Bool {
 pub data Trial { valves: List<ValveId>, symptom: Symptom }
 
 // A valve as one viewer knows it, with the sale that its holder got it by.
-pub data Label { id: ValveId, kind: Kind, condition: Condition?, last_sale: Sale? }
+pub data Label {
+  id: ValveId,
+  kind: Kind,
+  condition: Condition?,
+  is_proved_good: Bool,
+  last_sale: Sale?,
+}
 
-pub data Bench { coins: Int, radio: Radio, valves: List<Label> }
+pub data Bench { coins: Int, owed: Int, unpaid: Int, radio: Radio, valves: List<Label> }
 
 // All that one repairer may see. `trials` has those of theirs that involve a valve they still hold.
 pub data View {
@@ -70,6 +82,7 @@ pub type Game {
   luck: Deal,
   market: Market,
   repairers: List<Repairer>,
+  proved_good: Set<ValveId> = Set(),
   offers: List<Offer> = [],
   offers_ever: Size = 0,
   pub readonly round: Int = 1,
@@ -100,6 +113,7 @@ pub fn Game.work(edit self, seat: Seat, job: Job) -> List<Event> {
     :rummage(kind) => [:rummaged(seat, kind, @open_box(seat, kind))]
     :test(id) => @test(seat, id)
     :switch_on(ids) => [@switch_on(seat, ids)]
+    :prove(id) => [@prove(seat, id)]
     :pass => [:passed(seat)]
   }
 
@@ -109,12 +123,19 @@ pub fn Game.work(edit self, seat: Seat, job: Job) -> List<Event> {
 
 fn Game.end_turn(edit self) -> List<Event> {
   @turn = (@turn + 1) % @repairers.size
-  if @turn != 0 { return [] }
+  if @turn == 0 { @end_round() } else { [] }
+}
+
+fn Game.end_round(edit self) -> List<Event> {
+  var events = List<Event>()
+  claims = @market.settle()
+  if not claims.is_empty() { events.push(:settled(claims, @market.purses)) }
 
   for edit repairer in @repairers { repairer.purchases_this_round = 0 }
 
   @round += 1
-  [if @is_over() { :ended } else { :round_began(@round) }]
+  events.push(if @is_over() { :ended } else { :round_began(@round) })
+  events
 }
 
 fn Game.check_holds(self, seat: Seat, id: ValveId) {
@@ -130,7 +151,8 @@ fn Game.open_box(edit self, seat: Seat, kind: Kind) -> List<ValveId> {
 
 // What a repairer has seen for certain of a valve's condition.
 fn Game.known_condition(self, seat: Seat, id: ValveId) -> Condition? {
-  if @repairers[seat].tested.has(id) { @market.valves[id].condition } else { none }
+  is_known = @proved_good.has(id) or @repairers[seat].tested.has(id)
+  if is_known { @market.valves[id].condition } else { none }
 }
 
 fn Game.test(edit self, seat: Seat, id: ValveId) -> List<Event> {
@@ -162,6 +184,21 @@ fn Game.switch_on(edit self, seat: Seat, ids: [ValveId]) -> Event {
   }
 
   :switched_on(seat, set.model, symptom)
+}
+
+fn Game.prove(edit self, seat: Seat, id: ValveId) -> Event {
+  @check_holds(seat, id)
+  if @market.valves[id].condition is not :good {
+    @market.condemn(id)
+    return :proved_faulty(@travels(id))
+  }
+
+  if not @proved_good.add(id) { fail refusal("{tag(id)} has already been proved good.") }
+  :proved_good(seat, id)
+}
+
+fn Game.travels(self, id: ValveId) -> Travels {
+  Travels { id, valve: @market.valves[id], sales: @market.sales.filter(sale => sale.valve == id) }
 }
 
 // ## Trading
@@ -201,6 +238,12 @@ fn Game.buy(edit self, buyer: Seat, code: Str) -> Event {
     @offers.first_where(open => open.code == code) else fail refusal("Offer {code} isn't open.")
   if offer.seller == buyer { fail refusal("That's your own offer.") }
   if offer.price > @market.purses[buyer] { fail refusal("You can't afford that.") }
+
+  // Otherwise a debtor could empty their purse before the round's claims are settled.
+  if offer.price > 0 and offer.price > @market.purses[buyer] - @market.owed_by(buyer) {
+    fail refusal("You can't spend coins that are claimed from you.")
+  }
+
   if @repairers[buyer].purchases_this_round >= max_purchases_per_round {
     fail refusal("You can buy only {max_purchases_per_round} valves in a round.")
   }
@@ -234,6 +277,8 @@ pub fn Game.view(self, viewer: Seat) -> View {
 fn Game.bench(self, viewer: Seat, seat: Seat) -> Bench {
   Bench {
     coins: @market.purses[seat],
+    owed: @market.owed_by(seat),
+    unpaid: @market.unpaid_by(seat),
     radio: @radio_of(seat),
     valves: @market.hand(seat).map(id => @label(viewer, id)),
   }
@@ -244,6 +289,7 @@ fn Game.label(self, viewer: Seat, id: ValveId) -> Label {
     id,
     kind: @market.valves[id].kind,
     condition: @known_condition(viewer, id),
+    is_proved_good: @proved_good.has(id),
     last_sale: @market.sales.last_where(sale => sale.valve == id),
   }
 }

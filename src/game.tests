@@ -126,3 +126,51 @@ test "a repairer can buy ten valves in each round" {
 
   game.pass_on(0, 1, 0, no_guarantee)
 }
+
+// ## Proving
+
+fn good(limit: Coins) -> Guarantee { Guarantee { promise: :good, limit } }
+
+test "a valve that's proved good is known to all, and claims nothing" {
+  var game = Game(rigged_deal(2, []))
+  game.pass_on(3, 0, 2, good(9))
+  expect game.work(0, :prove(3)) == [:proved_good(0, 3)]
+  expect game.label(1, 3).condition == :good
+  expect game.work(1, :pass) == [:passed(1), :round_began(2)]
+  expect game.work(0, :prove(3)) fails Refusal { reason: "#4 has already been proved good." }
+}
+
+test "a proved fault is paid for when the round ends, and the valve is gone" {
+  var game = Game(rigged_deal(3, [:weak]))
+  game.pass_on(0, 2, 0, good(5))
+  game.pass_on(0, 1, 0, good(8))
+  game.pass_until(1)
+  _ = game.trade(1, :offer(0, 1, no_guarantee))
+  _ = game.work(1, :prove(0))
+  expect game.offers == [] and game.market.purses == [15, 15, 15]
+
+  expect game.work(2, :pass) is [:passed(2), :settled(_, purses), :round_began(2)]
+    and purses == [10, 23, 12]
+  game.pass_until(1)
+  expect game.work(1, :prove(0)) fails Refusal { reason: "You don't have #1." }
+}
+
+test "a fault that's proved on the very last turn is still paid for" {
+  var game = Game(rigged_deal(2, [:dead]))
+  game.pass_on(0, 1, 0, good(5))
+  while game.round < rounds or game.turn == 0 { _ = game.work(game.turn, :pass) }
+
+  _ = game.work(1, :prove(0))
+  expect game.is_over() and game.market.purses == [10, 20]
+}
+
+test "a debtor can't spend what's claimed from them" {
+  var game = Game(rigged_deal(2, [:good, :good, :good, :dead]))
+  game.pass_on(3, 0, 0, good(12))
+  _ = game.work(0, :prove(3))
+  expect game.pass_on(0, 1, 4, no_guarantee) fails Refusal {
+    reason: "You can't spend coins that are claimed from you.",
+  }
+
+  game.pass_on(0, 1, 3, no_guarantee)
+}

@@ -2,7 +2,8 @@
 import unicode
 import ./command { Name }
 import ./deal { rounds }
-import ./game { Bench, Event, Label, Offer, View }
+import ./game { Bench, Event, Label, Offer, Travels, View }
+import ./market { Sale }
 import ./valve { Guarantee, ValveId, list_kinds, tag }
 
 fn tags(ids: [ValveId]) -> Text { ids.map(id => tag(id)).join(" ") }
@@ -42,6 +43,9 @@ pub fn event(names: [Name], what: Event) -> Text {
 
       "{names[seat]} switches on the {model.title}... {sound}"
     }
+    :proved_good(seat, id) => "{names[seat]} hands {tag(id)} to the inspector... it's GOOD."
+    :proved_faulty(travels) => verdict(names, travels)
+    :settled(claims, purses) => settlement(names, claims, purses)
     :passed(seat) => "{names[seat]} passes."
     :offered(offer) => "Offer {offer.code}: {names[offer.seller]}'s {goods(offer)}."
     :withdrew(offer) => "{names[offer.seller]} withdraws offer {offer.code}."
@@ -50,11 +54,69 @@ pub fn event(names: [Name], what: Event) -> Text {
   }
 }
 
+fn verdict(names: [Name], travels: Travels) -> Text {
+  valve = travels.valve
+  fault = valve.condition.name.upper_ascii()
+  finding = "{names[valve.holder]} hands {tag(travels.id)} to the inspector... it's {fault}!"
+  has_claims = travels.sales.any(sale => sale.stage is :due)
+  outcome = if has_claims {
+    "Claims are settled when the round ends."
+  } else {
+    "There's nothing to claim."
+  }
+
+  ([finding] + travel_lines(names, travels) + [outcome]).join("\n")
+}
+
+fn travel_lines(names: [Name], travels: Travels) -> List<Text> {
+  valve = travels.valve
+  fate = match valve.fate {
+    :condemned => "proved by {names[valve.holder]}"
+    :in_hand => "left with {names[valve.holder]}"
+    :fitted => panic("a radio with a bad valve is never delivered")
+  }
+
+  heading =
+    "{tag(travels.id)}, a {valve.condition} {valve.kind}: found by {names[valve.finder]}, {fate}."
+  [heading] + columns(travels.sales.map(sale => sale_row(names, sale)))
+}
+
+fn sale_row(names: [Name], sale: Sale) -> List<Text> {
+  outcome = match sale.stage {
+    :unclaimed => ""
+    :due => "{names[sale.buyer]} claims {sale.claimed}"
+    :settled => "{names[sale.seller]} paid {payment(sale)}"
+  }
+
+  [
+    "{names[sale.seller]} -> {names[sale.buyer]}",
+    "for {sale.price}",
+    terms(sale.guarantee),
+    outcome,
+  ]
+}
+
+fn payment(sale: Sale) -> Text {
+  if sale.paid == sale.claimed { "{sale.paid}" } else { "only {sale.paid} of {sale.claimed}" }
+}
+
+fn settlement(names: [Name], claims: [Sale], purses: [Int]) -> Text {
+  var lines: List<Text> = ["\nThe round's claims are settled together:"]
+  for sale in claims {
+    lines.push(
+      "  {names[sale.seller]} pays {names[sale.buyer]} {payment(sale)} on {tag(sale.valve)}."
+    )
+  }
+
+  balances = List.filled_by(names.size, seat => "{names[seat]} {purses[seat]}")
+  (lines + ["Coins now: {balances.join(", ")}."]).join("\n")
+}
+
 // ## Views
 
 // What a repairer is shown when their turn comes.
 pub fn own_turn(names: [Name], view: View) -> Text {
-  (["\nYOUR TURN: rummage, test, switch or pass."] + own_bench(names, view)).join("\n")
+  (["\nYOUR TURN: rummage, test, switch, prove or pass."] + own_bench(names, view)).join("\n")
 }
 
 pub fn whole_view(names: [Name], view: View) -> Text {
@@ -74,14 +136,19 @@ fn own_bench(names: [Name], view: View) -> List<Text> {
 
 fn bench_lines(names: [Name], owner_has: Str, bench: Bench) -> List<Text> {
   model = bench.radio.model
-  heading = "{owner_has} {coins(bench.coins)}. The {model.title} pays {model.fee}, and needs: "
+  var purse = coins(bench.coins)
+  if bench.owed > 0 { purse += ", {bench.owed} to pay this round" }
+  if bench.unpaid > 0 { purse += ", {bench.unpaid} in bad debts" }
+
+  heading = "{owner_has} {purse}. The {model.title} pays {model.fee}, and needs: "
     + "{list_kinds(bench.radio.sockets)}."
   by_kind = bench.valves.sorted_by(label => Int(label.kind))
   [heading] + columns(by_kind.map(label => label_row(names, label)))
 }
 
 fn label_row(names: [Name], label: Label) -> List<Text> {
-  known = if label.condition is some(condition) { "tested {condition}" } else { "?" }
+  how = if label.is_proved_good { "proved" } else { "tested" }
+  known = if label.condition is some(condition) { "{how} {condition}" } else { "?" }
   source = label.last_sale.map(sale => "from {names[sale.seller]}, {terms(sale.guarantee)}")
   [tag(label.id), label.kind.name, known, source else ""]
 }

@@ -1,0 +1,35 @@
+import ./game { Game }
+import ./rigged { rigged_deal }
+
+const names: List<Name> = ["ann", "bob", "cy"]
+
+// Ann's weak rectifier goes to bob, and then to cy, whose turn it is.
+fn after_two_sales() -> Game {
+  var game = Game(rigged_deal(3, [:weak]))
+  _ = game.trade(0, :offer(0, 2, Guarantee { promise: :good, limit: 4 }))
+  _ = game.trade(1, :buy("A"))
+  _ = game.trade(1, :offer(0, 5, Guarantee { promise: :good, limit: 30 }))
+  _ = game.trade(2, :buy("B"))
+  for seat in 0..2 { _ = game.work(seat, :pass) }
+
+  game
+}
+
+test "a proof prints the valve's travels, and the round's end prints the payments" {
+  var game = after_two_sales()
+  expect game.work(2, :prove(0)).map(what => event(names, what)).join("\n") == """
+    cy hands #1 to the inspector... it's WEAK!
+    #1, a weak rectifier: found by ann, proved by cy.
+      ann -> bob  for 2  guaranteed good up to 4   bob claims 4
+      bob -> cy   for 5  guaranteed good up to 30  cy claims 30
+    Claims are settled when the round ends.
+
+    The round's claims are settled together:
+      ann pays bob 4 on #1.
+      bob pays cy only 22 of 30 on #1.
+    Coins now: ann 13, bob 0, cy 32.
+
+    === Round 2 of 12 ===
+    """
+  expect whole_view(names, game.view(0)).contains("bob has 0 coins, 8 in bad debts.")
+}
