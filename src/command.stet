@@ -12,7 +12,13 @@ pub type Name = Text
 // A command that needs a seat, and is carried out by its workshop.
 pub type Request = say(Text) | start | look | work(Job) | trade(Trade)
 
-pub type Command = join(workshop: Name, player: Name) | seated(Request) | leave | help | quit
+pub type Command =
+  | join(workshop: Name, player: Name)
+  | seated(Request)
+  | leave
+  | rules
+  | help
+  | quit
 
 table Verb | usage: Str                                | purpose: Str {
   join     | "join WORKSHOP NAME"                      | "sit down in a workshop, opening it if it's new"
@@ -28,6 +34,7 @@ table Verb | usage: Str                                | purpose: Str {
   buy      | "buy OFFER"                               | "accept an offer, by its letter"
   say      | "say WORDS"                               | "talk to the workshop"
   leave    | "leave"                                   | "give up your seat"
+  rules    | "rules"                                   | "explain the game"
   help     | "help"                                    | "list these commands"
   quit     | "quit"                                    | "give up your seat and hang up"
 }
@@ -58,6 +65,7 @@ fn parse_arguments(verb: Verb, words: [Str]) -> Command? {
   match (verb, words) {
     (:join, [workshop, player]) => :join(parse_name(workshop), parse_name(player))
     (:leave, []) => :leave
+    (:rules, []) => :rules
     (:help, []) => :help
     (:quit, []) => :quit
     else => :seated(try parse_request(verb, words))

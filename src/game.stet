@@ -28,6 +28,10 @@ pub data Offer {
 // A bad valve's story, with its sales from first to last.
 pub data Travels { id: ValveId, valve: Valve, sales: List<Sale> }
 
+pub data Standing { seat: Seat, coins: Int, unpaid: Int, radios_mended: Int }
+
+pub fn Standing.score(self) -> Int { @coins - @unpaid }
+
 pub type Event =
   | round_began(Int)
   | rummaged(seat: Seat, kind: Kind, valves: List<ValveId>)
@@ -41,7 +45,7 @@ pub type Event =
   | offered(Offer)
   | withdrew(Offer)
   | sold(Offer, buyer: Seat)
-  | ended
+  | ended(bad_valves: List<Travels>, standings: List<Standing>)
 
 pub fn Event.is_seen_by(self, viewer: Seat) -> Bool {
   if self is :read_meter(seat, _, _) { seat == viewer } else { true }
@@ -134,8 +138,24 @@ fn Game.end_round(edit self) -> List<Event> {
   for edit repairer in @repairers { repairer.purchases_this_round = 0 }
 
   @round += 1
-  events.push(if @is_over() { :ended } else { :round_began(@round) })
+  events.push(if @is_over() { @reckoning() } else { :round_began(@round) })
   events
+}
+
+// With the game over, every bad valve is revealed. The standings have the best first.
+fn Game.reckoning(self) -> Event {
+  all_travels = List.filled_by(@market.valves.size, id => @travels(id))
+  standings = List.filled_by(@repairers.size, seat => Standing {
+    seat,
+    coins: @market.purses[seat],
+    unpaid: @market.unpaid_by(seat),
+    radios_mended: @repairers[seat].radios_mended,
+  })
+
+  :ended(
+    all_travels.filter(travels => travels.valve.condition is not :good),
+    standings.sorted_by(standing => -standing.score()),
+  )
 }
 
 fn Game.check_holds(self, seat: Seat, id: ValveId) {

@@ -13,8 +13,12 @@ test "turns go round the table, for twelve rounds" {
   expect game.work(1, :pass) fails Refusal { reason: "It isn't your turn." }
   for round in 1..=12 {
     expect game.work(0, :pass) == [:passed(0)]
-    expect game.work(1, :pass)
-      == [:passed(1), if round < 12 { :round_began(round + 1) } else { :ended }]
+    events = game.work(1, :pass)
+    if round < 12 {
+      expect events == [:passed(1), :round_began(round + 1)]
+    } else {
+      expect events is [:passed(1), :ended([], [_, _])]
+    }
   }
 
   expect game.is_over()

@@ -4,6 +4,7 @@ import shared_state { SharedState, Table, Tx, Visitor }
 import tasks
 import ./command { Command, Name }
 import ./refusal { refusal }
+import ./wording
 import ./workshop { ClientId, Letter, Workshop }
 
 const max_workshops = 1000
@@ -81,6 +82,7 @@ pub fn Hall.obey(edit self, edit tx: Tx, client: ClientId, order: Command) {
       @leave(edit tx, client, @workshop_of(client))
       @tell(edit tx, client, "You have left the workshop.")
     }
+    :rules => @tell(edit tx, client, wording.rules())
     :help => @tell(edit tx, client, command.help())
     :quit => @hang_up(edit tx, client, "Goodbye.")
   }

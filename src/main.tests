@@ -41,6 +41,13 @@ test "a mistake is explained, and the connection stays open" with scenarios {
   })
 }
 
+test "the rules and the commands can be read without a seat" with scenarios {
+  with_server(() => {
+    expect send("a", "rules").contains("(12 for 2, 22 for 3, 34 for 4)")
+    expect send("a", "help").contains("\n  buy OFFER ")
+  })
+}
+
 test "a name is free again once its player has gone" with scenarios {
   with_server(() => {
     seat("attic", ["ann", "bob"])

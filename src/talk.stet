@@ -12,7 +12,7 @@ const max_line_size = 400
 const welcome = """
   GUARANTEED GOOD VALVES
   Sit down with `join WORKSHOP NAME`, and give your friends the workshop's name.
-  Type `help` for the commands.
+  Type `rules` to learn the game, and `help` for the commands.
   """
 
 pub const options: listener.Options = listener.Options {

@@ -2,8 +2,9 @@
 import unicode
 import ./command { Name }
 import ./deal { rounds }
-import ./game { Bench, Event, Label, Offer, Travels, View }
-import ./market { Sale }
+import ./game { Bench, Event, Label, Offer, Standing, Travels, View }
+import ./market { Sale, starting_coins }
+import ./radio { Model }
 import ./valve { Guarantee, ValveId, list_kinds, tag }
 
 fn tags(ids: [ValveId]) -> Text { ids.map(id => tag(id)).join(" ") }
@@ -22,6 +23,32 @@ fn goods(offer: Offer) -> Text {
 // Lines up the columns, and indents each row.
 fn columns(rows: [List<Text>]) -> List<Text> {
   unicode.format_table(rows, []).lines().map(line => "  {line.trim_end()}")
+}
+
+pub fn rules() -> Text {
+  fees = Model.all.map(model => "{model.fee} for {model.valves}").join(", ")
+  """
+    You mend radios for {rounds} rounds, starting with {starting_coins} coins. The richest repairer wins.
+
+    VALVES  Two in three are good. The rest are weak or dead, in equal measure, and they all look
+            alike. A valve's condition never changes.
+    RADIOS  Yours needs one valve of each kind that it lists. With a dead one it's silent, and with
+            a weak one it's faint. If all are good it plays, and the customer takes it away, pays
+            by its valves ({fees}) and brings you another.
+    TURNS   On your turn, do one job: rummage, test, switch, prove or pass.
+    TRADE   Sell and buy at any time, without using a turn. Sell as is, or give a guarantee:
+              sell 4 for 3             no comeback
+              sell 4 for 5 alive 10    pays up to 10 if it's proved dead
+              sell 4 for 7 good 10     pays up to 10 if it's proved weak or dead
+    CLAIMS  A test is your secret, and claims nothing. A proof is public. If it finds a fault, the
+            valve is scrapped and you claim the limit of your guarantee. Your seller passes the
+            claim to their seller, up to that guarantee's limit, and so on back, until it meets
+            a sale that didn't cover the fault.
+    DEBTS   A round's claims are settled together at its end, so what you're paid helps you pay.
+            If you're short, your creditors share all you have in proportion, rounded down. Each
+            leftover coin goes to the claim that would be least fully paid with it, or in a tie to
+            the earlier sale. What you couldn't pay comes off your final score.
+    """
 }
 
 // ## Events
@@ -50,7 +77,9 @@ pub fn event(names: [Name], what: Event) -> Text {
     :offered(offer) => "Offer {offer.code}: {names[offer.seller]}'s {goods(offer)}."
     :withdrew(offer) => "{names[offer.seller]} withdraws offer {offer.code}."
     :sold(offer, buyer) => "{names[buyer]} buys {names[offer.seller]}'s {goods(offer)}."
-    :ended => "\n=== The workshop closes ==="
+    :ended(bad_valves, standings) => (
+      ["\n=== The workshop closes ==="] + revelations(names, bad_valves) + results(names, standings)
+    ).join("\n")
   }
 }
 
@@ -110,6 +139,37 @@ fn settlement(names: [Name], claims: [Sale], purses: [Int]) -> Text {
 
   balances = List.filled_by(names.size, seat => "{names[seat]} {purses[seat]}")
   (lines + ["Coins now: {balances.join(", ")}."]).join("\n")
+}
+
+// Those that were sold come last, since they have the stories.
+fn revelations(names: [Name], bad_valves: [Travels]) -> List<Text> {
+  if bad_valves.is_empty() { return ["Every valve was good after all."] }
+  in_order = bad_valves.sorted_by(travels => travels.sales.size)
+  ["The bad valves, and where they went:"]
+    + in_order.flat_map(travels => travel_lines(names, travels))
+}
+
+fn results(names: [Name], standings: [Standing]) -> List<Text> {
+  rows = standings.map(standing => standing_row(names, standing))
+  winners = standings
+    .filter(standing => standing.score() == standings[0].score())
+    .map(standing => names[standing.seat])
+  ["\nFinal scores:"] + columns(rows) + [
+    if winners is [winner] { "{winner} wins!" } else { "{winners.join(" and ")} share the win!" },
+  ]
+}
+
+fn standing_row(names: [Name], standing: Standing) -> List<Text> {
+  [
+    names[standing.seat],
+    "{standing.score()}",
+    "{standing.radios_mended.with_noun("radio", "radios")} mended",
+    if standing.unpaid > 0 {
+      "{coins(standing.coins)}, less {standing.unpaid} in bad debts"
+    } else {
+      ""
+    },
+  ]
 }
 
 // ## Views

@@ -5,7 +5,7 @@ const names: List<Name> = ["ann", "bob", "cy"]
 
 // Ann's weak rectifier goes to bob, and then to cy, whose turn it is.
 fn after_two_sales() -> Game {
-  var game = Game(rigged_deal(3, [:weak]))
+  var game = Game(rigged_deal(3, [:weak, :dead, :good, :dead]))
   _ = game.trade(0, :offer(0, 2, Guarantee { promise: :good, limit: 4 }))
   _ = game.trade(1, :buy("A"))
   _ = game.trade(1, :offer(0, 5, Guarantee { promise: :good, limit: 30 }))
@@ -33,3 +33,35 @@ test "a proof prints the valve's travels, and the round's end prints the payment
     """
   expect whole_view(names, game.view(0)).contains("bob has 0 coins, 8 in bad debts.")
 }
+
+fn ending(take unfinished: Game) -> Text {
+  var game = unfinished, events = List<Event>()
+  while not game.is_over() { events = game.work(game.turn, :pass) }
+
+  event(names, events[events.size - 1]).trim()
+}
+
+test "the end reveals every bad valve, even one that nobody suspected" {
+  var game = after_two_sales()
+  _ = game.work(2, :prove(0))
+  _ = game.trade(0, :offer(1, 9, Guarantee { promise: :alive, limit: 20 }))
+  _ = game.trade(2, :buy("C"))
+  expect ending(game) == """
+    === The workshop closes ===
+    The bad valves, and where they went:
+    #4, a dead mixer: found by bob, left with bob.
+    #2, a dead rectifier: found by ann, left with cy.
+      ann -> cy  for 9  guaranteed alive up to 20
+    #1, a weak rectifier: found by ann, proved by cy.
+      ann -> bob  for 2  guaranteed good up to 4   ann paid 4
+      bob -> cy   for 5  guaranteed good up to 30  bob paid only 22 of 30
+
+    Final scores:
+      cy   23  0 radios mended
+      ann  22  0 radios mended
+      bob  -8  0 radios mended  0 coins, less 8 in bad debts
+    cy wins!
+    """
+}
+
+expect ending(Game(rigged_deal(2, []))).ends_with("ann and bob share the win!")
