@@ -249,6 +249,8 @@ fn Game.offer(edit self, seller: Seat, id: ValveId, price: Coins, guarantee: Gua
 
 // A to Z, then AA and so on. They're letters so that nobody takes one for a valve's number.
 fn offer_code(number: Size) -> Text {
+  claim terminates
+
   letter = Char('A' + u8(number % 26))
   if number < 26 { "{letter}" } else { "{offer_code(number / 26 - 1)}{letter}" }
 }
@@ -305,6 +307,15 @@ fn Game.bench(self, viewer: Seat, seat: Seat) -> Bench {
 }
 
 fn Game.label(self, viewer: Seat, id: ValveId) -> Label {
+  require viewer < @repairers.size
+
+  // A condition is shown only to someone who tested the valve, unless it was proved in public.
+  claim (result.condition is not none)
+    == (@repairers[viewer].tested.has(id) or @proved_good.has(id))
+
+  // The meter never lies.
+  claim if result.condition is some(shown) { shown == @market.valves[id].condition }
+
   Label {
     id,
     kind: @market.valves[id].kind,

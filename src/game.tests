@@ -2,7 +2,7 @@ import random
 import ./market { starting_coins }
 import ./refusal { Refusal }
 import ./rigged { rigged_deal }
-import ./valve { no_guarantee }
+import ./valve { Promise, no_guarantee }
 
 fn Game.pass_until(edit self, seat: Seat) {
   while @turn != seat { _ = @work(@turn, :pass) }
@@ -177,4 +177,147 @@ test "a debtor can't spend what's claimed from them" {
   }
 
   game.pass_on(0, 1, 3, no_guarantee)
+}
+
+// ## Whole games
+
+type Move = job(Job) | sale(ValveId, Seat, Coins, Guarantee)
+
+// A move by the player whose turn it is. It's often allowed, and doesn't depend on any secret.
+fn random_move(edit rng: random.Rng, game: Game) -> Move {
+  hand = game.market.hand(game.turn)
+  id = rng.choice(hand) else return :job(:rummage(Kind.all[rng.below(4)]))
+  match rng.below(12) {
+    0 => :job(:rummage(Kind.all[rng.below(4)]))
+    1 => :job(:test(id))
+    2 => {
+      sockets = game.radio_of(game.turn).sockets
+      :job(
+        :switch_on(
+          sockets.filter_map(
+            kind => hand.first_where(held => game.market.valves[held].kind == kind)
+          )
+        )
+      )
+    }
+    3 | 4 => :job(:prove(id))
+    else => {
+      guarantee = Guarantee {
+        promise: Promise.all[min(rng.below(6), 2)],
+        limit: Coins(rng.below(40)),
+      }
+
+      :sale(id, Seat(rng.below(game.repairers.size)), Coins(rng.below(8)), guarantee)
+    }
+  }
+}
+
+// A move that's refused has no events.
+fn Game.play(edit self, move: Move) -> List<Event> {
+  match move {
+    :job(job) => @work(@turn, job) catch _ { [] }
+    :sale(id, buyer, price, guarantee) => {
+      offered = @trade(@turn, :offer(id, price, guarantee)) catch _ { return [] }
+      :offered(offer) = offered else panic("an offer is announced")
+      [offered, @trade(buyer, :buy(offer.code)) catch _ { return [offered] }]
+    }
+  }
+}
+
+type Players = Int where 2 <= it <= 6
+
+test "an onlooker's own books agree with the game's" (seed: Int, players: Players) {
+  var rng = random.new(seed)
+  luck = deal.draw(edit rng, players)
+  var game = Game(luck)
+  var purses = List.filled(players, starting_coins), bad_debts = List.filled(players, 0)
+  var sales = List<(Offer, Seat)>(), due = List<(Seat, Seat, Int)>()
+  while not game.is_over() {
+    for event in game.play(random_move(edit rng, game)) {
+      match event {
+        :sold(offer, buyer) => {
+          purses[buyer] -= offer.price
+          purses[offer.seller] += offer.price
+          sales.push((offer, buyer))
+        }
+        :switched_on(seat, model, :plays) => purses[seat] += model.fee
+        :proved_faulty(travels) => {
+          fault = luck.conditions[travels.id]
+          var amount = 99, claimant = travels.valve.holder
+          for (offer, buyer) in reverse sales.filter(sale => sale.0.valve == travels.id) {
+            promise = offer.guarantee.promise
+            amount = min(amount, Int(offer.guarantee.limit))
+            if amount == 0 or promise is :as_is or (promise is :alive and fault is :weak) { break }
+            expect buyer == claimant
+            due.push((offer.seller, buyer, amount))
+            claimant = offer.seller
+          }
+        }
+        :settled(claims, after) => {
+          expect claims.map(sale => (sale.seller, sale.buyer, Int(sale.claimed))).sorted()
+            == due.sorted()
+          due.clear()
+          for sale in claims {
+            purses[sale.seller] -= sale.paid
+            purses[sale.buyer] += sale.paid
+            bad_debts[sale.seller] += sale.claimed - sale.paid
+          }
+
+          expect purses == after
+        }
+        :round_began(_) => expect due.is_empty()
+        :ended(bad_valves, standings) => {
+          expect due.is_empty()
+          expect standings.all(each => each.score() == purses[each.seat] - bad_debts[each.seat])
+          found = luck.conditions[..game.market.valves.size]
+          expect bad_valves.map(travels => travels.valve.condition)
+            == found.filter(condition => condition is not :good)
+        }
+        else => {}
+      }
+    }
+  }
+}
+
+// What an event is meant to give away about a condition.
+fn finding(event: Event) -> Text {
+  match event {
+    :read_meter(_, _, condition) => condition.name
+    :switched_on(_, _, symptom) => symptom.name
+    :proved_good(_, _) => "good"
+    :proved_faulty(travels) => travels.valve.condition.name
+    :ended(bad_valves, _) => "{bad_valves.map(travels => (travels.id, travels.valve.condition))}"
+    else => ""
+  }
+}
+
+test "two games that differ in one valve look the same until it's found out" (
+  seed: Int,
+  players: Players,
+) {
+  var rng = random.new(seed)
+  luck = deal.draw(edit rng, players)
+  var other_luck = copy luck
+  changed = rng.below(players * box_size * 2)
+  other_luck.conditions[changed] =
+    Condition.all[(Int(luck.conditions[changed]) + 1 + rng.below(2)) % 3]
+  viewer = Seat(rng.below(players))
+
+  var game = Game(luck), other = Game(other_luck)
+  while not game.is_over() {
+    expect game.view(viewer) == other.view(viewer)
+    move = random_move(edit rng, game)
+    is_own_move = game.turn == viewer
+    seen = game.play(move).filter(event => event.is_seen_by(viewer))
+    other_seen = other.play(move).filter(event => event.is_seen_by(viewer))
+    may_find_out = match move {
+      :job(:test(id)) => id == changed and is_own_move
+      :job(:prove(id)) => id == changed
+      :job(:switch_on(ids)) => ids.has(changed)
+      else => false
+    }
+
+    if (may_find_out or game.is_over()) and seen.map(finding) != other_seen.map(finding) { return }
+    expect seen == other_seen
+  }
 }
