@@ -2,7 +2,7 @@
 import unicode
 import ./game { Job, Trade }
 import ./refusal { refusal }
-import ./valve { Coins, Guarantee, Kind, Promise, ValveId, max_coins, no_guarantee }
+import ./valve { Coins, Guarantee, Promise, ValveId, max_coins, no_guarantee }
 
 // A player's or a workshop's name. It begins many lines, so it can't hold anything that would let
 // it pass for other text.
@@ -24,7 +24,7 @@ table Verb | usage: Str                                | purpose: Str {
   join     | "join WORKSHOP NAME"                      | "sit down in a workshop, opening it if it's new"
   start    | "start"                                   | "begin a game, once 2 to 6 have sat down"
   look     | "look"                                    | "see every bench"
-  rummage  | "rummage KIND"                            | "(a turn) find 3 untested valves of one kind"
+  rummage  | "rummage"                                 | "(a turn) find 3 untested valves of some kind"
   test     | "test VALVE"                              | "(a turn) learn its condition in private"
   switch   | "switch VALVE VALVE ..."                  | "(a turn) try those valves in your radio"
   prove    | "prove VALVE"                             | "(a turn) have it inspected in public, and claim"
@@ -76,7 +76,7 @@ fn parse_request(verb: Verb, words: [Str]) -> Request? {
   match (verb, words) {
     (:start, []) => :start
     (:look, []) => :look
-    (:rummage, [kind]) => :work(:rummage(parse_kind(kind)))
+    (:rummage, []) => :work(:rummage)
     (:test, [id]) => :work(:test(try parse_valve(id)))
     (:switch, [_, ..]) => {
       ids = words.filter_map(word => parse_valve(word))
@@ -90,10 +90,6 @@ fn parse_request(verb: Verb, words: [Str]) -> Request? {
     (:buy, [code]) => :trade(:buy(parse_offer_code(code)))
     else => none
   }
-}
-
-fn parse_kind(word: Str) -> Kind {
-  Kind.from_name(word) else fail refusal("The kinds are: {valve.list_kinds(Kind.all)}.")
 }
 
 fn parse_coins(word: Str) -> Coins {

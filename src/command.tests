@@ -8,9 +8,7 @@ expect parse("say") fails Refusal { reason: "Write it as: say WORDS" }
 expect parse("switch #3 1") == :seated(:work(:switch_on([2, 0])))
 expect parse("switch 3 x") fails Refusal { reason: "Write it as: switch VALVE VALVE ..." }
 
-expect parse("rummage coil") fails Refusal {
-  reason: "The kinds are: rectifier, mixer, detector, output.",
-}
+expect parse("rummage mixer") fails Refusal { reason: "Write it as: rummage" }
 
 expect parse("sell 4 for 0") == :seated(:trade(:offer(3, 0, no_guarantee)))
 

@@ -3,26 +3,36 @@ import random
 import ./radio { Radio }
 import ./valve { Condition, Kind }
 
-pub const rounds = 12
+pub const rounds = 15
 pub const box_size = 3
 
 // A valve's condition is a throw of this die.
-const die: [Condition; 6] = [:good, :good, :good, :good, :weak, :dead]
+const die: [Condition; 8] = [:good, :good, :good, :good, :good, :good, :weak, :dead]
 
 pub data Deal {
+  boxes: List<Kind>,            // in the order that they're found
   conditions: List<Condition>,  // of the valves, in the order that they're found
   radios: List<List<Radio>>,    // for each seat, in the order that they're brought in
 }
 
 // Draws enough for every repairer to open a box, or to mend a radio, in every round.
 pub fn draw(edit rng: random.Rng, repairers: Size) -> Deal {
+  boxes = List.filled_by(repairers * (rounds + 1), n => draw_box(edit rng, n, repairers))
   Deal {
-    conditions: List.filled_by(repairers * (rounds + 1) * box_size, _ => die[rng.below(die.size)]),
+    boxes,
+    conditions: List.filled_by(boxes.size * box_size, _ => die[rng.below(die.size)]),
     radios: List.filled_by(
       repairers,
       _ => List.filled_by(rounds + 1, n => draw_radio(edit rng, n)),
     ),
   }
+}
+
+// Each repairer starts with a different kind from their neighbor's, to get trade going. After that
+// nobody chooses what they find, or they could do as well without trading.
+fn draw_box(edit rng: random.Rng, boxes_found: Size, repairers: Size) -> Kind {
+  kinds = Kind.all
+  kinds[if boxes_found < repairers { boxes_found % kinds.size } else { rng.below(kinds.size) }]
 }
 
 fn draw_radio(edit rng: random.Rng, radios_mended: Size) -> Radio {

@@ -10,7 +10,7 @@ import ./valve { Coins, Condition, Guarantee, Kind, ValveId, tag }
 const max_purchases_per_round = 10
 
 // Work at the bench, which takes a turn.
-pub type Job = rummage(Kind) | test(ValveId) | switch_on(List<ValveId>) | prove(ValveId) | pass
+pub type Job = rummage | test(ValveId) | switch_on(List<ValveId>) | prove(ValveId) | pass
 
 // Dealing, which anyone may do at any time.
 pub type Trade = offer(ValveId, Coins, Guarantee) | withdraw(ValveId) | buy(code: Text)
@@ -93,11 +93,11 @@ pub type Game {
   pub readonly turn: Seat = 0,
 }
 
-// Each repairer starts with a box of a different kind from their neighbor's, to get trade going.
+// Each repairer starts with one box of valves.
 pub fn Game.new(take luck: Deal) -> Game {
   seats = luck.radios.size
   var game = Game { luck, market: Market.new(seats), repairers: List.filled(seats, Repairer {}) }
-  for seat in 0..seats { _ = game.open_box(seat, Kind.all[seat % Kind.all.size]) }
+  for seat in 0..seats { _ = game.rummage(seat) }
 
   game
 }
@@ -114,7 +114,7 @@ pub fn Game.work(edit self, seat: Seat, job: Job) -> List<Event> {
 
   if seat != @turn { fail refusal("It isn't your turn.") }
   events: List<Event> = match job {
-    :rummage(kind) => [:rummaged(seat, kind, @open_box(seat, kind))]
+    :rummage => [@rummage(seat)]
     :test(id) => @test(seat, id)
     :switch_on(ids) => [@switch_on(seat, ids)]
     :prove(id) => [@prove(seat, id)]
@@ -162,11 +162,11 @@ fn Game.check_holds(self, seat: Seat, id: ValveId) {
   if not @market.holds(seat, id) { fail refusal("You don't have {tag(id)}.") }
 }
 
-fn Game.open_box(edit self, seat: Seat, kind: Kind) -> List<ValveId> {
-  List.filled_by(
-    box_size,
-    _ => @market.add_valve(seat, kind, @luck.conditions[@market.valves.size]),
-  )
+fn Game.rummage(edit self, seat: Seat) -> Event {
+  first = @market.valves.size
+  kind = @luck.boxes[first / box_size]
+  conditions = @luck.conditions[first..first + box_size]
+  :rummaged(seat, kind, conditions.map(condition => @market.add_valve(seat, kind, condition)))
 }
 
 // What a repairer has seen for certain of a valve's condition.
@@ -249,10 +249,13 @@ fn Game.offer(edit self, seller: Seat, id: ValveId, price: Coins, guarantee: Gua
 
 // A to Z, then AA and so on. They're letters so that nobody takes one for a valve's number.
 fn offer_code(number: Size) -> Text {
-  claim terminates
+  var code = "", rest: Int = number
+  while rest >= 0 {
+    code = "{Char('A' + u8(rest % 26))}{code}"
+    rest = rest / 26 - 1
+  }
 
-  letter = Char('A' + u8(number % 26))
-  if number < 26 { "{letter}" } else { "{offer_code(number / 26 - 1)}{letter}" }
+  code
 }
 
 fn Game.buy(edit self, buyer: Seat, code: Str) -> Event {

@@ -8,13 +8,13 @@ fn Game.pass_until(edit self, seat: Seat) {
   while @turn != seat { _ = @work(@turn, :pass) }
 }
 
-test "turns go round the table, for twelve rounds" {
+test "turns go round the table, for fifteen rounds" {
   var game = Game(rigged_deal(2, []))
   expect game.work(1, :pass) fails Refusal { reason: "It isn't your turn." }
-  for round in 1..=12 {
+  for round in 1..=15 {
     expect game.work(0, :pass) == [:passed(0)]
     events = game.work(1, :pass)
-    if round < 12 {
+    if round < 15 {
       expect events == [:passed(1), :round_began(round + 1)]
     } else {
       expect events is [:passed(1), :ended([], [_, _])]
@@ -44,7 +44,7 @@ test "a radio shows its worst valve, and only one that plays is paid for" {
     (:weak, :dead, :silent),
   )
   var game = Game(rigged_deal(2, [rectifier, :good, :good, :good, :good, :good, mixer]))
-  expect game.work(0, :rummage(:mixer)) == [:rummaged(0, :mixer, [6, 7, 8])]
+  expect game.work(0, :rummage) == [:rummaged(0, :mixer, [6, 7, 8])]
   game.pass_until(0)
   expect game.work(0, :switch_on([6, 0])) == [:switched_on(0, :bijou, symptom)]
 
@@ -55,7 +55,7 @@ test "a radio shows its worst valve, and only one that plays is paid for" {
 
 test "a radio takes exactly one valve for each socket" {
   var game = Game(rigged_deal(2, []))
-  _ = game.work(0, :rummage(:mixer))
+  _ = game.work(0, :rummage)
   game.pass_until(0)
   sets: List<List<ValveId>> = [[], [0], [0, 0], [0, 1], [0, 6, 6], [0, 6, 7]]
   expect game.work(0, :switch_on(each(sets))) fails Refusal {
@@ -66,7 +66,7 @@ test "a radio takes exactly one valve for each socket" {
 test "a deal has enough valves for everyone to rummage in every round" (seed: Int) {
   var rng = random.new(seed)
   var game = Game(deal.draw(edit rng, 6))
-  while not game.is_over() { _ = game.work(game.turn, :rummage(:output)) }
+  while not game.is_over() { _ = game.work(game.turn, :rummage) }
 
   expect game.market.valves.size == game.luck.conditions.size
   expect game.luck.radios.all(sets => sets.all(set => Set.of(set.sockets).size == set.model.valves))
@@ -186,9 +186,9 @@ type Move = job(Job) | sale(ValveId, Seat, Coins, Guarantee)
 // A move by the player whose turn it is. It's often allowed, and doesn't depend on any secret.
 fn random_move(edit rng: random.Rng, game: Game) -> Move {
   hand = game.market.hand(game.turn)
-  id = rng.choice(hand) else return :job(:rummage(Kind.all[rng.below(4)]))
+  id = rng.choice(hand) else return :job(:rummage)
   match rng.below(12) {
-    0 => :job(:rummage(Kind.all[rng.below(4)]))
+    0 => :job(:rummage)
     1 => :job(:test(id))
     2 => {
       sockets = game.radio_of(game.turn).sockets

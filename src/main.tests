@@ -124,7 +124,7 @@ test "a game goes on without someone who leaves, and can be played again" with s
     begin_game(["ann", "bob"])
     _ = send("ann", "leave")
     expect receive("bob").starts_with("ann has left.\nann passes.\n\nYOUR TURN")
-    for _ in 1..12 { expect send("bob", "pass").contains("ann passes.") }
+    for _ in 1..15 { expect send("bob", "pass").contains("ann passes.") }
 
     expect send("bob", "pass").ends_with("Type `start` to play again.\n")
     expect send("ann", "join attic ann") == "ann sits down. Here now: bob, ann.\n"

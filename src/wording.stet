@@ -1,7 +1,7 @@
 // Puts events and views into words. It's never given a game, so it has no secrets to let slip.
 import unicode
 import ./command { Name }
-import ./deal { rounds }
+import ./deal { box_size, rounds }
 import ./game { Bench, Event, Label, Offer, Standing, Travels, View }
 import ./market { Sale, starting_coins }
 import ./radio { Model }
@@ -30,12 +30,13 @@ pub fn rules() -> Text {
   """
     You mend radios for {rounds} rounds, starting with {starting_coins} coins. The richest repairer wins.
 
-    VALVES  Two in three are good. The rest are weak or dead, in equal measure, and they all look
+    VALVES  Three in four are good. The rest are weak or dead, in equal measure, and they all look
             alike. A valve's condition never changes.
     RADIOS  Yours needs one valve of each kind that it lists. With a dead one it's silent, and with
             a weak one it's faint. If all are good it plays, and the customer takes it away, pays
             by its valves ({fees}) and brings you another.
-    TURNS   On your turn, do one job: rummage, test, switch, prove or pass.
+    TURNS   On your turn, do one job: rummage, test, switch, prove or pass. Rummaging finds
+            {box_size} valves of one kind, which may not be the kind that you need.
     TRADE   Sell and buy at any time, without using a turn. Sell as is, or give a guarantee:
               sell 4 for 3             no comeback
               sell 4 for 5 alive 10    pays up to 10 if it's proved dead

@@ -29,7 +29,7 @@ test "a proof prints the valve's travels, and the round's end prints the payment
       bob pays cy only 22 of 30 on #1.
     Coins now: ann 13, bob 0, cy 32.
 
-    === Round 2 of 12 ===
+    === Round 2 of 15 ===
     """
   expect whole_view(names, game.view(0)).contains("bob has 0 coins, 8 in bad debts.")
 }

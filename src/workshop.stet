@@ -84,10 +84,7 @@ fn Workshop.start(edit self, edit mail: List<Letter>) {
   var rng = random.new(Random.below(Int.max_value()))
   @game = Game(deal.draw(edit rng, @members.size))
   @announce(edit mail, "The workshop opens. The order of play is: {@names().join(", ")}.")
-  for seat in 0..@members.size {
-    @tell(edit mail, seat, wording.whole_view(@names(), @playing().view(seat)))
-  }
-
+  @announce(edit mail, "Type `look` to see what everyone has and needs.")
   @begin_turn(edit mail)
 }
 
