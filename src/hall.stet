@@ -68,6 +68,33 @@ fn Hall.hang_up(edit self, edit tx: Tx, client: ClientId, last_words: Str) {
   @clients.at_to_edit(client).outbox.is_last = true
 }
 
+// ## The clock
+
+// Passes for each player whose time has run out, until the server stops.
+pub fn keep_time() {
+  while tasks.sleep(1s) is :woke {
+    now = Clock.monotonic()
+    overdue = shared_state.read(
+      Shared,
+      hall => hall.workshops.keys_where((_, shop) => shop.is_overdue(now)),
+    )
+    for name in overdue {
+      tasks.isolated(
+        () => shared_state.change(Shared, (hall, tx) => hall.check_clock(edit tx, name))
+      ) catch why {
+        Log.line("couldn't end a turn in {name}: {why}")
+      }
+    }
+  }
+}
+
+// The workshop may have closed since it was found to be overdue.
+fn Hall.check_clock(edit self, edit tx: Tx, name: Name) {
+  if @workshops.has(name) {
+    @in_workshop(edit tx, name, (shop, mail) => shop.check_clock(edit mail))
+  }
+}
+
 // ## Commands
 
 pub fn Hall.obey(edit self, edit tx: Tx, client: ClientId, order: Command) {

@@ -1,6 +1,6 @@
 // These tests run the real main on a simulated network and clock.
 import tasks
-import server/scenarios { checkpoint, close, send_sigterm, write_bytes }
+import server/scenarios { checkpoint, close, send_sigterm, wait, write_bytes }
 
 fn with_server(scenario: fn()) {
   scenarios.run(main, settings: ["--listen", "127.0.0.1:8090"], scenario)
@@ -154,5 +154,33 @@ test "of those who accept an offer at once, one gets the valve and only they pay
     view = send("ann", "look")
     expect view.contains("You have 19 coins") and view.count("has 11 coins") == 1
     expect view.count("from ann, guaranteed good up to 9") == 1
+  })
+}
+
+// ## Going quiet
+
+test "a turn ends after three minutes, however much its player talks and trades" with scenarios {
+  with_server(() => {
+    begin_game(["ann", "bob"])
+    wait(170s)
+    _ = send("ann", "say One moment\nsell 1 for 9")
+    expect not receive("bob").contains("out of time")
+    wait(11s)
+    expect receive("bob").starts_with("ann is out of time.\nann passes.\n\nYOUR TURN")
+  })
+}
+
+test "someone who ran out of time gets 30 seconds a turn, until they're heard from" with scenarios {
+  with_server(() => {
+    begin_game(["ann", "bob"])
+    wait(181s)
+    _ = send("bob", "pass")
+    is_back = each(false, true)
+    if is_back { _ = send("ann", "look") }
+
+    wait(28s)
+    expect receive("bob") == ""
+    wait(3s)
+    expect receive("bob").contains("ann is out of time.") == not is_back
   })
 }

@@ -10,6 +10,8 @@ import ./wording
 
 const min_players = 2
 const max_players = 6
+const turn_time = 3m
+const missing_turn_time = 30s  // for a player who let their last turn run out, until they're back
 
 // Stands for one connection, and is never used again.
 pub type ClientId = distinct Int
@@ -18,12 +20,12 @@ pub data Letter { to: ClientId, text: Text }
 
 type Presence = here(ClientId) | gone
 
-data Member { name: Name, presence: Presence }
+data Member { name: Name, presence: Presence, missing_since: MonotonicTime? = none }
 
 // During a game, a member's position is their seat, so one who leaves stays listed until it ends.
-pub type Workshop { members: List<Member> = [], game: Game? = none }
+pub type Workshop { members: List<Member> = [], game: Game? = none, turn_began: MonotonicTime }
 
-pub fn Workshop.new() -> Workshop { Workshop {} }
+pub fn Workshop.new() -> Workshop { Workshop { turn_began: Clock.monotonic() } }
 
 pub fn Workshop.is_empty(self) -> Bool { @members.is_empty() }
 
@@ -61,6 +63,7 @@ fn Workshop.names(self) -> List<Name> { @members.map(member => member.name) }
 // The seat comes from the connection, and never from the request, so nobody can act for another.
 pub fn Workshop.obey(edit self, edit mail: List<Letter>, client: ClientId, request: Request) {
   seat = @seat_of(client)
+  @members[seat].missing_since = none
   match request {
     :say(words) => @announce(edit mail, "<{@members[seat].name}> {words}")
     :start => @start(edit mail)
@@ -84,6 +87,7 @@ fn Workshop.start(edit self, edit mail: List<Letter>) {
   var rng = random.new(Random.below(Int.max_value()))
   @game = Game(deal.draw(edit rng, @members.size))
   @announce(edit mail, "The workshop opens. The order of play is: {@names().join(", ")}.")
+  @announce(edit mail, "You have {turn_time.seconds() / 60} minutes for a turn.")
   @announce(edit mail, "Type `look` to see what everyone has and needs.")
   @begin_turn(edit mail)
 }
@@ -92,15 +96,43 @@ fn Workshop.start(edit self, edit mail: List<Letter>) {
 fn Workshop.begin_turn(edit self, edit mail: List<Letter>) {
   while @game is some(game) and not game.is_over() {
     turn = game.turn
+    @turn_began = Clock.monotonic()
     if @members[turn].presence is not :gone { return @prompt(edit mail, game) }
-    @report(edit mail, @playing().work(turn, :pass) catch _ {
-      panic("the player whose turn it is can pass")
-    })
+    @pass_for_player(edit mail)
   }
 
   @game = none
   @members.retain(member => member.presence is :here(_))
   @announce(edit mail, "Type `start` to play again.")
+}
+
+fn Workshop.pass_for_player(edit self, edit mail: List<Letter>) {
+  events = @playing().work(@playing().turn, :pass) catch _ {
+    panic("a game is under way, and the player whose turn it is can always pass")
+  }
+
+  @report(edit mail, events)
+}
+
+// ## The clock
+
+pub fn Workshop.is_overdue(self, now: MonotonicTime) -> Bool {
+  game = @game else return false
+  if now - @turn_began >= turn_time { return true }
+  @members[game.turn].missing_since is some(since)
+    and now - max(since, @turn_began) >= missing_turn_time
+}
+
+// Passes for the player whose turn it is, if their time has run out.
+pub fn Workshop.check_clock(edit self, edit mail: List<Letter>) {
+  now = Clock.monotonic()
+  turn = @game?.turn else return
+  if not @is_overdue(now) { return }
+
+  @members[turn].missing_since = now
+  @announce(edit mail, "{@members[turn].name} is out of time.")
+  @pass_for_player(edit mail)
+  @begin_turn(edit mail)
 }
 
 // ## Telling
