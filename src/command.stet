@@ -14,6 +14,7 @@ pub type Request = say(Text) | start | look | work(Job) | trade(Trade)
 
 pub type Command =
   | join(workshop: Name, player: Name)
+  | rejoin(workshop: Name, key: Text)
   | seated(Request)
   | leave
   | rules
@@ -22,6 +23,7 @@ pub type Command =
 
 table Verb | usage: Str                                | purpose: Str {
   join     | "join WORKSHOP NAME"                      | "sit down in a workshop, opening it if it's new"
+  rejoin   | "rejoin WORKSHOP KEY"                     | "take your seat again after being cut off"
   start    | "start"                                   | "begin a game, once 2 to 6 have sat down"
   look     | "look"                                    | "see every bench"
   rummage  | "rummage"                                 | "(a turn) find 3 untested valves of some kind"
@@ -64,6 +66,7 @@ pub fn parse(line: [u8]) -> Command {
 fn parse_arguments(verb: Verb, words: [Str]) -> Command? {
   match (verb, words) {
     (:join, [workshop, player]) => :join(parse_name(workshop), parse_name(player))
+    (:rejoin, [workshop, key]) => :rejoin(parse_name(workshop), key)
     (:leave, []) => :leave
     (:rules, []) => :rules
     (:help, []) => :help

@@ -7,7 +7,7 @@ import ./refusal { refusal }
 import ./wording
 import ./workshop { ClientId, Letter, Workshop }
 
-const max_workshops = 1000
+const roomy_workshop_count = 1000
 const max_outbox_size = 256 << 10  // A client that falls further behind than this is disconnected.
 const output_added = tasks.Notify.new()
 
@@ -41,7 +41,10 @@ pub fn Hall.connect(edit self) -> ClientId {
 }
 
 pub fn Hall.disconnect(edit self, edit tx: Tx, client: ClientId) {
-  if @clients.at(client).workshop is some(name) { @leave(edit tx, client, name) }
+  if @clients.at(client).workshop is some(name) {
+    @in_workshop(edit tx, name, (shop, mail) => shop.lose_connection(edit mail, client))
+  }
+
   @clients.remove(client)
 }
 
@@ -100,6 +103,7 @@ fn Hall.check_clock(edit self, edit tx: Tx, name: Name) {
 pub fn Hall.obey(edit self, edit tx: Tx, client: ClientId, order: Command) {
   match order {
     :join(name, player) => @join(edit tx, client, name, player)
+    :rejoin(name, key) => @rejoin(edit tx, client, name, key)
     :seated(request) => @in_workshop(
       edit tx,
       @workshop_of(client),
@@ -111,7 +115,10 @@ pub fn Hall.obey(edit self, edit tx: Tx, client: ClientId, order: Command) {
     }
     :rules => @tell(edit tx, client, wording.rules())
     :help => @tell(edit tx, client, command.help())
-    :quit => @hang_up(edit tx, client, "Goodbye.")
+    :quit => {
+      if @clients.at(client).workshop is some(name) { @leave(edit tx, client, name) }
+      @hang_up(edit tx, client, "Goodbye.")
+    }
   }
 }
 
@@ -119,14 +126,40 @@ fn Hall.workshop_of(self, client: ClientId) -> Name {
   @clients.at(client).workshop else fail refusal("Sit down first, with: join WORKSHOP NAME")
 }
 
-fn Hall.join(edit self, edit tx: Tx, client: ClientId, name: Name, player: Name) {
+fn Hall.check_has_no_seat(self, client: ClientId) {
   if @clients.at(client).workshop is not none { fail refusal("You already have a seat.") }
-  if not @workshops.has(name) {
-    if @workshops.size() >= max_workshops { fail refusal("There's no room for a new workshop.") }
-    @workshops.put(name, Workshop.new())
+}
+
+fn Hall.join(edit self, edit tx: Tx, client: ClientId, name: Name, player: Name) {
+  @check_has_no_seat(client)
+  if not @workshops.has(name) { @open_workshop(name) }
+  @in_workshop(edit tx, name, (shop, mail) => shop.join(edit mail, client, player))
+  @clients.at_to_edit(client).workshop = name
+}
+
+// The listener limits the workshops that have someone in them, by limiting connections. Deserted
+// ones make way in a crowd, so that starting games and hanging up can't fill the server.
+fn Hall.open_workshop(edit self, name: Name) {
+  if @workshops.size() >= roomy_workshop_count {
+    deserted = @workshops.keys_where((_, shop) => shop.is_deserted())
+    if deserted.first() is some(unwanted) { @workshops.remove(unwanted) }
   }
 
-  @in_workshop(edit tx, name, (shop, mail) => shop.join(edit mail, client, player))
+  @workshops.put(name, Workshop(name))
+}
+
+fn Hall.rejoin(edit self, edit tx: Tx, client: ClientId, name: Name, key: Str) {
+  @check_has_no_seat(client)
+  seat = @workshops.get(name)?.seat_with_key(key)
+    else return @hang_up(edit tx, client, "! No seat there has that key. Its game may be over.")
+
+  // The old connection may be dead without the server knowing it yet.
+  if @workshops.at(name).client_in(seat) is some(earlier) {
+    @clients.at_to_edit(earlier).workshop = none
+    @hang_up(edit tx, earlier, "Your seat has moved to a new connection.")
+  }
+
+  @in_workshop(edit tx, name, (shop, mail) => shop.rejoin(edit mail, client, seat))
   @clients.at_to_edit(client).workshop = name
 }
 

@@ -184,3 +184,73 @@ test "someone who ran out of time gets 30 seconds a turn, until they're heard fr
     expect receive("bob").contains("ann is out of time.") == not is_back
   })
 }
+
+// ## Being cut off
+
+// Starts a game between ann and bob, and returns the line that would bring ann back.
+fn begin_game_with_key() -> Text {
+  seat("attic", ["ann", "bob"])
+  opening = send("ann", "start")
+  line = opening.lines().filter_map(each => each.cut_text("come back with: ").1)[0]
+  expect not receive("bob").contains(line)
+  line
+}
+
+test "a player who's cut off comes back to their turn and their secrets" with scenarios {
+  with_server(() => {
+    rejoin = begin_game_with_key()
+    _ = send("ann", "test 1")
+    _ = send("bob", "pass")
+    close("ann")
+    expect receive("bob") == "ann has been cut off.\n"
+
+    wait(25s)
+    expect send("new", rejoin).contains("#1  rectifier  tested ")
+    wait(60s)
+    expect send("new", "pass").starts_with("ann passes.\n")
+  })
+}
+
+test "a game waits only 30 seconds for a player who's cut off" with scenarios {
+  with_server(() => {
+    begin_game(["ann", "bob"])
+    close("ann")
+    wait(32s)
+    expect receive("bob").starts_with("ann has been cut off.\nann is out of time.\n")
+  })
+}
+
+test "a wrong key, or the key of a seat that was given up, ends the connection" with scenarios {
+  with_server(() => {
+    rejoin = begin_game_with_key()
+    line = each(rejoin, "rejoin attic {"0".repeat(32)}", rejoin.replace("attic", "cellar"))
+    if line == rejoin { _ = send("ann", "quit") }
+
+    reply = write_bytes("thief", "{line}\nlook\n", 1s)
+    expect reply.bytes().ends_with("! No seat there has that key. Its game may be over.\n")
+    expect reply.is_closed()
+  })
+}
+
+test "when several connections show one key at once, just one keeps the seat" with scenarios {
+  with_server(() => {
+    rejoin = begin_game_with_key()
+    replies = simulate(only: [], () => tasks.map_index(3, i => send("new{i}", rejoin)))
+    expect replies.count(reply => reply.ends_with("Your seat has moved to a new connection.\n"))
+      == 2
+    expect receive("ann") == "Your seat has moved to a new connection.\n"
+    expect receive("bob") == "ann is back.\n".repeat(3)
+  })
+}
+
+test "a deserted game plays itself out, and its workshop closes" with scenarios {
+  with_server(() => {
+    begin_game(["ann", "bob"])
+    close("ann")
+    close("bob")
+    wait(8m)
+    expect send("cy", "join attic cy").ends_with("! A game is under way there.\n")
+    wait(8m)
+    expect send("cy", "join attic ann") == "ann sits down. Here now: ann.\n"
+  })
+}

@@ -1,6 +1,8 @@
 // One workshop, where a group of players sits and plays. Nothing here waits or touches a
 // connection: each method adds what the players should be told to a list of letters.
+import codec
 import random
+import sha256
 import ./command { Name, Request }
 import ./deal
 import ./game { Event, Game }
@@ -11,23 +13,34 @@ import ./wording
 const min_players = 2
 const max_players = 6
 const turn_time = 3m
-const missing_turn_time = 30s  // for a player who let their last turn run out, until they're back
+const missing_turn_time = 30s  // for a player who's cut off or ran out of time, until they're back
 
 // Stands for one connection, and is never used again.
 pub type ClientId = distinct Int
 
 pub data Letter { to: ClientId, text: Text }
 
-type Presence = here(ClientId) | gone
+type Presence = here(ClientId) | cut_off | gone
 
-data Member { name: Name, presence: Presence, missing_since: MonotonicTime? = none }
+// Whoever shows a member's key can take over their seat.
+data Member { name: Name, key: Text, presence: Presence, missing_since: MonotonicTime? = none }
 
 // During a game, a member's position is their seat, so one who leaves stays listed until it ends.
-pub type Workshop { members: List<Member> = [], game: Game? = none, turn_began: MonotonicTime }
+pub type Workshop {
+  name: Name,
+  members: List<Member> = [],
+  game: Game? = none,
+  turn_began: MonotonicTime,
+}
 
-pub fn Workshop.new() -> Workshop { Workshop { turn_began: Clock.monotonic() } }
+pub fn Workshop.new(name: Name) -> Workshop { Workshop { name, turn_began: Clock.monotonic() } }
 
 pub fn Workshop.is_empty(self) -> Bool { @members.is_empty() }
+
+// Nobody is connected, though someone may yet come back.
+pub fn Workshop.is_deserted(self) -> Bool {
+  @members.all(member => member.presence is not :here(_))
+}
 
 // ## Coming and going
 
@@ -36,7 +49,7 @@ pub fn Workshop.join(edit self, edit mail: List<Letter>, client: ClientId, name:
   if @members.any(member => member.name == name) { fail refusal("That name is taken there.") }
   if @members.size >= max_players { fail refusal("That workshop is full.") }
 
-  @members.push(Member { name, presence: :here(client) })
+  @members.push(Member { name, key: codec.hex(Random.bytes(16)), presence: :here(client) })
   @announce(edit mail, "{name} sits down. Here now: {@names().join(", ")}.")
 }
 
@@ -48,6 +61,36 @@ pub fn Workshop.leave(edit self, edit mail: List<Letter>, client: ClientId) {
     _ = @members.remove(seat)
   } else if @game?.turn == seat {
     @begin_turn(edit mail)
+  }
+}
+
+// During a game, the seat is kept for `rejoin`.
+pub fn Workshop.lose_connection(edit self, edit mail: List<Letter>, client: ClientId) {
+  if @game is none { return @leave(edit mail, client) }
+
+  edit member = @members[@seat_of(client)]
+  member.presence = :cut_off
+  member.missing_since = member.missing_since else Clock.monotonic()
+  name = member.name
+  @announce(edit mail, "{name} has been cut off.")
+}
+
+pub fn Workshop.seat_with_key(self, key: Str) -> Seat? {
+  @members.find_where(
+    member => member.presence is not :gone and sha256.constant_time_eq(member.key, key)
+  )
+}
+
+pub fn Workshop.client_in(self, seat: Seat) -> ClientId? {
+  if @members[seat].presence is :here(client) { client } else { none }
+}
+
+pub fn Workshop.rejoin(edit self, edit mail: List<Letter>, client: ClientId, seat: Seat) {
+  @members[seat].presence = :here(client)
+  @members[seat].missing_since = none
+  @announce(edit mail, "{@members[seat].name} is back.")
+  if @game is some(game) {
+    @tell(edit mail, seat, wording.whole_view(@names(), game.view(seat)))
   }
 }
 
@@ -89,6 +132,10 @@ fn Workshop.start(edit self, edit mail: List<Letter>) {
   @announce(edit mail, "The workshop opens. The order of play is: {@names().join(", ")}.")
   @announce(edit mail, "You have {turn_time.seconds() / 60} minutes for a turn.")
   @announce(edit mail, "Type `look` to see what everyone has and needs.")
+  for seat, member in @members {
+    @tell(edit mail, seat, "If you're cut off, come back with: rejoin {@name} {member.key}")
+  }
+
   @begin_turn(edit mail)
 }
 
@@ -161,5 +208,5 @@ fn Workshop.announce(self, edit mail: List<Letter>, text: Str) {
 }
 
 fn Workshop.tell(self, edit mail: List<Letter>, seat: Seat, text: Str) {
-  if @members[seat].presence is :here(client) { mail.push(Letter { to: client, text }) }
+  if @client_in(seat) is some(client) { mail.push(Letter { to: client, text }) }
 }
