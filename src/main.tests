@@ -1,6 +1,6 @@
 // These tests run the real main on a simulated network and clock.
 import tasks
-import server/scenarios { checkpoint, close, send_sigterm, wait, write_bytes }
+import server/scenarios { checkpoint, close, send_sigterm, wait, write_bytes, write_bytes_until }
 
 fn with_server(scenario: fn()) {
   scenarios.run(main, settings: ["--listen", "127.0.0.1:8090"], scenario)
@@ -68,6 +68,17 @@ test "of eight who join at once, six get a seat" with scenarios {
     replies = simulate(only: [], () => tasks.map_index(8, i => send("p{i}", "join attic p{i}")))
     expect replies.count(reply => reply.contains("sits down")) == 6
     expect replies.count(reply => reply.ends_with("! That workshop is full.\n")) == 2
+  })
+}
+
+test "a flood of lines is slowed down, and none is lost" with scenarios {
+  with_server(() => {
+    seat("attic", ["ann", "bob"])
+    _ = write_bytes("ann", "say hi\n".repeat(200), 10ms)
+    early = write_bytes_until("bob", "", 1s, _ => false).bytes().utf8_lossy().count("<ann> hi\n")
+    expect 100 <= early <= 125
+    wait(5s)
+    expect early + receive("bob").count("<ann> hi\n") == 200
   })
 }
 

@@ -1,5 +1,6 @@
 // Handles one connection: it passes each line to the hall, and sends what's in the client's outbox.
 import net
+import rate_limit { Bucket, BucketLimit }
 import shared_state
 import tasks
 import server/listener
@@ -8,6 +9,9 @@ import ./hall { Shared }
 import ./workshop { ClientId }
 
 const max_line_size = 400
+
+// Most lines are repeated to a whole workshop, so a flood of them could overflow others' outboxes.
+const pace: BucketLimit = BucketLimit { n: 20, per: 1s, burst: 100 }
 
 const welcome = """
   GUARANTEED GOOD VALVES
@@ -33,6 +37,7 @@ pub fn handle_connection(edit connection: listener.Connection) {
   session = Session { client: shared_state.change(Shared, (state, _) => state.connect()) }
   client = session.client
   connection.send("{welcome}\n")
+  var allowance = Bucket.full(pace, Clock.monotonic())
   loop {
     outbox = shared_state.change(Shared, (state, _) => state.take_output(client))
     connection.send(outbox.text)
@@ -49,9 +54,17 @@ pub fn handle_connection(edit connection: listener.Connection) {
       continue
     }
 
-    if line is some(bytes) and not bytes.trim().is_empty() {
-      obey(client, bytes) catch refused { complain(client, refused.reason) }
-    }
+    bytes = line else continue
+    keep_pace(edit connection, edit allowance)
+    if bytes.trim().is_empty() { continue }
+    obey(client, bytes) catch refused { complain(client, refused.reason) }
+  }
+}
+
+fn keep_pace(edit connection: listener.Connection, edit allowance: Bucket) {
+  while allowance.try_take(pace, Clock.monotonic()) is :wait(delay) {
+    connection.flush()
+    if tasks.sleep(delay) is not :woke { fail listener.EndReason.aborted }
   }
 }
 
