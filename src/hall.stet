@@ -8,7 +8,11 @@ import ./wording
 import ./workshop { ClientId, Letter, Workshop }
 
 const roomy_workshop_count = 1000
-const max_outbox_size = 256 << 10  // A client that falls further behind than this is disconnected.
+
+// A client that falls further behind than this is disconnected. The most that one turn can print
+// is about 300 KB, when 900 sales are claimed on, settled and listed at the end of a game.
+pub const max_outbox_size = 512 << 10
+
 const output_added = tasks.Notify.new()
 
 // What a client has yet to be sent. If `is_last` is set, its connection ends after that.

@@ -20,7 +20,7 @@ test "deserted games make way for new workshops, and a game with a player in it 
 test "a client that doesn't read is let go, and its outbox stops growing" {
   var hall = Hall {}, tx = Tx.for_test()
   client = hall.connect()
-  for _ in 0..1000 { hall.tell(edit tx, client, "x".repeat(400)) }
+  for _ in 0..2000 { hall.tell(edit tx, client, "x".repeat(400)) }
 
   outbox = hall.take_output(client)
   expect outbox.is_last and outbox.text.ends_with("x\nYou fell too far behind.\n")

@@ -23,6 +23,7 @@ pub const options: listener.Options = listener.Options {
   idle_timeout: 1h,
   shutdown_timeout: 4s,
   files_per_connection: 0,
+  memory_per_connection: hall.max_outbox_size,
   limits: tasks.Limits { cpu: :per_slice(10s), memory: 4 << 20 },
 }
 

@@ -1,0 +1,114 @@
+// Plays the largest game through the built server, while a crowd plays in other workshops. Five
+// players pass one bad valve around as often as they may, each time with the largest guarantee. A
+// sixth buys it last, and proves it on the last turn, so that the claims, their settlement and the
+// final report all arrive at once.
+import exec
+import net
+import settings
+import server/listener { Connection }
+
+const rounds = 15
+const sales_per_round = 50
+
+// Names of the greatest length make the longest reports.
+fn name(seat: Int) -> Text { "repairernumber0{seat}" }
+
+// Returns all that arrives, up to the end of the first line that has `marker`.
+fn read_to(edit client: Connection, marker: Str) -> Text {
+  var text = ""
+  loop {
+    line = client.read_line(1000).utf8_lossy()
+    if line.starts_with("! ") { panic("a command was refused: {line}") }
+    text.add("{line}\n")
+    if line.contains(marker) { return text }
+  }
+}
+
+// Sends a line, and returns the first line of the reply that has `marker`.
+fn ask(edit client: Connection, line: Str, marker: Str) -> Text {
+  client.send("{line}\n")
+  read_to(edit client, marker).lines().last() else panic("a line was read")
+}
+
+fn sit_down(socket: net.Conn, workshop: Str, player: Str) -> Connection {
+  var client = listener.wrap_outgoing(socket.id(), 30s)
+  _ = ask(edit client, "join {workshop} {player}", "{player} sits down")
+  client
+}
+
+fn sell(edit players: List<Connection>, valve: Int, seller: Int, buyer: Int) {
+  offer = ask(edit players[seller], "sell {valve} for 0 good 99", ": {name(seller)}'s ")
+  code = offer.trim_prefix("Offer ").cut(':').0
+  _ = ask(edit players[buyer], "buy {code}", "{name(buyer)} buys")
+}
+
+// Everyone tests and rummages until a bad valve turns up, and then they pass it around.
+fn play(edit players: List<Connection>) {
+  var untested = List.filled_by(6, seat => List.filled_by(3, i => 3 * seat + i + 1))
+  var valves_found = 18, bad_valve: Int? = none, holder = 0, sales = 0
+  _ = ask(edit players[0], "start", "YOUR TURN")
+  for round in 1..=rounds {
+    for seat in 0..6 {
+      if bad_valve is some(valve) {
+        if seat == 5 {
+          for _ in 0..sales_per_round {
+            sell(edit players, valve, holder, (holder + 1) % 5)
+            holder = (holder + 1) % 5
+            sales += 1
+          }
+
+          if round == rounds { return finish(edit players, valve, holder, sales + 1) }
+        }
+
+        _ = ask(edit players[seat], "pass", "{name(seat)} passes")
+      } else if untested[seat].pop() is some(valve) {
+        if not ask(edit players[seat], "test {valve}", "the meter").contains("GOOD") {
+          bad_valve = valve
+          holder = seat
+        }
+      } else {
+        _ = ask(edit players[seat], "rummage", "{name(seat)} turns up")
+        untested[seat] = List.filled_by(3, i => valves_found + i + 1)
+        valves_found += 3
+      }
+    }
+  }
+
+  panic("no bad valve turned up")
+}
+
+fn finish(edit players: List<Connection>, valve: Int, holder: Int, sales: Int) {
+  sell(edit players, valve, holder, 5)
+  began = Clock.monotonic()
+  players[5].send("prove {valve}\n")
+  players[5].flush()
+  for edit player in players {
+    report = read_to(edit player, "to play again")
+    if report.count(" claims 99\n") != sales { panic("a guarantee wasn't claimed on") }
+    if report.count(" on #{valve}.\n") != sales { panic("a claim wasn't settled") }
+    if not report.contains("{name(5)} wins!") { panic("the last buyer didn't win") }
+  }
+
+  Console.print("{sales} claims were settled and reported in {Clock.monotonic() - began}")
+}
+
+fn main() {
+  program = Env.get("PROGRAM") else panic("PROGRAM isn't set")
+  port = settings.port("PORT") else panic("PORT isn't set")
+  command = exec.any_program(program, ["--listen", "127.0.0.1:{port}"])
+  :started(server) = exec.start(command, exec.Start { output: :pipe, error: :inherit })
+    else panic("the server didn't start")
+  if Exec.stream(server, :output)?.next() is none { panic("the server didn't start") }
+
+  crowd = List.filled_by(300, _ => net.connect("127.0.0.1", port))
+  for i, socket in crowd {
+    var client = sit_down(socket, "crowd{i / 2}", "p{i}")
+    if i % 2 == 1 { _ = ask(edit client, "start", "'s turn") }
+  }
+
+  sockets = List.filled_by(6, _ => net.connect("127.0.0.1", port))
+  var players = List.filled_by(6, seat => sit_down(sockets[seat], "attic", name(seat)))
+  play(edit players)
+
+  if exec.stop(server, :term, 10s) is not :exited(0) { panic("the server didn't stop cleanly") }
+}
