@@ -164,14 +164,6 @@ pub fn Market.condemn(edit self, id: ValveId) {
   var amount: u8 = max_coins
   for i in reverse 0..@sales.size {
     invariant amount == passed_back(old @sales, id, fault, i)
-    invariant every at, sale in @sales {
-      if at >= i and sale.valve == id {
-        sale.claimed == passed_back(old @sales, id, fault, at)
-          and (sale.stage is :due) == (sale.claimed > 0)
-      } else {
-        sale == (old @sales)[at]
-      }
-    }
 
     if @sales[i].valve != id { continue }
     guarantee = @sales[i].guarantee

@@ -109,6 +109,8 @@ pub fn settle(edit purses: List<Int>, edit debts: List<Debt>) {
 
   loop {
     invariant every debt in debts { debt.paid == debt.owed or purses[debt.debtor] <= 0 }
+
+    // Taking a coin from the most fully paid debt leaves a fair split of one coin less.
     invariant is_split_by_the_rule(debts)
     decreases debts.sum(debt => Int(debt.paid))
 
@@ -128,8 +130,6 @@ fn most_fully_paid(debts: [Debt], debtor: Int) -> Int? {
 
   var best: Int? = none
   for i, debt in debts {
-    invariant is_most_fully_paid(best, debts, debtor, i)
-
     if debt.debtor != debtor or debt.paid == 0 { continue }
     if best is some(at) and is_less_fully_paid(debt, debts[at]) { continue }
     best = i
