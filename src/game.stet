@@ -92,6 +92,16 @@ pub type Game {
   pub readonly round: Int = 1,
   pub readonly turn: Seat = 0,
 }
+  // No move changes a valve's condition, or touches a guarantee that has been settled.
+  claim every method {
+    @market.valves.size >= (old @market.valves).size
+      and every id, valve in old @market.valves { @market.valves[id].condition == valve.condition }
+  }
+  claim every method {
+    @market.sales.size >= (old @market.sales).size and every i, sale in old @market.sales {
+      sale.stage is not :settled or @market.sales[i] == sale
+    }
+  }
 
 // Each repairer starts with one box of valves.
 pub fn Game.new(take luck: Deal) -> Game {

@@ -29,6 +29,9 @@ claim every promise: Promise { not covers(promise, :good) }
 claim every condition: Condition { not covers(:as_is, condition) }
 claim not covers(:alive, :weak)
 
+// And nobody gets away with breaking it.
+claim covers(:good, :weak) and covers(:good, :dead) and covers(:alive, :dead)
+
 // How players refer to a valve.
 pub fn tag(id: ValveId) -> Text { "#{id + 1}" }
 
