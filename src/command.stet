@@ -22,14 +22,14 @@ pub type Command =
   | quit
 
 table Verb | usage: Str                                | purpose: Str {
-  join     | "join WORKSHOP NAME"                      | "sit down in a workshop, opening it if it's new"
-  rejoin   | "rejoin WORKSHOP KEY"                     | "take your seat again after being cut off"
-  start    | "start"                                   | "begin a game, once 2 to 6 have sat down"
+  join     | "join WORKSHOP NAME"                      | "sit down, in a new or old workshop"
+  rejoin   | "rejoin WORKSHOP KEY"                     | "come back after being cut off"
+  start    | "start"                                   | "begin a game for 2 to 6 players"
   look     | "look"                                    | "see every bench"
-  rummage  | "rummage"                                 | "(a turn) find 3 untested valves of some kind"
-  test     | "test VALVE"                              | "(a turn) learn its condition in private"
-  switch   | "switch VALVE VALVE ..."                  | "(a turn) try those valves in your radio"
-  prove    | "prove VALVE"                             | "(a turn) have it inspected in public, and claim"
+  rummage  | "rummage"                                 | "(a turn) find 3 untested valves"
+  test     | "test VALVE"                              | "(a turn) test it in private"
+  switch   | "switch VALVE VALVE ..."                  | "(a turn) try them in your radio"
+  prove    | "prove VALVE"                             | "(a turn) test it in public, and claim"
   pass     | "pass"                                    | "(a turn) do nothing"
   sell     | "sell VALVE for PRICE [alive|good LIMIT]" | "offer it, as is or guaranteed"
   withdraw | "withdraw VALVE"                          | "take your offer back"

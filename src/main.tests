@@ -43,7 +43,7 @@ test "a mistake is explained, and the connection stays open" with scenarios {
 
 test "the rules and the commands can be read without a seat" with scenarios {
   with_server(() => {
-    expect send("a", "rules").contains("(12 for 2, 22 for 3, 34 for 4)")
+    expect send("a", "rules").contains("12 for 2 valves, 22 for 3 valves, 34 for 4 valves.")
     expect send("a", "help").contains("\n  buy OFFER ")
   })
 }

@@ -26,29 +26,32 @@ fn columns(rows: [List<Text>]) -> List<Text> {
 }
 
 pub fn rules() -> Text {
-  fees = Model.all.map(model => "{model.fee} for {model.valves}").join(", ")
+  fees = Model.all.map(model => "{model.fee} for {model.valves} valves").join(", ")
   """
-    You mend radios for {rounds} rounds, starting with {starting_coins} coins. The richest repairer wins.
+    You mend radios for {rounds} rounds, starting with {starting_coins} coins. The richest wins.
 
-    VALVES  Three in four are good. The rest are weak or dead, in equal measure, and they all look
-            alike. A valve's condition never changes.
-    RADIOS  Yours needs one valve of each kind that it lists. With a dead one it's silent, and with
-            a weak one it's faint. If all are good it plays, and the customer takes it away, pays
-            by its valves ({fees}) and brings you another.
-    TURNS   On your turn, do one job: rummage, test, switch, prove or pass. Rummaging finds
-            {box_size} valves of one kind, which may not be the kind that you need.
-    TRADE   Sell and buy at any time, without using a turn. Sell as is, or give a guarantee:
-              sell 4 for 3             no comeback
+    VALVES  Three in four are good, one in eight is weak and one in eight is dead.
+            They all look alike, and a valve's condition never changes.
+    RADIOS  Yours needs one valve of each kind that it lists. With a dead one it's
+            silent, and with a weak one it's faint. If all are good it plays, and
+            the customer takes it away, pays you and brings another.
+            The fees are {fees}.
+    TURNS   On your turn, do one job: rummage, test, switch, prove or pass.
+            Rummaging finds {box_size} valves of one kind, maybe not the kind you need.
+    TRADE   Sell and buy at any time, without using a turn. Choose your terms:
+              sell 4 for 3             as is, with no comeback
               sell 4 for 5 alive 10    pays up to 10 if it's proved dead
               sell 4 for 7 good 10     pays up to 10 if it's proved weak or dead
-    CLAIMS  A test is your secret, and claims nothing. A proof is public. If it finds a fault, the
-            valve is scrapped and you claim the limit of your guarantee. Your seller passes the
-            claim to their seller, up to that guarantee's limit, and so on back, until it meets
-            a sale that didn't cover the fault.
-    DEBTS   A round's claims are settled together at its end, so what you're paid helps you pay.
-            If you're short, your creditors share all you have in proportion, rounded down. Each
-            leftover coin goes to the claim that would be least fully paid with it, or in a tie to
-            the earlier sale. What you couldn't pay comes off your final score.
+    CLAIMS  A test is your secret, and claims nothing. A proof is public. If it
+            finds a fault, the valve is scrapped and you claim the limit of your
+            guarantee. Your seller passes the claim to their seller, up to that
+            guarantee's limit, and so on back, until it meets a sale that didn't
+            cover the fault.
+    DEBTS   A round's claims are settled together at its end, so what you're paid
+            helps you pay. If you're short, your creditors share all you have in
+            proportion, rounded down. Each leftover coin goes to the claim that
+            would be least fully paid with it, or in a tie to the earlier sale.
+            What you couldn't pay comes off your final score.
     """
 }
 
@@ -192,7 +195,13 @@ pub fn whole_view(names: [Name], view: View) -> Text {
 fn own_bench(names: [Name], view: View) -> List<Text> {
   bench_lines(names, "You have", view.benches[view.viewer])
     + view.trials.map(trial => "  You tried {tags(trial.valves)} together: {trial.symptom}.")
-    + view.offers.map(offer => event(names, :offered(offer)))
+    + offer_lines(names, view.offers)
+}
+
+fn offer_lines(names: [Name], offers: [Offer]) -> List<Text> {
+  if offers.is_empty() { return [] }
+  ["For sale:"]
+    + columns(offers.map(offer => [offer.code, "{names[offer.seller]}'s", goods(offer)]))
 }
 
 fn bench_lines(names: [Name], owner_has: Str, bench: Bench) -> List<Text> {

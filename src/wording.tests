@@ -1,4 +1,4 @@
-import ./game { Game }
+import ./game { Game, Job }
 import ./rigged { rigged_deal }
 
 const names: List<Name> = ["ann", "bob", "cy"]
@@ -65,3 +65,27 @@ test "the end reveals every bad valve, even one that nobody suspected" {
 }
 
 expect ending(Game(rigged_deal(2, []))).ends_with("ann and bob share the win!")
+
+test "a turn's prompt has the bench, what's been learned and what's for sale" {
+  var game = Game(rigged_deal(2, [:weak]))
+  _ = game.trade(1, :offer(3, 5, Guarantee { promise: :good, limit: 8 }))
+  _ = game.trade(0, :buy("A"))
+  _ = game.trade(1, :offer(4, 3, Guarantee { promise: :alive, limit: 20 }))
+  for job in [Job.switch_on([0, 3]), :pass, :test(0), :pass] { _ = game.work(game.turn, job) }
+
+  expect own_turn(names, game.view(0)).trim() == """
+    YOUR TURN: rummage, test, switch, prove or pass.
+    You have 10 coins. The Bijou Two pays 12, and needs: rectifier, mixer.
+      #1  rectifier  tested weak
+      #2  rectifier  ?
+      #3  rectifier  ?
+      #4  mixer      ?            from bob, guaranteed good up to 8
+      You tried #1 #4 together: faint.
+    For sale:
+      B  bob's  mixer #5 for 3, guaranteed alive up to 20
+    """
+}
+
+test "the rules and the help fit a terminal" {
+  expect "{rules()}\n{command.help()}".lines().filter(line => line.size > 80) == []
+}
