@@ -24,3 +24,28 @@ SPEC.md is a brief, so these were decided here. Each is the owner's to change.
 5. Sales and settlements never make or lose a coin, and nobody's purse goes below zero.
 6. Nobody else learns what my test showed, and a radio gives away only its symptom.
 7. Nobody can act for me, or hold up my game by leaving or going quiet.
+
+## Other rules
+The `rules` command (src/wording.stet) gives the rules of play. These are the rest.
+
+- A turn ends as a pass after 3 minutes. A player who's cut off or ran out of time gets 30 seconds a
+  turn, until they rejoin or a command of theirs is carried out.
+- A player who leaves or quits can't come back to that game, and passes at once. Their offers,
+  guarantees and purse stay in it.
+- Each player is given a key when a game starts. `rejoin` moves their seat to a new connection and
+  closes any old one. A wrong key ends the connection, but a mistyped command doesn't.
+- Anyone seated can start a game, and nobody can join one that's under way. Play goes in the order
+  of sitting down, and those still connected at the end keep their seats.
+- Purses, hands, offers, sales and symptoms are public. Which valve was tested, and which were in a
+  radio that failed, aren't.
+- An offer is open to everyone, and the first to accept gets it. New terms get a new letter.
+- A price is 0 to 99 coins, and a limit is 1 to 99, which may be more than the price or the seller's
+  purse. A player can buy 10 valves in a round.
+- Coins that are claimed from a player can't be spent while the claim waits to be settled.
+- A guarantee lasts the whole game, but only a valve's holder can start a claim. One on a valve
+  that's never proved faulty pays nothing, even when the end reveals it.
+- Radios have 2 valves, then 3, 3, and 4 from then on. Equal scores share the win.
+- A name is 1 to 16 letters or digits, in lower case. A line is at most 400 bytes, with no control
+  characters. After a burst of 100 lines, a client is slowed to 20 a second.
+- A client is disconnected after an hour's silence, or if it falls 512 KB behind in reading.
+- Once there are 1,000 workshops, each new one ends a game that nobody is connected to, if any.
