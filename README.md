@@ -41,11 +41,11 @@ can reach the port can play, and nothing is encrypted.
 - A guarantee pays at most once, only for a proved fault that it covered, and never above its limit.
 - When a valve is scrapped as faulty, each of its sellers is claimed against for exactly what the
   chain of guarantees passes back, and nobody else is.
-- A settlement always finishes. Each claim is paid in full unless its debtor is left with nothing.
-  A short purse is split by the fixed rule, which gives each claim at least its proportional share,
-  rounded down.
+- A settlement never loops forever. Each claim is paid in full unless its debtor is left with
+  nothing. A short purse is split by the fixed rule, which gives each claim at least its
+  proportional share, rounded down.
 - Each purse is its starting coins, plus its fees, plus or minus its sales and the claims paid on
-  them. No purse goes below zero, and only customers add coins to the game.
+  them. No purse goes below zero, and all together hold just the starting coins and the fees.
 - A radio's symptom is that of its worst valve.
 - A valve's label shows its condition only to someone who tested it, or once it's proved good, and
   what it shows is true.
@@ -58,6 +58,10 @@ can reach the port can play, and nothing is encrypted.
 - That nothing else gives a secret away, by comparing games that differ in one valve.
 - Scores, wording, seats and keys, the turn clock, and players who act at the same time.
 - The longest chain of sales, through the built server (test/longest_chain.stet).
+
+The market checks at run time that a sale is affordable and its valve is still in play, and indexes
+and sums are checked too. If such a check failed, that command would be undone and its connection
+closed.
 
 ## The code
 Each file in src/ uses only those before it here, apart from the small refusal.stet.
