@@ -51,6 +51,29 @@ pub type Market {
       and every id, valve in old @valves { @valves[id].condition == valve.condition }
   }
 
+  // Nor does its kind or its finder, and one that has left the game never comes back.
+  claim every method {
+    @valves.size >= (old @valves).size and every id, valve in old @valves {
+      @valves[id].kind == valve.kind
+        and @valves[id].finder == valve.finder
+        and (valve.fate is :in_hand or @valves[id] == valve)
+    }
+  }
+
+  // Customers only take good valves, and only bad ones are scrapped.
+  claim every valve in @valves {
+    valve.fate is :in_hand or (valve.fate is :fitted) == (valve.condition is :good)
+  }
+
+  // A valve's travels are unbroken: its finder made its first sale, each buyer made the next, and
+  // the last buyer holds it.
+  claim every i, sale in @sales {
+    sale.seller == holder_after(@sales, i, sale.valve, @valves[sale.valve].finder)
+  }
+  claim every id, valve in @valves {
+    valve.holder == holder_after(@sales, @sales.size, id, valve.finder)
+  }
+
   // A guarantee pays only for a proved fault that it covered, and never above its limit.
   claim every sale in @sales { sale.paid <= sale.claimed <= sale.guarantee.limit }
   claim every sale in @sales { sale.stage is :settled or sale.paid == 0 }
@@ -76,6 +99,14 @@ pub type Market {
     purse == starting_coins + @fees_earned[seat] + @sales.sum(sale => takings(sale, seat))
   }
   claim every purse in @purses { purse >= 0 }
+
+// Who has a valve once the first `count` sales have been made.
+spec fn holder_after(sales: [Sale], count: Int, id: Int, finder: Int) -> Int {
+  decreases count
+
+  sale = sales.get(count - 1) else return finder
+  if sale.valve == id { sale.buyer } else { holder_after(sales, count - 1, id, finder) }
+}
 
 // What a sale has added to a purse.
 spec fn takings(sale: Sale, seat: Int) -> Int {
@@ -124,6 +155,8 @@ pub fn Market.sell(edit self, id: ValveId, buyer: Seat, price: Coins, guarantee:
 // The valves leave with a customer's radio, and the customer pays the fee.
 pub fn Market.deliver(edit self, seat: Seat, ids: [ValveId], fee: Size) {
   require seat < @purses.size, every id in ids { @holds(seat, id) }
+
+  proved require every id in ids { @valves[id].condition is :good }
 
   for id in ids { @valves[id].fate = :fitted }
 
