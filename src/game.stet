@@ -103,6 +103,9 @@ pub type Game {
     }
   }
 
+  // An open offer is one that the valve's holder made, so accepting it can't sell another's valve.
+  claim every offer in @offers { @market.holds(offer.seller, offer.valve) }
+
 // Each repairer starts with one box of valves.
 pub fn Game.new(take luck: Deal) -> Game {
   seats = luck.radios.size
@@ -122,6 +125,23 @@ pub fn Game.work(edit self, seat: Seat, job: Job) -> List<Event> {
   // Nobody can take another's turn.
   claim if seat != old @turn { fails }
 
+  // A job makes no offer and no sale, and only uses up valves of the worker's that it names.
+  claim every offer in @offers { (old @offers).has(offer) }
+  claim @market.sales.size == (old @market.sales).size
+  claim every id, valve in old @market.valves {
+    @market.valves[id] == valve
+      or (valve.holder == seat and uses_up(job, id) and @market.valves[id].holder == seat)
+  }
+
+  // It costs nobody a coin, except what they pay on their guarantees if it ends the round.
+  claim @market.purses.size == (old @market.purses).size
+  claim every owner, purse in old @market.purses {
+    @market.purses[owner] >= purse
+      or (@round > old @round and any i, sale in @market.sales {
+        sale.seller == owner and sale.paid > (old @market.sales)[i].paid
+      })
+  }
+
   if seat != @turn { fail refusal("It isn't your turn.") }
   events: List<Event> = match job {
     :rummage => [@rummage(seat)]
@@ -131,8 +151,15 @@ pub fn Game.work(edit self, seat: Seat, job: Job) -> List<Event> {
     :pass => [:passed(seat)]
   }
 
-  @drop_stale_offers()
   events + @end_turn()
+}
+
+spec fn uses_up(job: Job, id: Int) -> Bool {
+  match job {
+    :switch_on(ids) => any named in ids { named == id }
+    :prove(named) => named == id
+    :rummage | :test(_) | :pass => false
+  }
 }
 
 fn Game.end_turn(edit self) -> List<Event> {
@@ -208,6 +235,7 @@ fn Game.switch_on(edit self, seat: Seat, ids: [ValveId]) -> Event {
   symptom = radio.symptom(ids.map(id => @market.valves[id].condition))
   if symptom is :plays {
     @market.deliver(seat, ids, set.model.fee)
+    drop_stale_offers(edit @offers, @market)
     @repairers[seat].radios_mended += 1
   } else {
     @repairers[seat].trials.push(Trial { valves: ids.sorted(), symptom })
@@ -220,6 +248,7 @@ fn Game.prove(edit self, seat: Seat, id: ValveId) -> Event {
   @check_holds(seat, id)
   if @market.valves[id].condition is not :good {
     @market.condemn(id)
+    drop_stale_offers(edit @offers, @market)
     return :proved_faulty(@travels(id))
   }
 
@@ -236,6 +265,25 @@ fn Game.travels(self, id: ValveId) -> Travels {
 pub fn Game.trade(edit self, seat: Seat, request: Trade) -> Event {
   require not @is_over()
 
+  // Nobody can make or withdraw an offer for another.
+  claim every offer in @offers {
+    (old @offers).has(offer)
+      or (offer.seller == seat and request == :offer(offer.valve, offer.price, offer.guarantee))
+  }
+
+  claim every offer in old @offers {
+    @offers.has(offer) or offer.seller == seat or not @market.holds(offer.seller, offer.valve)
+  }
+
+  // Only a purchase moves a valve or a coin, and it has the terms of the open offer that it names.
+  claim if succeeds and request is :buy(code) {
+    any offer in old @offers {
+      offer.code == code and is_sale(old @market, @market, offer, seat)
+    }
+  } else {
+    @market == old @market
+  }
+
   match request {
     :offer(id, price, guarantee) => @offer(seat, id, price, guarantee)
     :withdraw(id) => {
@@ -245,6 +293,27 @@ pub fn Game.trade(edit self, seat: Seat, request: Trade) -> Event {
     }
     :buy(code) => @buy(seat, code)
   }
+}
+
+// The offer's valve and its price have changed hands, and nothing else has.
+spec fn is_sale(before: Market, after: Market, offer: Offer, buyer: Seat) -> Bool {
+  Offer { seller, valve: sold, price, guarantee, .. } = offer
+  after.sales == before.sales + [Sale { valve: sold, seller, buyer, price, guarantee }]
+    and after.valves.size == before.valves.size
+    and after.purses.size == before.purses.size
+    and every id, valve in before.valves {
+      after.valves[id] == if id == sold { Valve { ..valve, holder: buyer } } else { valve }
+    }
+    and every seat, purse in before.purses {
+      after.purses[seat]
+        == if seat == buyer {
+          purse - price
+        } else if seat == seller {
+          purse + price
+        } else {
+          purse
+        }
+    }
 }
 
 fn Game.offer(edit self, seller: Seat, id: ValveId, price: Coins, guarantee: Guarantee) -> Event {
@@ -285,13 +354,13 @@ fn Game.buy(edit self, buyer: Seat, code: Str) -> Event {
 
   @market.sell(offer.valve, buyer, offer.price, offer.guarantee)
   @repairers[buyer].purchases_this_round += 1
-  @drop_stale_offers()
+  drop_stale_offers(edit @offers, @market)
   :sold(offer, buyer)
 }
 
 // An offer ends when its valve leaves the seller's hands.
-fn Game.drop_stale_offers(edit self) {
-  @offers.retain(offer => @market.holds(offer.seller, offer.valve))
+fn drop_stale_offers(edit offers: List<Offer>, market: Market) {
+  offers.retain(offer => market.holds(offer.seller, offer.valve))
 }
 
 // ## Looking
