@@ -122,12 +122,44 @@ pub fn Game.is_over(self) -> Bool { @round > rounds }
 pub fn Game.work(edit self, seat: Seat, job: Job) -> List<Event> {
   require not @is_over()
 
-  // Nobody can take another's turn.
-  claim if seat != old @turn { fails }
+  // Nobody can take another's turn, or be stuck in their own.
+  claim if seat != old @turn { fails } else if job is :pass { succeeds }
+  claim if fails { identical(self, old self) }
+  claim if succeeds {
+    @turn == (seat + 1) % @repairers.size and @round == old @round + if @turn == 0 { 1 } else { 0 }
+  }
+
+  // I can always prove a fault in a valve of mine, and that claims on each guarantee it reaches.
+  claim if seat == old @turn and job is :prove(id) and (old @market).holds(seat, id) {
+    spec fault = old @market.valves[id].condition
+    if fault is not :good {
+      succeeds and @market.valves[id].fate is :condemned and every i, sale in @market.sales {
+        if sale.valve == id {
+          sale.claimed == market.passed_back(old @market.sales, id, fault, i)
+        }
+      }
+    }
+  }
+
+  // Claims wait for the round's end, and none waits longer.
+  claim @market.sales.size == (old @market.sales).size
+  claim every i, sale in @market.sales {
+    if @round > old @round {
+      sale.stage is not :due
+    } else {
+      (sale.stage is :settled) == ((old @market.sales)[i].stage is :settled)
+    }
+  }
+
+  // Only a radio that plays earns a fee.
+  claim @market.fees_earned.size == (old @market.fees_earned).size
+  claim every owner, fees in old @market.fees_earned {
+    @market.fees_earned[owner]
+      == fees + if succeeds and owner == seat { fee_for(old self, job) } else { 0 }
+  }
 
   // A job makes no offer and no sale, and only uses up valves of the worker's that it names.
   claim every offer in @offers { (old @offers).has(offer) }
-  claim @market.sales.size == (old @market.sales).size
   claim every id, valve in old @market.valves {
     @market.valves[id] == valve
       or (valve.holder == seat and uses_up(job, id) and @market.valves[id].holder == seat)
@@ -152,6 +184,14 @@ pub fn Game.work(edit self, seat: Seat, job: Job) -> List<Event> {
   }
 
   events + @end_turn()
+}
+
+// What a job that's carried out earns for the repairer whose turn it is.
+spec fn fee_for(game: Game, job: Job) -> Int {
+  :switch_on(ids) = job else return 0
+  plays = every id in ids { game.market.valves[id].condition is :good }
+  mended = game.repairers[game.turn].radios_mended
+  if plays { game.luck.radios[game.turn][mended].model.fee } else { 0 }
 }
 
 spec fn uses_up(job: Job, id: Int) -> Bool {
@@ -245,6 +285,10 @@ fn Game.switch_on(edit self, seat: Seat, ids: [ValveId]) -> Event {
 }
 
 fn Game.prove(edit self, seat: Seat, id: ValveId) -> Event {
+  claim if (old @market).holds(seat, id) and old @market.valves[id].condition is not :good {
+    succeeds and @market.valves[id].fate is :condemned
+  }
+
   @check_holds(seat, id)
   if @market.valves[id].condition is not :good {
     @market.condemn(id)
@@ -264,6 +308,9 @@ fn Game.travels(self, id: ValveId) -> Travels {
 
 pub fn Game.trade(edit self, seat: Seat, request: Trade) -> Event {
   require not @is_over()
+
+  claim if fails { identical(self, old self) }
+  claim @turn == old @turn and @round == old @round
 
   // Nobody can make or withdraw an offer for another.
   claim every offer in @offers {

@@ -168,7 +168,7 @@ pub fn Market.deliver(edit self, seat: Seat, ids: [ValveId], fee: Size) {
 
 // What's claimed through a valve's sales from `first` on. Each guarantee cuts the claim down to its
 // limit, or stops it if it didn't cover the fault.
-spec fn passed_back(sales: [Sale], id: Int, fault: Condition, first: Int) -> Int {
+pub spec fn passed_back(sales: [Sale], id: Int, fault: Condition, first: Int) -> Int {
   decreases sales.size - first
 
   sale = sales.get(first) else return max_coins
@@ -180,6 +180,8 @@ spec fn passed_back(sales: [Sale], id: Int, fault: Condition, first: Int) -> Int
 // Takes a faulty valve out of the game, and starts the claims against its sellers.
 pub fn Market.condemn(edit self, id: ValveId) {
   require id < @valves.size, @valves[id].fate is :in_hand, @valves[id].condition is not :good
+
+  claim @valves[id].fate is :condemned
 
   // Every seller that the claim reaches is claimed against, and nobody else is.
   claim @sales.size == (old @sales).size
@@ -226,6 +228,7 @@ pub fn Market.unpaid_by(self, seat: Seat) -> Int {
 
 // Settles every claim that's due, and returns those sales.
 pub fn Market.settle(edit self) -> List<Sale> {
+  claim @valves == old @valves
   claim @sales.size == (old @sales).size
   claim every i, sale in old @sales {
     if sale.stage is :due {
