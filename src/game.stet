@@ -1,9 +1,11 @@
 // One game, from the deal to the last round. Its secrets are private, and only get out as views
 // and as events, each of which says who may see it.
+part secrecy
+
 import ./deal { Deal, box_size, rounds }
 import ./market { Market, Sale, Seat, Valve }
 import ./radio { Model, Radio, Symptom }
-import ./refusal { refusal }
+import ./refusal { Refusal, refusal }
 import ./valve { Coins, Condition, Guarantee, Kind, ValveId, tag }
 
 // This keeps a valve's travels, and the work of settling them, to a bounded size.
@@ -92,6 +94,8 @@ pub type Game {
   pub readonly round: Int = 1,
   pub readonly turn: Seat = 0,
 }
+  claim @repairers.size == @market.purses.size
+
   // No move changes a valve's condition, or touches a guarantee that has been settled.
   claim every method {
     @market.valves.size >= (old @market.valves).size
@@ -108,11 +112,39 @@ pub type Game {
 
 // Each repairer starts with one box of valves.
 pub fn Game.new(take luck: Deal) -> Game {
+  claim is_dealt(result, old luck, (old luck).radios.size)
+
   seats = luck.radios.size
   var game = Game { luck, market: Market.new(seats), repairers: List.filled(seats, Repairer {}) }
-  for seat in 0..seats { _ = game.rummage(seat) }
+  for seat in 0..seats {
+    invariant is_dealt(game, old luck, seat)
+
+    _ = game.rummage(seat)
+  }
 
   game
+}
+
+// Nothing has happened, except that the first repairers have each opened a box.
+spec fn is_dealt(game: Game, luck: Deal, boxes: Int) -> Bool {
+  spec seats = luck.radios.size
+  game.luck == luck
+    and game.round == 1
+    and game.turn == 0
+    and game.offers == []
+    and game.offers_ever == 0
+    and identical(game.proved_good, Set())
+    and game.repairers.size == seats
+    and every repairer in game.repairers { identical(repairer, Repairer {}) }
+    and game.market.sales == []
+    and every purse in game.market.purses { purse == market.starting_coins }
+    and game.market.valves.size == boxes * box_size
+    and every id, valve in game.market.valves {
+      luck.boxes.get(id / box_size) == valve.kind
+        and valve.finder == id / box_size
+        and valve.holder == valve.finder
+        and valve.fate is :in_hand
+    }
 }
 
 pub fn Game.is_over(self) -> Bool { @round > rounds }
@@ -168,10 +200,7 @@ pub fn Game.work(edit self, seat: Seat, job: Job) -> List<Event> {
   // It costs nobody a coin, except what they pay on their guarantees if it ends the round.
   claim @market.purses.size == (old @market.purses).size
   claim every owner, purse in old @market.purses {
-    @market.purses[owner] >= purse
-      or (@round > old @round and any i, sale in @market.sales {
-        sale.seller == owner and sale.paid > (old @market.sales)[i].paid
-      })
+    @market.purses[owner] >= purse - (@market.paid_by(owner) - (old @market).paid_by(owner))
   }
 
   if seat != @turn { fail refusal("It isn't your turn.") }
@@ -236,8 +265,10 @@ fn Game.reckoning(self) -> Event {
 }
 
 fn Game.check_holds(self, seat: Seat, id: ValveId) {
-  if not @market.holds(seat, id) { fail refusal("You don't have {tag(id)}.") }
+  if not @market.holds(seat, id) { fail not_held(id) }
 }
+
+fn not_held(id: ValveId) -> Refusal { refusal("You don't have {tag(id)}.") }
 
 fn Game.rummage(edit self, seat: Seat) -> Event {
   first = @market.valves.size
@@ -264,18 +295,23 @@ fn Game.test(edit self, seat: Seat, id: ValveId) -> List<Event> {
 
 fn Game.radio_of(self, seat: Seat) -> Radio { @luck.radios[seat][@repairers[seat].radios_mended] }
 
-fn Game.switch_on(edit self, seat: Seat, ids: [ValveId]) -> Event {
-  for id in ids { @check_holds(seat, id) }
+// Why these valves can't go in the repairer's radio, if they can't.
+fn Game.misfit(self, seat: Seat, ids: [ValveId]) -> Refusal? {
+  if ids.first_where(id => not @market.holds(seat, id)) is some(id) { return not_held(id) }
 
   set = @radio_of(seat)
-  if not set.fits(ids.map(id => @market.valves[id].kind)) {
-    fail refusal("Your radio needs one of each: {valve.list_kinds(set.sockets)}.")
-  }
+  if set.fits(ids.map(id => @market.valves[id].kind)) { return none }
+  refusal("Your radio needs one of each: {valve.list_kinds(set.sockets)}.")
+}
 
+fn Game.switch_on(edit self, seat: Seat, ids: [ValveId]) -> Event {
+  if @misfit(seat, ids) is some(refused) { fail refused }
+
+  set = @radio_of(seat)
   symptom = radio.symptom(ids.map(id => @market.valves[id].condition))
   if symptom is :plays {
     @market.deliver(seat, ids, set.model.fee)
-    drop_stale_offers(edit @offers, @market)
+    drop_offers(edit @offers, ids)
     @repairers[seat].radios_mended += 1
   } else {
     @repairers[seat].trials.push(Trial { valves: ids.sorted(), symptom })
@@ -292,7 +328,7 @@ fn Game.prove(edit self, seat: Seat, id: ValveId) -> Event {
   @check_holds(seat, id)
   if @market.valves[id].condition is not :good {
     @market.condemn(id)
-    drop_stale_offers(edit @offers, @market)
+    drop_offers(edit @offers, [id])
     return :proved_faulty(@travels(id))
   }
 
@@ -368,7 +404,7 @@ fn Game.offer(edit self, seller: Seat, id: ValveId, price: Coins, guarantee: Gua
   kind = @market.valves[id].kind
   offer = Offer { code: offer_code(@offers_ever), seller, valve: id, kind, price, guarantee }
   @offers_ever += 1
-  @offers.retain(earlier => earlier.valve != id)
+  drop_offers(edit @offers, [id])
   @offers.push(offer)
   :offered(offer)
 }
@@ -401,13 +437,13 @@ fn Game.buy(edit self, buyer: Seat, code: Str) -> Event {
 
   @market.sell(offer.valve, buyer, offer.price, offer.guarantee)
   @repairers[buyer].purchases_this_round += 1
-  drop_stale_offers(edit @offers, @market)
+  drop_offers(edit @offers, [offer.valve])
   :sold(offer, buyer)
 }
 
-// An offer ends when its valve leaves the seller's hands.
-fn drop_stale_offers(edit offers: List<Offer>, market: Market) {
-  offers.retain(offer => market.holds(offer.seller, offer.valve))
+// An offer ends when it's replaced, or its valve leaves the seller's hands.
+fn drop_offers(edit offers: List<Offer>, ids: [ValveId]) {
+  offers.retain(offer => not ids.has(offer.valve))
 }
 
 // ## Looking

@@ -127,6 +127,9 @@ pub fn Market.holds(self, seat: Seat, id: ValveId) -> Bool {
 }
 
 pub fn Market.hand(self, seat: Seat) -> List<ValveId> {
+  claim result == range_list(0, @valves.size)
+    .filter(id => @valves[id].holder == seat and @valves[id].fate is :in_hand)
+
   List.filled_by(@valves.size, id => ValveId(id)).filter(id => @holds(seat, id))
 }
 
@@ -158,6 +161,12 @@ pub fn Market.deliver(edit self, seat: Seat, ids: [ValveId], fee: Size) {
 
   proved require every id in ids { @valves[id].condition is :good }
 
+  claim @valves.size == (old @valves).size
+  claim every id, valve in old @valves {
+    @valves[id]
+      == if any named in ids { named == id } { Valve { ..valve, fate: :fitted } } else { valve }
+  }
+
   for id in ids { @valves[id].fate = :fitted }
 
   @purses[seat] += fee
@@ -188,24 +197,25 @@ pub fn Market.condemn(edit self, id: ValveId) {
   claim every i, sale in @sales {
     if sale.valve == id {
       sale.claimed == passed_back(old @sales, id, @valves[id].condition, i)
-        and (sale.stage is :due) == (sale.claimed > 0)
+        and sale.stage == if sale.claimed > 0 { :due } else { :unclaimed }
     } else {
       sale == (old @sales)[i]
     }
   }
 
-  fault = @valves[id].condition
   @valves[id].fate = :condemned
-  var amount: u8 = max_coins
-  for i in reverse 0..@sales.size {
-    invariant amount == passed_back(old @sales, id, fault, i)
+  start_claims(edit @sales, id, @valves[id].condition)
+}
 
-    if @sales[i].valve != id { continue }
-    guarantee = @sales[i].guarantee
+fn start_claims(edit sales: List<Sale>, id: ValveId, fault: Condition) {
+  var amount: u8 = max_coins
+  for i in reverse 0..sales.size {
+    invariant amount == passed_back(old sales, id, fault, i)
+
+    if sales[i].valve != id { continue }
+    guarantee = sales[i].guarantee
     amount = if covers(guarantee.promise, fault) { min(amount, guarantee.limit) } else { 0 }
-    if amount > 0 {
-      @sales[i] = Sale { ..@sales[i], stage: :due, claimed: amount }
-    }
+    if amount > 0 { sales[i] = Sale { ..sales[i], stage: :due, claimed: amount } }
   }
 }
 
@@ -226,6 +236,11 @@ pub fn Market.unpaid_by(self, seat: Seat) -> Int {
     .sum(sale => Int(sale.claimed) - sale.paid)
 }
 
+// All that a repairer has paid on their guarantees.
+pub spec fn Market.paid_by(self, seat: Int) -> Int {
+  @sales.sum(sale => if sale.seller == seat { Int(sale.paid) } else { 0 })
+}
+
 // Settles every claim that's due, and returns those sales.
 pub fn Market.settle(edit self) -> List<Sale> {
   claim @valves == old @valves
@@ -236,6 +251,12 @@ pub fn Market.settle(edit self) -> List<Sale> {
     } else {
       @sales[i] == sale
     }
+  }
+
+  // Nobody loses more than they pay on their own guarantees.
+  claim @purses.size == (old @purses).size
+  claim every seat, purse in old @purses {
+    @purses[seat] >= purse - (@paid_by(seat) - (old self).paid_by(seat))
   }
 
   // A claim is paid in full, unless its seller is left with nothing.
@@ -252,14 +273,19 @@ pub fn Market.settle(edit self) -> List<Sale> {
     }
   }
 
-  var debts = @sales.map(sale => sale.debt())
-  settlement.settle(edit @purses, edit debts)
+  pay_claims(edit @purses, edit @sales)
+}
+
+// This isn't given the valves, so a settlement can't give a condition away.
+fn pay_claims(edit purses: List<Int>, edit sales: List<Sale>) -> List<Sale> {
+  var debts = sales.map(sale => sale.debt())
+  settlement.settle(edit purses, edit debts)
 
   var settled = List<Sale>()
   for i, debt in debts {
-    if @sales[i].stage is not :due { continue }
-    @sales[i] = Sale { ..@sales[i], stage: :settled, paid: debt.paid }
-    settled.push(@sales[i])
+    if sales[i].stage is not :due { continue }
+    sales[i] = Sale { ..sales[i], stage: :settled, paid: debt.paid }
+    settled.push(sales[i])
   }
 
   settled
