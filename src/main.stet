@@ -5,8 +5,15 @@ import cli
 import net
 import tasks
 import server/listener
+import ./game { Game }
 import ./hall { Shared }
 import ./talk
+import ./wording
+import ./workshop { Workshop }
+
+// A game's views and events each have one way out, whose claims say who gets them.
+claim never uses Game.view except [Workshop.show]
+claim never uses wording.event except [Workshop.report]
 
 data Options is cli.Cli {
   listen: net.Address,  // where players connect

@@ -5,7 +5,7 @@ import random
 import sha256
 import ./command { Name, Request }
 import ./deal
-import ./game { Event, Game }
+import ./game { Event, Game, View }
 import ./market { Seat }
 import ./refusal { Refusal, refusal }
 import ./wording
@@ -89,9 +89,7 @@ pub fn Workshop.rejoin(edit self, edit mail: List<Letter>, client: ClientId, sea
   @members[seat].presence = :here(client)
   @members[seat].missing_since = none
   @announce(edit mail, "{@members[seat].name} is back.")
-  if @game is some(game) {
-    @tell(edit mail, seat, wording.whole_view(@names(), game.view(seat)))
-  }
+  if @game is some(game) { @show(edit mail, game, seat, wording.whole_view) }
 }
 
 fn Workshop.seat_of(self, client: ClientId) -> Seat {
@@ -110,7 +108,7 @@ pub fn Workshop.obey(edit self, edit mail: List<Letter>, client: ClientId, reque
   match request {
     :say(words) => @announce(edit mail, "<{@members[seat].name}> {words}")
     :start => @start(edit mail)
-    :look => @tell(edit mail, seat, wording.whole_view(@names(), @playing().view(seat)))
+    :look => @show(edit mail, @playing(), seat, wording.whole_view)
     :work(job) => {
       @report(edit mail, @playing().work(seat, job))
       @begin_turn(edit mail)
@@ -187,14 +185,39 @@ pub fn Workshop.check_clock(edit self, edit mail: List<Letter>) {
 fn Workshop.prompt(self, edit mail: List<Letter>, game: Game) {
   for seat in 0..@members.size {
     if seat == game.turn {
-      @tell(edit mail, seat, wording.own_turn(@names(), game.view(seat)))
+      @show(edit mail, game, seat, wording.own_turn)
     } else {
       @tell(edit mail, seat, "It's {@members[game.turn].name}'s turn.")
     }
   }
 }
 
+fn Workshop.show(
+  self,
+  edit mail: List<Letter>,
+  game: Game,
+  seat: Seat,
+  layout: fn([Name], View) -> Text,
+) {
+  // A view is only sent to the seat that it was made for.
+  claim before Game.view(_, viewer) { viewer == seat }
+  claim mail.size >= (old mail).size and every i, letter in mail {
+    (old mail).get(i) == letter or @members[seat].presence == :here(letter.to)
+  }
+
+  @tell(edit mail, seat, layout(@names(), game.view(seat)))
+}
+
 fn Workshop.report(self, edit mail: List<Letter>, events: [Event]) {
+  // An event is only sent to the seats that may see it.
+  claim before Workshop.tell(_, _, seat, text) {
+    any event in events {
+      event.is_seen_by(seat) and text == wording.event(@names(), event)
+    }
+  }
+
+  claim never uses Workshop.announce
+
   for event in events {
     text = wording.event(@names(), event)
     for seat in 0..@members.size {
@@ -208,5 +231,11 @@ fn Workshop.announce(self, edit mail: List<Letter>, text: Str) {
 }
 
 fn Workshop.tell(self, edit mail: List<Letter>, seat: Seat, text: Str) {
+  claim if @members[seat].presence is :here(client) {
+    mail == old mail + [Letter { to: client, text }]
+  } else {
+    mail == old mail
+  }
+
   if @client_in(seat) is some(client) { mail.push(Letter { to: client, text }) }
 }
