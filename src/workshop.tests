@@ -1,0 +1,136 @@
+import arrays
+import ./deal { Deal, rounds }
+import ./valve { Condition, ValveId }
+
+type Players = Int where 2 <= it <= 6
+
+// The player in each seat is the client of the same number.
+fn workshop_playing(luck: Deal) -> Workshop {
+  var shop = Workshop("attic"), mail = List<Letter>()
+  for seat in 0..luck.radios.size { shop.join(edit mail, ClientId(seat), Name("p{seat}")) }
+
+  shop.game = Game(luck)
+  shop
+}
+
+// ## Secrets
+
+type Act = send(Text) | drop_and_rejoin | keep_quiet
+
+// Returns what each client is sent. As in the hall, a refused command changes nothing.
+fn Workshop.act(edit self, seat: Seat, act: Act) -> List<Letter> {
+  client = ClientId(seat)
+  var draft = copy self, mail = List<Letter>()
+  match act {
+    :send(line) => {
+      :seated(request) = command.parse(line) else panic("{line} isn't for a workshop")
+      draft.obey(edit mail, client, request) catch refused {
+        return [Letter { to: client, text: "! {refused.reason}" }]
+      }
+    }
+    :drop_and_rejoin => {
+      draft.lose_connection(edit mail, client)
+      draft.rejoin(edit mail, client, seat)
+    }
+    :keep_quiet => {
+      draft.turn_began -= turn_time
+      draft.check_clock(edit mail)
+    }
+  }
+
+  self = draft
+  mail
+}
+
+// What a player does in each of two games, and the valves that it names in each.
+data Twin { acts: [Act; 2], valves: [List<ValveId>; 2] }
+
+fn in_both(act: Act) -> Twin { Twin { acts: [act, act], valves: [[], []] } }
+
+fn naming(verb: Str, valves: [List<ValveId>; 2], rest: Str = "") -> Twin {
+  acts = arrays.map(valves, ids => Act.send("{verb} {ids.map(id => "{id + 1}").join(" ")} {rest}"))
+  Twin { acts, valves }
+}
+
+// It's usually one of the viewer's own, and otherwise anybody's, or one that hasn't been found.
+fn random_valve(edit rng: random.Rng, view: View) -> ValveId {
+  own = rng.choice(view.benches[view.viewer].valves.map(label => label.id))
+  if own is some(id) and rng.chance(0.7) { id } else { ValveId(rng.below(40)) }
+}
+
+fn random_set(edit rng: random.Rng, view: View) -> List<ValveId> {
+  bench = view.benches[view.viewer]
+  bench.radio.sockets.map(kind => {
+    fitting = bench.valves.filter(label => label.kind == kind).map(label => label.id)
+    rng.choice(fitting) else random_valve(edit rng, view)
+  })
+}
+
+// If `may_differ` is set, a test or a radio may have different valves in the two games.
+fn random_twin(edit rng: random.Rng, view: View, may_differ: Bool) -> Twin {
+  id = random_valve(edit rng, view)
+  match rng.below(20) {
+    0..=2 => naming("test", [[id], [if may_differ { random_valve(edit rng, view) } else { id }]])
+    3..=6 => {
+      set = random_set(edit rng, view)
+      naming("switch", [set, if may_differ { random_set(edit rng, view) } else { set }])
+    }
+    7..=8 => naming("prove", [[id], [id]])
+    9..=11 => naming("sell", [[id], [id]], "for {rng.below(9)} {rng.choice(terms) else ""}")
+    12 => naming("withdraw", [[id], [id]])
+    13..=15 => in_both(:send("buy {rng.choice(view.offers)?.code else "A"}"))
+    16 => in_both(:send("rummage"))
+    17 => in_both(:send("look"))
+    18 => in_both(:drop_and_rejoin)
+    else => in_both(if rng.chance(0.5) { :send("pass") } else { :keep_quiet })
+  }
+}
+
+const terms: List<Text> = ["", "alive 9", "good 9", "good 60"]
+
+// Whether the rules let the viewer tell the two apart, if both are carried out.
+fn may_tell_apart(twin: Twin, lucks: [Deal; 2], is_viewers_own: Bool) -> Bool {
+  :send(line) = twin.acts[0] else return false
+  worst =
+    [0, 1].map(world => twin.valves[world].map(id => Int(lucks[world].conditions[id])).max() else 0)
+  match line.cut(' ').0 {
+    "test" => is_viewers_own and worst[0] != worst[1]
+    "prove" => worst[0] != worst[1]
+    "switch" =>
+      worst[0] != worst[1] or (worst[0] == Int(Condition.good) and twin.valves[0] != twin.valves[1])
+    else => false
+  }
+}
+
+test "all that a player is sent is the same, whatever is being kept from them" (
+  seed: Int,
+  players: Players,
+) {
+  var rng = random.new(seed)
+  luck = deal.draw(edit rng, players)
+  var other_luck = copy luck
+  for edit condition in other_luck.conditions {
+    if rng.chance(0.4) { condition = Condition.all[rng.below(3)] }
+  }
+
+  lucks = [luck, other_luck]
+  viewer = Seat(rng.below(players))
+  var shops = [workshop_playing(luck), workshop_playing(other_luck)]
+
+  // The last round is left out, because its end reveals every bad valve.
+  while shops[0].game is some(game) and game.round < rounds {
+    seat = if rng.chance(0.5) { game.turn } else { Seat(rng.below(players)) }
+    twin = random_twin(edit rng, game.view(seat), seat != viewer and rng.chance(0.5))
+    var next = copy shops
+    mails = [next[0].act(seat, twin.acts[0]), next[1].act(seat, twin.acts[1])]
+    refusals = mails.count(mail => mail.any(letter => letter.text.starts_with("! ")))
+
+    // These moves are taken back, so that the two games can go on being compared.
+    if refusals == 1 and seat != viewer { continue }
+    if refusals == 0 and may_tell_apart(twin, lucks, seat == viewer) { continue }
+
+    seen = mails.map(mail => mail.filter(letter => letter.to == ClientId(viewer)))
+    expect seen[0] == seen[1]
+    shops = next
+  }
+}
