@@ -95,6 +95,7 @@ pub type Game {
   pub readonly turn: Seat = 0,
 }
   claim @repairers.size == @market.purses.size
+  claim @turn == 0 or @turn < @repairers.size
 
   // No move changes a valve's condition, or touches a guarantee that has been settled.
   claim every method {

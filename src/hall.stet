@@ -105,6 +105,10 @@ fn Hall.check_clock(edit self, edit tx: Tx, name: Name) {
 // ## Commands
 
 pub fn Hall.obey(edit self, edit tx: Tx, client: ClientId, order: Command) {
+  claim before Workshop.obey(_, _, sender, request) {
+    sender == client and order == :seated(request)
+  }
+
   match order {
     :join(name, player) => @join(edit tx, client, name, player)
     :rejoin(name, key) => @rejoin(edit tx, client, name, key)
@@ -153,6 +157,11 @@ fn Hall.open_workshop(edit self, name: Name) {
 }
 
 fn Hall.rejoin(edit self, edit tx: Tx, client: ClientId, name: Name, key: Str) {
+  // Only a seat's own key opens it.
+  claim before Workshop.rejoin(shop, _, returning, seat) {
+    returning == client and shop.opens(key, seat)
+  }
+
   @check_has_no_seat(client)
   seat = @workshops.get(name)?.seat_with_key(key)
     else return @hang_up(edit tx, client, "! No seat there has that key. Its game may be over.")

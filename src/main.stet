@@ -6,7 +6,7 @@ import net
 import tasks
 import server/listener
 import ./game { Game }
-import ./hall { Shared }
+import ./hall { Hall, Shared }
 import ./talk
 import ./wording
 import ./workshop { Workshop }
@@ -14,6 +14,12 @@ import ./workshop { Workshop }
 // A game's views and events each have one way out, whose claims say who gets them.
 claim never uses Game.view except [Workshop.show]
 claim never uses wording.event except [Workshop.report]
+
+// And these are the only ways to make a move, or to take over a seat.
+claim never uses Game.trade except [Workshop.obey]
+claim never uses Game.work except [Workshop.obey, Workshop.pass_for_player]
+claim never uses Workshop.obey except [Hall.obey]
+claim never uses Workshop.rejoin except [Hall.rejoin]
 
 data Options is cli.Cli {
   listen: net.Address,  // where players connect

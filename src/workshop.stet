@@ -32,6 +32,16 @@ pub type Workshop {
   game: Game? = none,
   turn_began: MonotonicTime,
 }
+  // Nothing that anyone does restarts the clock of a turn that's under way.
+  claim every pub method {
+    if old @game is some(before) and @game is some(after) {
+      @turn_began == old @turn_began or is_later(after, before)
+    }
+  }
+
+spec fn is_later(a: Game, b: Game) -> Bool {
+  a.round > b.round or (a.round == b.round and a.turn > b.turn)
+}
 
 pub fn Workshop.new(name: Name) -> Workshop { Workshop { name, turn_began: Clock.monotonic() } }
 
@@ -75,7 +85,18 @@ pub fn Workshop.lose_connection(edit self, edit mail: List<Letter>, client: Clie
   @announce(edit mail, "{name} has been cut off.")
 }
 
+// A key opens the seat that it was made for, unless that has been given up.
+pub spec fn Workshop.opens(self, key: Str, seat: Int) -> Bool {
+  @members.get(seat) is some(member) and member.key == key and member.presence is not :gone
+}
+
 pub fn Workshop.seat_with_key(self, key: Str) -> Seat? {
+  claim if result is some(seat) {
+    @opens(key, seat)
+  } else {
+    every seat in 0..@members.size { not @opens(key, seat) }
+  }
+
   @members.find_where(
     member => member.presence is not :gone and sha256.constant_time_eq(member.key, key)
   )
@@ -86,6 +107,10 @@ pub fn Workshop.client_in(self, seat: Seat) -> ClientId? {
 }
 
 pub fn Workshop.rejoin(edit self, edit mail: List<Letter>, client: ClientId, seat: Seat) {
+  // The client gets that seat, and nobody else's changes.
+  claim @members.size == (old @members).size and @members[seat].presence == :here(client)
+  claim every other, member in old @members { other == seat or @members[other] == member }
+
   @members[seat].presence = :here(client)
   @members[seat].missing_since = none
   @announce(edit mail, "{@members[seat].name} is back.")
@@ -103,6 +128,15 @@ fn Workshop.names(self) -> List<Name> { @members.map(member => member.name) }
 
 // The seat comes from the connection, and never from the request, so nobody can act for another.
 pub fn Workshop.obey(edit self, edit mail: List<Letter>, client: ClientId, request: Request) {
+  claim before Game.trade(_, seat, trade) {
+    request == :trade(trade) and (old @members).get(seat)?.presence == :here(client)
+  }
+
+  claim before Game.work(_, seat, job) {
+    spec presence = (old @members).get(seat)?.presence
+    (request == :work(job) and presence == :here(client)) or (job is :pass and presence == :gone)
+  }
+
   seat = @seat_of(client)
   @members[seat].missing_since = none
   match request {
@@ -139,7 +173,19 @@ fn Workshop.start(edit self, edit mail: List<Letter>) {
 
 // Passes for those who have gone, and then either prompts the next player or clears up the game.
 fn Workshop.begin_turn(edit self, edit mail: List<Letter>) {
+  // No turn waits for someone who has gone.
+  claim if @game is some(after) {
+    not after.is_over()
+      and @members.get(after.turn)?.presence != :gone
+      and old @game is some(before)
+      and not is_later(before, after)
+      and (is_later(after, before) or (old @members).get(before.turn)?.presence != :gone)
+  }
+
   while @game is some(game) and not game.is_over() {
+    invariant @members == old @members
+    invariant if @game is some(after) { old @game is some(before) and not is_later(before, after) }
+
     turn = game.turn
     @turn_began = Clock.monotonic()
     if @members[turn].presence is not :gone { return @prompt(edit mail, game) }
@@ -152,6 +198,8 @@ fn Workshop.begin_turn(edit self, edit mail: List<Letter>) {
 }
 
 fn Workshop.pass_for_player(edit self, edit mail: List<Letter>) {
+  claim before Game.work(_, _, job) { job is :pass }
+
   events = @playing().work(@playing().turn, :pass) catch _ {
     panic("a game is under way, and the player whose turn it is can always pass")
   }
@@ -162,6 +210,9 @@ fn Workshop.pass_for_player(edit self, edit mail: List<Letter>) {
 // ## The clock
 
 pub fn Workshop.is_overdue(self, now: MonotonicTime) -> Bool {
+  claim if @game is not none and now - @turn_began >= 3m { result }
+  claim if now - @turn_began < 30s { not result }
+
   game = @game else return false
   if now - @turn_began >= turn_time { return true }
   @members[game.turn].missing_since is some(since)
