@@ -1,3 +1,6 @@
+import random
+import ./refusal { Refusal }
+
 fn Hall.sit_down(edit self, edit tx: Tx, name: Str, player: Name) -> ClientId {
   client = @connect()
   @obey(edit tx, client, :join(Name(name), player))
@@ -25,4 +28,84 @@ test "a client that doesn't read is let go, and its outbox stops growing" {
   outbox = hall.take_output(client)
   expect outbox.is_last and outbox.text.ends_with("x\nYou fell too far behind.\n")
   expect outbox.text.size < max_outbox_size + 100
+}
+
+// ## Seats
+
+fn obey(client: ClientId, line: Str) {
+  order = command.parse(line)
+  shared_state.change(Shared, (hall, tx) => hall.obey(edit tx, client, order))
+}
+
+fn connect() -> ClientId { shared_state.change(Shared, (hall, _) => hall.connect()) }
+
+fn receive(client: ClientId) -> Text {
+  shared_state.change(Shared, (hall, _) => hall.take_output(client)).text
+}
+
+// A seat that hasn't been given up. It gets its key when its game starts.
+data ModelSeat { workshop: Text, player: Text, client: ClientId?, key: Text? = none }
+
+// Nobody takes a turn here, so a game lasts until all of its players have left. A connection stays
+// open after the hall hangs up on it, since its next line may already have been read.
+test "a connection speaks for the seat that it took or has the key of, and for no other" (seed: Int)
+    with Shared = new() {
+  var rng = random.new(seed), seats = List<ModelSeat>(), keys_ever = List<Text>()
+  var clients = List.filled_by(5, _ => connect())
+  for step in 0..80 {
+    slot = rng.below(clients.size)
+    client = clients[slot]
+    own = seats.find_where(seat => seat.client == client)
+    shop = if rng.chance(0.7) { "attic" } else { "cellar" }
+    match (rng.below(8), own) {
+      (0..=3, none) => {
+        if seats.any(seat => seat.workshop == shop and seat.key is not none) {
+          expect obey(client, "join {shop} p{step}") fails Refusal { .. }
+        } else {
+          obey(client, "join {shop} p{step}")
+          seats.push(ModelSeat { workshop: shop, player: "p{step}", client })
+        }
+      }
+      (_, none) => if rng.choice(keys_ever) is some(key) {
+        obey(client, "rejoin {shop} {key}")
+        if seats.find_where(seat => seat.workshop == shop and seat.key == key) is some(at) {
+          seats[at].client = client
+        }
+      }
+      (0, some(at)) => {
+        obey(client, "leave")
+        _ = seats.remove(at)
+      }
+      (1..=2, some(at)) => {
+        shared_state.change(Shared, (hall, tx) => hall.disconnect(edit tx, client))
+        clients[slot] = connect()
+        if seats[at].key is none { _ = seats.remove(at) } else { seats[at].client = none }
+      }
+      (_, some(_)) => obey(client, "start") catch _ {}
+    }
+
+    for listener in clients {
+      if receive(listener).cut_text("come back with: ").1 is some(rest) {
+        key = rest.words().get(2) else panic("a key follows the workshop's name")
+        at = seats.find_where(seat => seat.client == listener) else panic("only players get keys")
+        seats[at].key = Text(key)
+        keys_ever.push(key)
+      }
+    }
+
+    for speaker in clients { expect_to_be_heard(speaker, clients, seats) }
+  }
+}
+
+fn expect_to_be_heard(speaker: ClientId, clients: [ClientId], seats: [ModelSeat]) {
+  own = seats.first_where(seat => seat.client == speaker) else {
+    expect obey(speaker, "say hi") fails Refusal { .. }
+    return
+  }
+
+  obey(speaker, "say hi")
+  for listener in clients {
+    is_there = seats.any(seat => seat.client == listener and seat.workshop == own.workshop)
+    expect receive(listener) == if is_there { "<{own.player}> hi\n" } else { "" }
+  }
 }

@@ -198,13 +198,59 @@ test "someone who ran out of time gets 30 seconds a turn, until they're heard fr
 
 // ## Being cut off
 
+// Starts a game, and returns the line that would bring each player back. Nobody is sent another's.
+fn begin_game_with_keys(players: [Str]) -> List<Text> {
+  seat("attic", players)
+  openings = [send(players[0], "start")] + players[1..].map(player => receive(player))
+  lines = openings.map(
+    opening => Text(opening.lines().filter_map(each => each.cut_text("come back with: ").1)[0])
+  )
+  for line in lines {
+    key = line.trim_prefix("rejoin attic ")
+    expect key.size == 32 and openings.count(opening => opening.contains(key)) == 1
+  }
+
+  lines
+}
+
 // Starts a game between ann and bob, and returns the line that would bring ann back.
-fn begin_game_with_key() -> Text {
-  seat("attic", ["ann", "bob"])
-  opening = send("ann", "start")
-  line = opening.lines().filter_map(each => each.cut_text("come back with: ").1)[0]
-  expect not receive("bob").contains(line)
-  line
+fn begin_game_with_key() -> Text { begin_game_with_keys(["ann", "bob"])[0] }
+
+test "each key leads to its own seat and its own secrets, whoever's turn it is" with scenarios {
+  with_server(() => {
+    players = ["ann", "bob", "cy"]
+    rejoins = begin_game_with_keys(players)
+    for at, player in players { _ = send(player, "test {3 * at + 1}") }
+
+    (returning, turn) = (each(0..3), each(0..3))
+    for player in players[..turn] { _ = send(player, "pass") }
+
+    name = players[returning]
+    _ = receive(name)
+    view = send(name, "look")
+    expect view.lines().filter(line => line.contains("tested")) is [line]
+      and line.starts_with("  #{3 * returning + 1} ")
+
+    if each(false, true) { close(name) }
+    _ = receive("new")
+    expect send("new", rejoins[returning]) == "{name} is back.\n{view}"
+    expect send("new", "pass")
+      .starts_with(if returning == turn { "{name} passes.\n" } else { "! It isn't your turn.\n" })
+
+    for player in players {
+      if player != name { expect send(player, "say hi").ends_with("<{player}> hi\n") }
+    }
+  })
+}
+
+test "the same name at the same table gets a new key" with scenarios {
+  with_server(() => {
+    earlier = begin_game_with_key()
+    for player in ["ann", "bob"] { _ = send(player, "leave") }
+
+    expect begin_game_with_key() != earlier
+    expect send("thief", earlier).ends_with("! No seat there has that key. Its game may be over.\n")
+  })
 }
 
 test "a player who's cut off comes back to their turn and their secrets" with scenarios {
@@ -234,7 +280,15 @@ test "a game waits only 30 seconds for a player who's cut off" with scenarios {
 test "a wrong key, or the key of a seat that was given up, ends the connection" with scenarios {
   with_server(() => {
     rejoin = begin_game_with_key()
-    line = each(rejoin, "rejoin attic {"0".repeat(32)}", rejoin.replace("attic", "cellar"))
+    seat("cellar", ["cy"])
+    line = each(
+      rejoin,
+      "rejoin attic {"0".repeat(32)}",
+      rejoin.replace("attic", "cellar"),
+      rejoin.replace("attic", "shed"),
+      Text(rejoin[..rejoin.size - 1]),
+      "{rejoin}0",
+    )
     if line == rejoin { _ = send("ann", "quit") }
 
     reply = write_bytes("thief", "{line}\nlook\n", 1s)
