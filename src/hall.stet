@@ -121,13 +121,19 @@ pub fn Hall.obey(edit self, edit tx: Tx, client: ClientId, order: Command) {
       @leave(edit tx, client, @workshop_of(client))
       @tell(edit tx, client, "You have left the workshop.")
     }
-    :rules => @tell(edit tx, client, wording.rules())
-    :help => @tell(edit tx, client, command.help())
+    :rules => @explain(edit tx, client, wording.rules())
+    :help => @explain(edit tx, client, command.help())
     :quit => {
       if @clients.at(client).workshop is some(name) { @leave(edit tx, client, name) }
       @hang_up(edit tx, client, "Goodbye.")
     }
   }
+}
+
+// A player who asks for the rules or for help is no longer missing.
+fn Hall.explain(edit self, edit tx: Tx, client: ClientId, text: Str) {
+  if @clients.at(client).workshop is some(name) { @workshops.at_to_edit(name).hear_from(client) }
+  @tell(edit tx, client, text)
 }
 
 fn Hall.workshop_of(self, client: ClientId) -> Name {

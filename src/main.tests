@@ -186,8 +186,9 @@ test "someone who ran out of time gets 30 seconds a turn, until they're heard fr
     begin_game(["ann", "bob"])
     wait(181s)
     _ = send("bob", "pass")
-    is_back = each(false, true)
-    if is_back { _ = send("ann", "look") }
+    line = each("", "buy Z", "look", "rules", "help")
+    is_back = line is "look" | "rules" | "help"
+    _ = send("ann", line)
 
     wait(28s)
     expect receive("bob") == ""

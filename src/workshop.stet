@@ -138,7 +138,7 @@ pub fn Workshop.obey(edit self, edit mail: List<Letter>, client: ClientId, reque
   }
 
   seat = @seat_of(client)
-  @members[seat].missing_since = none
+  @hear_from(client)
   match request {
     :say(words) => @announce(edit mail, "<{@members[seat].name}> {words}")
     :start => @start(edit mail)
@@ -208,6 +208,11 @@ fn Workshop.pass_for_player(edit self, edit mail: List<Letter>) {
 }
 
 // ## The clock
+
+pub fn Workshop.hear_from(edit self, client: ClientId) {
+  seat = @seat_of(client)
+  @members[seat].missing_since = none
+}
 
 pub fn Workshop.is_overdue(self, now: MonotonicTime) -> Bool {
   claim if @game is not none and now - @turn_began >= 3m { result }
