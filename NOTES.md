@@ -47,5 +47,6 @@ The `rules` command (src/wording.stet) gives the rules of play. These are the re
 - Radios have 2 valves, then 3, 3, and 4 from then on. Equal scores share the win.
 - A name is 1 to 16 letters or digits, in lower case. A line is at most 400 bytes, with no control
   characters. After a burst of 100 lines, a client is slowed to 20 a second.
-- A client is disconnected after an hour's silence, or if it falls 512 KB behind in reading.
+- A client is disconnected after an hour's silence, if it falls 512 KB behind in reading, or if it
+  keeps the server waiting to send for a minute.
 - Once there are 1,000 workshops, each new one ends a game that nobody is connected to, if any.

@@ -197,6 +197,65 @@ test "someone who ran out of time gets 30 seconds a turn, until they're heard fr
   })
 }
 
+test "a turn ends after three minutes, whoever comes and goes during it" with scenarios {
+  with_server(() => {
+    rejoins = begin_game_with_keys(["ann", "bob", "cy"])
+    wait(160s)
+    match each(0..3) {
+      0 => {
+        close("ann")
+        _ = send("new", rejoins[0])
+      }
+      1 => close("cy")
+      else => _ = send("cy", "leave")
+    }
+
+    wait(15s)
+    expect not receive("bob").contains("out of time")
+    wait(6s)
+    expect receive("bob").starts_with("ann is out of time.\n")
+  })
+}
+
+test "hanging up doesn't give a missing player more time" with scenarios {
+  with_server(() => {
+    begin_game(["ann", "bob"])
+    wait(181s)
+    _ = send("bob", "pass")
+    wait(20s)
+    close("ann")
+    wait(11s)
+    expect receive("bob").starts_with("ann has been cut off.\nann is out of time.\n")
+  })
+}
+
+test "a player who stops reading is cut off, and holds nobody up" with scenarios {
+  with_server(() => {
+    begin_game(["ann", "bob"])
+    words = "x".repeat(390)
+    var heard = ""
+    for _ in 0..20 {
+      heard += send("bob", "say {words}\n".repeat(90))
+      wait(5s)
+    }
+
+    heard += receive("bob")
+    expect heard.count("<bob> {words}\n") == 20 * 90
+    expect heard.replace("<bob> {words}\n", "")
+      .starts_with("ann has been cut off.\nann is out of time.\nann passes.\n\nYOUR TURN")
+  })
+}
+
+test "a client is disconnected after an hour's silence, and no sooner" with scenarios {
+  with_server(() => {
+    seat("attic", ["ann"])
+    wait(59m)
+    expect receive("ann") == ""
+    wait(2m)
+    expect receive("ann") == "You have been quiet for an hour. Goodbye.\n"
+  })
+}
+
 // ## Being cut off
 
 // Starts a game, and returns the line that would bring each player back. Nobody is sent another's.
