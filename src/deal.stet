@@ -9,6 +9,10 @@ pub const box_size = 3
 // A valve's condition is a throw of this die.
 const die: [Condition; 8] = [:good, :good, :good, :good, :good, :good, :weak, :dead]
 
+// Players are told that three in four are good, one in eight is weak and one in eight is dead.
+claim die.count_of(:good) * 4 == die.size * 3
+claim die.count_of(:weak) * 8 == die.size and die.count_of(:dead) * 8 == die.size
+
 pub data Deal {
   boxes: List<Kind>,            // in the order that they're found
   conditions: List<Condition>,  // of the valves, in the order that they're found
@@ -17,6 +21,15 @@ pub data Deal {
 
 // Draws enough for every repairer to open a box, or to mend a radio, in every round.
 pub fn draw(edit rng: random.Rng, repairers: Size) -> Deal {
+  // Everyone's radios need 2 valves, then 3, 3, and 4 from then on.
+  claim result.radios.size == repairers
+  claim every radios in result.radios {
+    radios.size > rounds and every n, set in radios {
+      set.sockets.size == set.model.valves
+        and set.model.valves == if n == 0 { 2 } else if n < 3 { 3 } else { 4 }
+    }
+  }
+
   boxes = List.filled_by(repairers * (rounds + 1), n => draw_box(edit rng, n, repairers))
   Deal {
     boxes,

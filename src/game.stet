@@ -97,6 +97,9 @@ pub type Game {
   claim @repairers.size == @market.purses.size
   claim @turn == 0 or @turn < @repairers.size
 
+  // Each valve is in the condition that was drawn for it.
+  claim every id, valve in @market.valves { @luck.conditions.get(id) == valve.condition }
+
   // No move changes a valve's condition, or touches a guarantee that has been settled.
   claim every method {
     @market.valves.size >= (old @market.valves).size

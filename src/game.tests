@@ -72,6 +72,42 @@ test "a deal has enough valves for everyone to rummage in every round" (seed: In
   expect game.luck.radios.all(sets => sets.all(set => Set.of(set.sockets).size == set.model.valves))
 }
 
+test "a repairer's radios need 2, 3, 3 and then 4 valves, and pay more for more" {
+  var rng = random.new(1)
+  var luck = deal.draw(edit rng, 2)
+  for edit condition in luck.conditions { condition = :good }
+  for n, edit kind in luck.boxes { kind = Kind.all[n % 4] }
+
+  // Seat 1 finds valves of every kind, and gives them to seat 0 as they're needed.
+  var game = Game(luck), mended = List<(Int, Int)>()
+  while not game.is_over() {
+    before = game.market.purses[0]
+    sockets = game.view(0).benches[0].radio.sockets
+    ids = sockets
+      .filter_map(
+        kind => game.market.valves.find_where(
+          valve => valve.kind == kind and valve.fate is :in_hand
+        )
+      )
+      .map(id => ValveId(id))
+    if ids.size == sockets.size {
+      for id in ids {
+        if game.market.holds(1, id) { game.pass_on(id, 0, 0, no_guarantee) }
+      }
+
+      _ = game.work(0, :switch_on(ids))
+      mended.push((ids.size, game.market.purses[0] - before))
+    } else {
+      _ = game.work(0, :rummage)
+    }
+
+    _ = game.work(1, :rummage)
+  }
+
+  expect mended[..6] == [(2, 12), (3, 22), (3, 22), (4, 34), (4, 34), (4, 34)]
+  expect game.view(1).benches[1].radio.sockets.size == 2
+}
+
 // ## Trading
 
 expect [0, 25, 26, 27, 701, 702].map(n => offer_code(Size(n)))

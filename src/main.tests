@@ -44,6 +44,8 @@ test "a mistake is explained, and the connection stays open" with scenarios {
 test "the rules and the commands can be read without a seat" with scenarios {
   with_server(() => {
     expect send("a", "rules").contains("12 for 2 valves, 22 for 3 valves, 34 for 4 valves.")
+    expect send("a", "rules")
+      .contains("Three in four are good, one in eight is weak and one in eight is dead.")
     expect send("a", "help").contains("\n  buy OFFER ")
   })
 }
@@ -140,6 +142,21 @@ test "a game goes on without someone who leaves, and can be played again" with s
     expect send("bob", "pass").ends_with("Type `start` to play again.\n")
     expect send("ann", "join attic ann") == "ann sits down. Here now: bob, ann.\n"
     expect send("ann", "start").ends_with("It's bob's turn.\n")
+  })
+}
+
+test "every game has its own luck, so the last one's end gives nothing away" with scenarios {
+  with_server(() => {
+    var endings = Set<Text>()
+    for _ in 0..3 {
+      begin_game(["ann", "bob"])
+      _ = send("bob", "leave")
+      ending = send("ann", "rummage\n".repeat(15)).cut_text("The bad valves").1
+      endings.add(ending else "")
+      _ = send("ann", "leave")
+    }
+
+    expect endings.size == 3
   })
 }
 
