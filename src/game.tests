@@ -154,6 +154,14 @@ test "only a valve's holder can offer or withdraw it, and only another can buy i
   expect game.trade(0, :buy("A")) fails Refusal { reason: "That's your own offer." }
 }
 
+test "withdrawing one offer leaves the seller's others open" {
+  var game = Game(rigged_deal(2, []))
+  for id in 0..3 { _ = game.trade(0, :offer(id, 1, no_guarantee)) }
+
+  _ = game.trade(0, :withdraw(1))
+  expect game.offers.map(offer => offer.code) == ["A", "C"]
+}
+
 test "a repairer can buy ten valves in each round" {
   var game = Game(rigged_deal(2, []))
   for sale in 1..=20 { game.pass_on(0, sale % 2, 0, no_guarantee) }
@@ -213,6 +221,14 @@ test "a debtor can't spend what's claimed from them" {
   }
 
   game.pass_on(0, 1, 3, no_guarantee)
+}
+
+test "a debtor who owes more than they have can still take a gift" {
+  var game = Game(rigged_deal(2, [:good, :good, :good, :dead]))
+  game.pass_on(3, 0, 0, good(99))
+  _ = game.work(0, :prove(3))
+  game.pass_on(0, 1, 0, no_guarantee)
+  expect game.market.holds(1, 0)
 }
 
 // ## Whole games
@@ -278,6 +294,7 @@ test "an onlooker's own books agree with the game's" (seed: Int, players: Player
         }
         :switched_on(seat, model, :plays) => purses[seat] += model.fee
         :proved_faulty(travels) => {
+          expect_whole_story(travels, sales)
           fault = luck.conditions[travels.id]
           var amount = 99, claimant = travels.valve.holder
           for (offer, buyer) in reverse sales.filter(sale => sale.0.valve == travels.id) {
@@ -305,6 +322,9 @@ test "an onlooker's own books agree with the game's" (seed: Int, players: Player
         :ended(bad_valves, standings) => {
           expect due.is_empty()
           expect standings.all(each => each.score() == purses[each.seat] - bad_debts[each.seat])
+          expect standings.map(each => -each.score()).is_sorted()
+          for travels in bad_valves { expect_whole_story(travels, sales) }
+
           found = luck.conditions[..game.market.valves.size]
           expect bad_valves.map(travels => travels.valve.condition)
             == found.filter(condition => condition is not :good)
@@ -312,7 +332,25 @@ test "an onlooker's own books agree with the game's" (seed: Int, players: Player
         else => {}
       }
     }
+
+    for seat, bench in game.view(0).benches {
+      expect bench.coins == purses[seat] and bench.unpaid == bad_debts[seat]
+      expect bench.owed == due.filter(debt => debt.0 == seat).sum(debt => debt.2)
+      for label in bench.valves {
+        latest = sales.last_where(sale => sale.0.valve == label.id)
+        expect label.last_sale.map(sale => (sale.seller, sale.guarantee))
+          == latest.map(((offer, _)) => (offer.seller, offer.guarantee))
+      }
+    }
   }
+}
+
+// Its travels list every sale of the valve that was announced, in order.
+fn expect_whole_story(travels: Travels, announced: [(Offer, Seat)]) {
+  expect travels.sales.map(sale => (sale.seller, sale.buyer, sale.price, sale.guarantee))
+    == announced
+      .filter(sale => sale.0.valve == travels.id)
+      .map(((offer, buyer)) => (offer.seller, buyer, offer.price, offer.guarantee))
 }
 
 // What an event is meant to give away about a condition.
