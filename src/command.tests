@@ -5,6 +5,10 @@ expect parse("say  Mind the GAP, señor") == :seated(:say("Mind the GAP, señor"
 expect parse("join attic") fails Refusal { reason: "Write it as: join WORKSHOP NAME" }
 expect parse("say") fails Refusal { reason: "Write it as: say WORDS" }
 
+expect parse("test 7") == :seated(:work(:test(6)))
+expect parse("prove 7") == :seated(:work(:prove(6)))
+expect parse("withdraw 7") == :seated(:trade(:withdraw(6)))
+
 expect parse("switch #3 1") == :seated(:work(:switch_on([2, 0])))
 expect parse("switch 3 x") fails Refusal { reason: "Write it as: switch VALVE VALVE ..." }
 

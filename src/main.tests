@@ -132,6 +132,27 @@ test "a test's result goes only to the tester" with scenarios {
   })
 }
 
+test "a refusal goes only to its sender, since it may name their secret" with scenarios {
+  with_server(() => {
+    begin_game(["ann", "bob"])
+    _ = send("ann", "test 2")
+    _ = send("bob", "pass")
+    _ = receive("ann")
+    expect send("ann", "test 2").starts_with("! You already know that #2 is ")
+    expect receive("bob") == ""
+  })
+}
+
+test "only its seller can withdraw an offer, whoever's turn it is" with scenarios {
+  with_server(() => {
+    begin_game(["ann", "bob"])
+    _ = send("ann", "sell 1 for 4")
+    _ = send("bob", "sell 4 for 4")
+    expect send("bob", "withdraw 1") == "! You aren't offering #1.\n"
+    expect send("bob", "withdraw 4") == "bob withdraws offer B.\n"
+  })
+}
+
 test "a game goes on without someone who leaves, and can be played again" with scenarios {
   with_server(() => {
     begin_game(["ann", "bob"])

@@ -1,7 +1,10 @@
 import ./game { Game, Job }
 import ./rigged { rigged_deal }
+import ./valve { Condition }
 
 const names: List<Name> = ["ann", "bob", "cy"]
+
+fn told(events: [Event]) -> Text { events.map(what => event(names, what)).join("\n") }
 
 // Ann's weak rectifier goes to bob, and then to cy, whose turn it is.
 fn after_two_sales() -> Game {
@@ -17,7 +20,7 @@ fn after_two_sales() -> Game {
 
 test "a proof prints the valve's travels, and the round's end prints the payments" {
   var game = after_two_sales()
-  expect game.work(2, :prove(0)).map(what => event(names, what)).join("\n") == """
+  expect told(game.work(2, :prove(0))) == """
     cy hands #1 to the inspector... it's WEAK!
     #1, a weak rectifier: found by ann, proved by cy.
       ann -> bob  for 2  guaranteed good up to 4   bob claims 4
@@ -84,6 +87,35 @@ test "a turn's prompt has the bench, what's been learned and what's for sale" {
     For sale:
       B  bob's  mixer #5 for 3, guaranteed alive up to 20
     """
+}
+
+test "a radio is described by its symptom alone" {
+  (condition, sound) = each(
+    (Condition.good, "it PLAYS! The customer pays 12 coins."),
+    (:weak, "a FAINT voice, lost in the hum."),
+    (:dead, "SILENCE."),
+  )
+  var game = Game(rigged_deal(2, [condition]))
+  expect told(game.work(0, :rummage)) == "ann turns up a box of mixer valves: #7 #8 #9."
+  _ = game.work(1, :pass)
+  expect told(game.work(0, :switch_on([0, 6]))) == "ann switches on the Bijou Two... {sound}"
+}
+
+test "a valve that's proved good is labeled so on everyone's view" {
+  var game = Game(rigged_deal(2, []))
+  expect told(game.work(0, :prove(1))) == "ann hands #2 to the inspector... it's GOOD."
+  expect whole_view(names, game.view(each(0, 1))).contains("#2  rectifier  proved good")
+}
+
+test "a claim is shown on its debtor's bench until it's settled" {
+  var game = Game(rigged_deal(3, [:good, :good, :good, :dead, :dead]))
+  _ = game.trade(1, :offer(3, 0, Guarantee { promise: :alive, limit: 9 }))
+  _ = game.trade(0, :buy("A"))
+  _ = game.work(0, :prove(3))
+  expect whole_view(names, game.view(0)).contains("bob has 15 coins, 9 to pay this round.")
+  expect told(game.work(1, :prove(4))).contains("proved by bob.\nThere's nothing to claim.")
+  _ = game.work(2, :pass)
+  expect whole_view(names, game.view(0)).contains("bob has 6 coins.")
 }
 
 test "the rules and the help fit a terminal" {
