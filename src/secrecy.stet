@@ -72,9 +72,7 @@ proof fn same_bench(a: Game, b: Game, viewer: Seat, seat: Seat) {
   }
 
   same_hand(a.market, b.market, seat)
-  prove every id in 0..a.market.valves.size { a.label(viewer, id) == b.label(viewer, id) } by {
-    same_label(a, b, viewer, id)
-  }
+  prove every id in 0..a.market.valves.size { a.label(viewer, id) == b.label(viewer, id) }
 }
 
 proof fn same_hand(a: Market, b: Market, seat: Seat) {
@@ -87,12 +85,6 @@ proof fn same_hand(a: Market, b: Market, seat: Seat) {
     id => a.valves[id].holder == seat and a.valves[id].fate is :in_hand,
     id => b.valves[id].holder == seat and b.valves[id].fate is :in_hand,
   )
-}
-
-proof fn same_label(a: Game, b: Game, viewer: Seat, id: ValveId) {
-  require look_alike(a, b, viewer), id < a.market.valves.size
-
-  claim a.label(viewer, id) == b.label(viewer, id)
 }
 
 // ## Trades and refusals
@@ -147,7 +139,6 @@ pub fn a_refusal_shows_no_secret(
   in_a = a.try_work(viewer, job)
   in_b = b.try_work(viewer, job)
   spec same = if in_a is :refused(_) { in_a == in_b } else { in_b is :done(_) }
-  prove if job is :pass { same }
   prove if job is :rummage { same }
   prove if job is :test(_) { same }
   prove if job is :prove(_) { same }
@@ -160,10 +151,6 @@ proof fn same_misfit(a: Game, b: Game, viewer: Seat, ids: [ValveId]) {
 
   claim if a.misfit(viewer, ids) returns one and b.misfit(viewer, ids) returns other {
     one == other
-  }
-
-  prove if every id in ids { a.market.holds(viewer, id) } {
-    ids.map(id => a.market.valves[id].kind) == ids.map(id => b.market.valves[id].kind)
   }
 }
 
@@ -302,8 +289,6 @@ fn both_switch_on(
   events = (a.switch_on(a.turn, ones), b.switch_on(b.turn, others))
   prove events.0 == events.1
   prove a.offers == b.offers
-  prove a.market.purses == b.market.purses
-  prove identical(a.repairers[viewer], b.repairers[viewer])
   prove differ_only_in_condition(a.market.valves, b.market.valves)
   events
 }

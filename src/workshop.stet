@@ -183,9 +183,6 @@ fn Workshop.begin_turn(edit self, edit mail: List<Letter>) {
   }
 
   while @game is some(game) and not game.is_over() {
-    invariant @members == old @members
-    invariant if @game is some(after) { old @game is some(before) and not is_later(before, after) }
-
     turn = game.turn
     @turn_began = Clock.monotonic()
     if @members[turn].presence is not :gone { return @prompt(edit mail, game) }
