@@ -236,6 +236,8 @@ spec fn uses_up(job: Job, id: Int) -> Bool {
 }
 
 fn Game.end_turn(edit self) -> List<Event> {
+  claim @market.fees_earned == old @market.fees_earned
+
   @turn = (@turn + 1) % @repairers.size
   if @turn == 0 { @end_round() } else { [] }
 }

@@ -7,6 +7,7 @@ import tasks
 import server/listener
 import ./game { Game }
 import ./hall { Hall, Shared }
+import ./market { Market }
 import ./talk
 import ./wording
 import ./workshop { Workshop }
@@ -20,6 +21,12 @@ claim never uses Game.trade except [Workshop.obey]
 claim never uses Game.work except [Workshop.obey, Workshop.pass_for_player]
 claim never uses Workshop.obey except [Hall.obey]
 claim never uses Workshop.rejoin except [Hall.rejoin]
+
+// Valves and coins only move in a trade or a job, whose claims say whose they may be.
+claim never uses Market.sell except [Game.trade]
+claim never uses Market.deliver except [Game.work]
+claim never uses Market.condemn except [Game.work]
+claim never uses Market.settle except [Game.work]
 
 data Options is cli.Cli {
   listen: net.Address,  // where players connect
