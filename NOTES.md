@@ -24,6 +24,8 @@ SPEC.md is a brief, so these were decided here. Each is the owner's to change.
 5. Sales and settlements never make or lose a coin, and nobody's purse goes below zero.
 6. Nobody else learns what my test showed, and a radio gives away only its symptom.
 7. Nobody can act for me, or hold up my game by leaving or going quiet.
+8. A valve's travels are unbroken, from its finder through each sale to its holder.
+9. A valve or a coin leaves me only by my own offer or purchase, my own job or a settlement.
 
 ## Other rules
 The `rules` command (src/wording.stet) gives the rules of play. These are the rest.

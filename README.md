@@ -37,26 +37,56 @@ A reply that begins with `!` is a refusal, which costs nothing. Games are kept i
 can reach the port can play, and nothing is encrypted.
 
 ## What's proved
-- No move changes a valve's condition.
+**Valves and guarantees**
+- No move changes a valve's condition, which is the one that was drawn for it. The die that's used
+  has the odds that `rules` gives, and each player is dealt radios of 2, 3, 3 and then 4 valves.
+- A valve's travels are unbroken, from its finder through each sale to its holder.
 - A guarantee pays at most once, only for a proved fault that it covered, and never above its limit.
-- When a valve is scrapped as faulty, each of its sellers is claimed against for exactly what the
-  chain of guarantees passes back, and nobody else is.
-- A settlement never loops forever. Each claim is paid in full unless its debtor is left with
-  nothing. A short purse is split by the fixed rule, which gives each claim at least its
-  proportional share, rounded down.
+- On your turn you can always prove a fault in a valve that you hold. That scraps it, and each of
+  its sellers is claimed against for exactly what the chain of guarantees passes back.
+- Claims are settled when their round ends, and no sooner. A settlement never loops forever. Each
+  claim is paid in full unless its debtor is left with nothing. A short purse is split by the fixed
+  rule, which gives each claim at least its proportional share, rounded down.
+
+**What's yours**
+- A valve leaves you only by your own job, or by a sale on the terms of an open offer that you made.
+  A coin leaves you only by your own purchase, or in the settlement of a guarantee that you gave.
 - Each purse is its starting coins, plus its fees, plus or minus its sales and the claims paid on
-  them. No purse goes below zero, and all together hold just the starting coins and the fees.
-- A radio's symptom is that of its worst valve.
-- A valve's label shows its condition only to someone who tested it, or once it's proved good, and
-  what it shows is true.
-- A turn's job is refused to any seat but the one whose turn it is.
+  them. Only a radio with all good valves earns its fee. No purse goes below zero, and all together
+  hold just the starting coins and the fees.
+- A refused job or trade changes nothing in the game.
+
+**Secrets**
+- Two games that differ only in what you mustn't know give you the same views, events and refusals
+  (src/secrecy.stet). You learn a condition only from your own test, a public proof or a radio's
+  symptom, until the last turn reveals every bad valve. You aren't shown which valve another player
+  tested, or which were in their failed radio.
+- A view is addressed only to the seat that it was made for, and an event only to the seats that may
+  see it.
+- A radio's symptom is that of its worst valve, and a condition on a valve's label is true.
+
+**Seats and turns**
+- `rejoin` gives a connection only the seat that has its key, and never one that was given up.
+- A trade or a job is made for the seat of the connection that sent it. The only other move that's
+  ever made for you is a pass.
+- A job is refused out of turn, and a pass in turn never is. Nothing restarts the clock of a turn
+  that's under way, and it counts as overdue after 3 minutes.
+
+The proofs start from a command that has been parsed, and stop at text that's addressed to a
+connection. They say nothing of a call that panics, or of how long a reply takes.
 
 ## What's only tested
-- That a proof scraps a faulty valve, that each round ends with a settlement, and that a sale has
-  the terms of its offer. An onlooker's own books are compared with whole random games.
+- That text is read and worded rightly, including the printed travels and scores. An onlooker's own
+  books are compared with whole random games.
+- That a valid offer, purchase, test or radio is accepted, and that an offer's letter is its own.
+- That the die is thrown fairly and afresh for each game, and that radios are brought in order.
 - That a settlement pays as much as it can when debts run in a circle, against a plain model.
-- That nothing else gives a secret away, by comparing games that differ in one valve.
-- Scores, wording, seats and keys, the turn clock, and players who act at the same time.
+- That no other text gives a secret away, by comparing all that a player is sent in two games with
+  different secrets. That text reaches only its addressee, and a refusal only its sender.
+- That keys are new and private, and that connections keep the right seats as players come and go,
+  against a plain model.
+- When the server passes for a player who's overdue or has left, and players who act at the same
+  time or stop reading.
 - The longest chain of sales, through the built server (test/longest_chain.stet).
 
 The market checks at run time that a sale is affordable and its valve is still in play, and indexes
@@ -70,8 +100,9 @@ Each file in src/ uses only those before it here, apart from the small refusal.s
 |-|-|
 | valve, radio, deal | The parts, the guarantees and a game's luck |
 | settlement | How debts are settled together |
-| market | Valves, purses, sales and claims, and most of the proved rules |
+| market | Valves, purses, sales and claims |
 | game | Turns and offers, and what each player may see |
+| secrecy | A part of game that never runs, with the proof that it keeps its secrets |
 | command, wording | Text in, and text out |
 | workshop | Seats, keys and the turn clock |
-| hall, talk, main | The shared state, each connection's loop, and starting up |
+| hall, talk, main | The shared state, each connection's loop, starting up, and what may call what |
