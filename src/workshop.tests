@@ -1,4 +1,3 @@
-import arrays
 import ./deal { Deal, rounds }
 import ./valve { Condition, ValveId }
 
@@ -48,8 +47,8 @@ data Twin { acts: [Act; 2], valves: [List<ValveId>; 2] }
 fn in_both(act: Act) -> Twin { Twin { acts: [act, act], valves: [[], []] } }
 
 fn naming(verb: Str, valves: [List<ValveId>; 2], rest: Str = "") -> Twin {
-  acts = arrays.map(valves, ids => Act.send("{verb} {ids.map(id => "{id + 1}").join(" ")} {rest}"))
-  Twin { acts, valves }
+  acts = valves.map(ids => Act.send("{verb} {ids.map(id => "{id + 1}").join(" ")} {rest}"))
+  Twin { acts: [acts[0], acts[1]], valves }
 }
 
 // It's usually one of the viewer's own, and otherwise anybody's, or one that hasn't been found.
