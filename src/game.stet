@@ -311,6 +311,18 @@ fn Game.misfit(self, seat: Seat, ids: [ValveId]) -> Refusal? {
 }
 
 fn Game.switch_on(edit self, seat: Seat, ids: [ValveId]) -> Event {
+  // Only a radio whose valves are all good earns its fee, and brings the next one in.
+  spec plays = succeeds and every id in ids { old @market.valves[id].condition is :good }
+  claim if plays {
+    @repairers[seat].radios_mended == old @repairers[seat].radios_mended + 1
+      and @market.fees_earned == (old @market.fees_earned).with_item_at(
+        seat,
+        old @market.fees_earned[seat] + (old self).radio_of(seat).model.fee,
+      )
+  } else {
+    @market == old @market
+  }
+
   if @misfit(seat, ids) is some(refused) { fail refused }
 
   set = @radio_of(seat)
