@@ -81,3 +81,16 @@ test "claims over different valves share one short purse" {
 
   expect market.settle().map(sale => Int(sale.paid)) == [starting_coins / 3, starting_coins * 2 / 3]
 }
+
+test "a creditor's share doesn't shrink for being spread over several claims" {
+  var market = Market.new(3)
+  for (buyer, limit) in [(1, good(20)), (2, good(5)), (2, good(5))] {
+    id = market.add_valve(0, :output, :weak)
+    market.sell(id, buyer, 0, limit)
+    market.condemn(id)
+  }
+
+  // They're owed 20 and 10, so 15 coins divide exactly.
+  _ = market.settle()
+  expect market.purses == [0, starting_coins + 10, starting_coins + 5]
+}
