@@ -241,6 +241,14 @@ pub spec fn Market.paid_by(self, seat: Int) -> Int {
   @sales.sum(sale => if sale.seller == seat { Int(sale.paid) } else { 0 })
 }
 
+// The payments that took the sales from `before` to `after`.
+spec fn payments(before: [Sale], after: [Sale]) -> [Debt] {
+  range_list(0, min(before.size, after.size)).map(i => Debt {
+    ..before[i].debt(),
+    paid: if before[i].stage is :due { after[i].paid } else { 0 },
+  })
+}
+
 // Settles every claim that's due, and returns those sales.
 pub fn Market.settle(edit self) -> List<Sale> {
   claim @valves == old @valves
@@ -272,6 +280,8 @@ pub fn Market.settle(edit self) -> List<Sale> {
       }
     }
   }
+
+  claim settlement.gives_everyone_their_share(payments(old @sales, @sales))
 
   pay_claims(edit @purses, edit @sales)
 }

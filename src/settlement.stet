@@ -50,6 +50,29 @@ pub spec fn paid_by(debts: [Debt], debtor: Int) -> Int {
   debts.sum(debt => if debt.debtor == debtor { Int(debt.paid) } else { 0 })
 }
 
+pub spec fn is_between(debt: Debt, debtor: Int, creditor: Int) -> Bool {
+  debt.debtor == debtor and debt.creditor == creditor
+}
+
+pub spec fn owed_to(debts: [Debt], debtor: Int, creditor: Int) -> Int {
+  debts.sum(debt => if is_between(debt, debtor, creditor) { Int(debt.owed) } else { 0 })
+}
+
+pub spec fn paid_to(debts: [Debt], debtor: Int, creditor: Int) -> Int {
+  debts.sum(debt => if is_between(debt, debtor, creditor) { Int(debt.paid) } else { 0 })
+}
+
+// However many debts they're owed, a creditor gets at least their share of all that the debtor
+// pays, rounded down.
+pub spec fn gives_everyone_their_share(debts: [Debt]) -> Bool {
+  every debt in debts {
+    Debt { debtor, creditor, .. } = debt
+    debt.owed == 0
+      or (paid_to(debts, debtor, creditor) + 1) * owed_by(debts, debtor)
+        > paid_by(debts, debtor) * owed_to(debts, debtor, creditor)
+  }
+}
+
 // The rule cheats no creditor: each debt gets at least its share of what its debtor pays, rounded
 // down.
 pub proof fn no_debt_gets_less_than_its_share(debts: [Debt], at: Int) {
