@@ -9,8 +9,8 @@ SPEC.md is a brief, so these were decided here. Each is the owner's to change.
   that seller has lost nothing.
 - **Is a debt that can't be met carried over?** No, because a guarantee pays at most once. What's
   left unpaid comes off the debtor's final score.
-- **Which fixed rule assigns leftover coins?** Each goes to the claim that would be the least fully
-  paid with it, and a tie goes to the earlier sale (D'Hondt's rule). With largest remainders, a
+- **Which fixed rule assigns leftover coins?** Each goes to the creditor who would be the least
+  fully paid with it, and a tie goes to the earlier sale (D'Hondt's rule). With largest remainders, a
   poorer debtor can pay a creditor more, and debts that run in a circle may have no fair settlement.
 - **Does selling take a turn?** No. Only work at the bench does, so nobody sits idle.
 - **Are games saved?** No. A game lasts about half an hour, and a restart ends it.
@@ -19,8 +19,8 @@ SPEC.md is a brief, so these were decided here. Each is the owner's to change.
 1. A valve's condition never changes, however often it's sold.
 2. A guarantee pays at most once, only for a fault that it covered, and never above its limit.
 3. When I prove a fault, every seller whose guarantee it reaches is claimed against.
-4. A repairer who can't meet all claims pays all they have, in proportion to the claims. The
-   leftover coins go by a fixed rule.
+4. A repairer who can't meet all claims pays all they have, in proportion to each creditor's
+   total. The leftover coins go by a fixed rule.
 5. Sales and settlements never make or lose a coin, and nobody's purse goes below zero.
 6. Nobody else learns what my test showed, and a radio gives away only its symptom.
 7. Nobody can act for me, or hold up my game by leaving or going quiet.
@@ -44,6 +44,7 @@ The `rules` command (src/wording.stet) gives the rules of play. These are the re
 - A price is 0 to 99 coins, and a limit is 1 to 99, which may be more than the price or the seller's
   purse. A player can buy 10 valves in a round.
 - Coins that are claimed from a player can't be spent while the claim waits to be settled.
+- What a creditor gets from a short purse is put down to their claims from the oldest sale on.
 - A guarantee lasts the whole game, but only a valve's holder can start a claim. One on a valve
   that's never proved faulty pays nothing, even when the end reveals it.
 - Radios have 2 valves, then 3, 3, and 4 from then on. Equal scores share the win.

@@ -46,7 +46,7 @@ can reach the port can play, and nothing is encrypted.
   its sellers is claimed against for exactly what the chain of guarantees passes back.
 - Claims are settled when their round ends, and no sooner. A settlement never loops forever. Each
   claim is paid in full unless its debtor is left with nothing. A short purse is split by the fixed
-  rule, which gives each claim at least its proportional share, rounded down.
+  rule, which gives each creditor at least their proportional share, rounded down.
 
 **What's yours**
 - A valve leaves you only by your own job, or by a sale on the terms of an open offer that you made.

@@ -272,15 +272,8 @@ pub fn Market.settle(edit self) -> List<Sale> {
     if sale.stage is :due { @sales[i].paid == sale.claimed or @purses[sale.seller] == 0 }
   }
 
-  // A seller who's short splits what they have by settlement's rule.
-  claim every i, a in @sales {
-    every j, b in @sales {
-      if (old @sales)[i].stage is :due and (old @sales)[j].stage is :due and a.seller == b.seller {
-        settlement.is_not_passed_over(a.paid, a.claimed, b.paid, b.claimed, j < i)
-      }
-    }
-  }
-
+  // A seller who's short splits what they have among their creditors, by settlement's rule.
+  claim settlement.is_split_by_the_rule(payments(old @sales, @sales))
   claim settlement.gives_everyone_their_share(payments(old @sales, @sales))
 
   pay_claims(edit @purses, edit @sales)
@@ -288,13 +281,16 @@ pub fn Market.settle(edit self) -> List<Sale> {
 
 // This isn't given the valves, so a settlement can't give a condition away.
 fn pay_claims(edit purses: List<Int>, edit sales: List<Sale>) -> List<Sale> {
+  proved require every purse in purses { purse >= 0 }
+  proved require every sale in sales { sale.seller < purses.size and sale.buyer < purses.size }
+
   var debts = sales.map(sale => sale.debt())
   settlement.settle(edit purses, edit debts)
 
   var settled = List<Sale>()
   for i, debt in debts {
     if sales[i].stage is not :due { continue }
-    sales[i] = Sale { ..sales[i], stage: :settled, paid: debt.paid }
+    sales[i] = Sale { ..sales[i], stage: :settled, paid: u8(debt.paid) }
     settled.push(sales[i])
   }
 

@@ -20,12 +20,21 @@ test "a short purse is shared in proportion" {
   expect settled([6, 0, 0], [(0, 1, 4), (0, 2, 8)]) == ([2, 4], [0, 2, 4])
 }
 
-test "a leftover coin goes to the debt that would be least fully paid with it" {
+test "a leftover coin goes to the creditor who would be least fully paid with it" {
   expect settled([7, 0, 0], [(0, 1, 4), (0, 2, 8)]).0 == [2, 5]
 }
 
-test "in a tie, a leftover coin goes to the earlier debt" {
+test "in a tie, a leftover coin goes to the creditor with the earlier debt" {
   expect settled([5, 0, 0, 0], [(0, 3, 9), (0, 1, 9), (0, 2, 9)]).0 == [2, 2, 1]
+}
+
+test "a debt of nothing doesn't make its creditor the earlier one" {
+  expect settled([1, 0, 0], [(0, 2, 0), (0, 1, 9), (0, 2, 9)]).0 == [0, 1, 0]
+}
+
+test "ten small debts count for as much as one large one, and the oldest are paid first" {
+  expect settled([10, 0, 0], [(0, 1, 10)] + List.filled(10, (0, 2, 1)))
+    == ([5, 1, 1, 1, 1, 1, 0, 0, 0, 0, 0], [0, 5, 5])
 }
 
 // The rule as players are told it: shares are rounded down, and then the leftovers are handed out.
@@ -50,13 +59,21 @@ fn model_payments(purses: [Int], terms: [(Size, Size, u8)]) -> List<Int> {
   loop {
     before = copy paid
     for seat, purse in purses {
-      var coins = purse, own = List<Int>()
-      for i, (debtor, creditor, _) in terms {
+      var coins = purse, totals = Map<Size, Int>()
+      for i, (debtor, creditor, owed) in terms {
         if creditor == seat { coins += before[i] }
-        if debtor == seat { own.push(i) }
+        if debtor == seat and owed > 0 { totals.get_or_insert(creditor, 0) += owed }
       }
 
-      for at, share in model_split(coins, own.map(i => Int(terms[i].2))) { paid[own[at]] = share }
+      creditors = totals.keys()
+      for at, share in model_split(coins, totals.values()) {
+        var left = share
+        for i, (debtor, creditor, owed) in terms {
+          if debtor != seat or creditor != creditors[at] { continue }
+          paid[i] = min(left, Int(owed))
+          left -= paid[i]
+        }
+      }
     }
 
     if paid == before { return paid }

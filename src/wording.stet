@@ -49,9 +49,9 @@ pub fn rules() -> Text {
             cover the fault.
     DEBTS   A round's claims are settled together at its end, so what you're paid
             helps you pay. If you're short, your creditors share all you have in
-            proportion, rounded down. Each leftover coin goes to the claim that
-            would be least fully paid with it, or in a tie to the earlier sale.
-            What you couldn't pay comes off your final score.
+            proportion to what each is owed, rounded down. Each leftover coin
+            goes to the one who would be least fully paid with it, or in a tie
+            to the earlier sale. What you couldn't pay comes off your score.
     """
 }
 
