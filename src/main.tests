@@ -284,6 +284,20 @@ test "a player who stops reading is cut off, and holds nobody up" with scenarios
   })
 }
 
+test "a player who reads keeps their connection, however far behind the others fall"
+    with scenarios {
+  with_server(() => {
+    begin_game(["ann", "bob", "cy", "di", "ed", "flo"])
+    words = "x".repeat(390)
+    for _ in 0..15 {
+      expect send("ann", "say {words}\n".repeat(80)) == "<ann> {words}\n".repeat(80)
+      wait(4s)
+    }
+
+    expect send("ann", "pass").starts_with("ann passes.\n")
+  })
+}
+
 test "a client is disconnected after an hour's silence, and no sooner" with scenarios {
   with_server(() => {
     seat("attic", ["ann"])
