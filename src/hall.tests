@@ -1,5 +1,7 @@
 import random
+import ./deal { rounds }
 import ./refusal { Refusal }
+import ./talk
 
 fn Hall.sit_down(edit self, edit tx: Tx, name: Str, player: Name) -> ClientId {
   client = @connect()
@@ -107,5 +109,79 @@ fn expect_to_be_heard(speaker: ClientId, clients: [ClientId], seats: [ModelSeat]
   for listener in clients {
     is_there = seats.any(seat => seat.client == listener and seat.workshop == own.workshop)
     expect receive(listener) == if is_there { "<{own.player}> hi\n" } else { "" }
+  }
+}
+
+// ## Limits
+
+// Returns the rest of the line that follows `marker`.
+fn text_after(text: Str, marker: Str) -> Text {
+  Text((text.cut_text(marker).1 else panic("{marker} wasn't sent")).cut('\n').0)
+}
+
+// Seats six players with the longest names, and deals until the first one finds that #1 is bad.
+// Returns them, and the line that would bring the last one back.
+fn begin_with_a_bad_valve() -> (List<ClientId>, Text) {
+  loop {
+    players = List.filled_by(6, _ => connect())
+    for seat, player in players { obey(player, "join attic repairernumber0{seat}") }
+
+    obey(players[0], "start")
+    obey(players[0], "test 1")
+    if not receive(players[0]).contains("#1 is GOOD") {
+      return (players, text_after(receive(players[5]), "come back with: "))
+    }
+
+    for player in players { obey(player, "leave") }
+  }
+}
+
+// Passes #1 around as often as the rules allow. It ends with the last player, on the last turn.
+fn play_the_largest_game(players: [ClientId]) {
+  for round in 1..=rounds {
+    is_last = round == rounds
+    for sale in 0..if is_last { 59 } else { 60 } {
+      obey(players[sale % 6], "sell 1 for 0 good 99")
+      offers = players.map(player => receive(player))
+      obey(players[(sale + 1) % 6], "buy {text_after(offers[0], "Offer ").cut(':').0}")
+    }
+
+    for seat in (if round == 1 { 1 } else { 0 })..if is_last { 5 } else { 6 } {
+      obey(players[seat], "rummage")
+    }
+  }
+
+  for player in players { _ = receive(player) }
+}
+
+test "a connection's limits leave room for any command, whatever the others have yet to read"
+    with Shared = new() {
+  (players, rejoin) = begin_with_a_bad_valve()
+  play_the_largest_game(players)
+
+  backlog = each(0, max_outbox_size / 2, max_outbox_size - 1000)
+  shared_state.change(Shared, (hall, tx) => {
+    for other in players[..5] {
+      for _ in 0..backlog / 400 { hall.tell(edit tx, other, "x".repeat(399)) }
+    }
+  })
+
+  (line, answer) = each(
+    ("prove 1", "to play again"),
+    ("leave", "You have left"),
+    ("sell 1 for 9", "Offer "),
+    ("say hi", "> hi"),
+    (rejoin[..], "is back"),
+  )
+  sender = if line == rejoin { connect() } else { players[5] }
+  reply = tasks.isolated(limits: talk.options.limits, () => {
+    obey(sender, line)
+    receive(sender)
+  })
+
+  expect reply.contains(answer)
+
+  for other in players[..5] {
+    expect tasks.isolated(limits: talk.options.limits, () => receive(other)).size >= backlog - 400
   }
 }
