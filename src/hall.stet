@@ -1,6 +1,6 @@
 // The state that all connections share: the workshops, and what each client has yet to be sent. A
 // change runs on a draft, so a command that's refused or panics leaves the state as it was.
-import shared_state { SharedState, Table, Tx, Visitor }
+import shared_state { Queue, SharedState, Table, Tx, Visitor }
 import tasks
 import ./command { Command, Name }
 import ./refusal { refusal }
@@ -15,8 +15,13 @@ pub const max_outbox_size = 512 << 10
 
 const output_added = tasks.Notify.new()
 
-// What a client has yet to be sent. If `is_last` is set, its connection ends after that.
-pub data Outbox { text: Text = "", is_last: Bool = false }
+// What a client has yet to be sent. If `is_last` is set, its connection ends after that. A change
+// copies each row that it edits, but not a Queue's items, so one client's backlog doesn't count
+// against the memory of another who sends them something.
+data Outbox { messages: Queue<Text> = Queue(), bytes: Int = 0, is_last: Bool = false }
+
+// All that was in an outbox, ready to send.
+pub data Output { text: Text, is_last: Bool }
 
 data Client { outbox: Outbox = Outbox {}, workshop: Name? = none }
 
@@ -29,9 +34,11 @@ pub type Hall {
 pub shared port Shared = SharedState<Hall>
 
 fn Hall.visit_tables(edit self, edit visitor: Visitor) {
-  @clients.visit(edit visitor)
+  @clients.visit_with_rows(edit visitor, Client.visit_tables)
   @workshops.visit(edit visitor)
 }
+
+fn Client.visit_tables(edit self, edit visitor: Visitor) { @outbox.messages.visit(edit visitor) }
 
 pub fn new() -> SharedState<Hall> { shared_state.new(Hall {}, Hall.visit_tables) }
 
@@ -55,18 +62,23 @@ pub fn Hall.disconnect(edit self, edit tx: Tx, client: ClientId) {
 // Woken whenever the client's outbox is added to.
 pub fn doorbell(client: ClientId) -> tasks.Notify { output_added.derive(Int(client)) }
 
-pub fn Hall.has_output(self, client: ClientId) -> Bool { @clients.at(client).outbox.text != "" }
+pub fn Hall.has_output(self, client: ClientId) -> Bool { @clients.at(client).outbox.bytes > 0 }
 
-pub fn Hall.take_output(edit self, client: ClientId) -> Outbox {
-  replace(edit @clients.at_to_edit(client).outbox, Outbox {})
+pub fn Hall.take_output(edit self, client: ClientId) -> Output {
+  outbox = replace(edit @clients.at_to_edit(client).outbox, Outbox {})
+  var text = ""
+  outbox.messages.each(message => text.add(message))
+  Output { text, is_last: outbox.is_last }
 }
 
 // Sends one or more lines. The last one's line ending is added here.
 pub fn Hall.tell(edit self, edit tx: Tx, client: ClientId, text: Str) {
   edit outbox = @clients.at_to_edit(client).outbox
   if outbox.is_last { return }
-  outbox.is_last = outbox.text.size + text.size > max_outbox_size
-  outbox.text.add(if outbox.is_last { "You fell too far behind.\n" } else { "{text}\n" })
+  outbox.is_last = outbox.bytes + text.size > max_outbox_size
+  message: Text = if outbox.is_last { "You fell too far behind.\n" } else { "{text}\n" }
+  outbox.bytes += message.size
+  outbox.messages.push_back(message)
   tx.wake_all(doorbell(client))
 }
 
@@ -196,6 +208,6 @@ fn Hall.in_workshop<E>(
 ) {
   var mail = List<Letter>()
   change(edit @workshops.at_to_edit(name), edit mail)
-  for letter in mail { @tell(edit tx, letter.to, letter.text) }
+  for letter in take mail { @tell(edit tx, letter.to, letter.text) }
   if @workshops.at(name).is_empty() { @workshops.remove(name) }
 }

@@ -40,9 +40,9 @@ pub fn handle_connection(edit connection: listener.Connection) {
   connection.send("{welcome}\n")
   var allowance = Bucket.full(pace, Clock.monotonic())
   loop {
-    outbox = shared_state.change(Shared, (state, _) => state.take_output(client))
-    connection.send(outbox.text)
-    if outbox.is_last { return }
+    output = shared_state.change(Shared, (state, _) => state.take_output(client))
+    connection.send(output.text)
+    if output.is_last { return }
 
     connection.mark_idle()
     line = connection.read_line_or(
