@@ -431,3 +431,16 @@ test "a deserted game plays itself out, and its workshop closes" with scenarios 
     expect send("cy", "join attic ann") == "ann sits down. Here now: ann.\n"
   })
 }
+
+// ## Flooding
+
+test "a player can't flood a rival off the server by reconnecting" with scenarios {
+  with_server(() => {
+    rejoin = begin_game_with_keys(["ann", "bob"])[1]
+    chat = "say {"x".repeat(390)}\n".repeat(99)
+    for i in 0..20 { _ = write_bytes("again{i}", "{rejoin}\n{chat}", 1ms) }
+
+    expect not receive("ann").contains("You fell too far behind.")
+    expect send("ann", "pass").starts_with("ann passes.\n")
+  })
+}
