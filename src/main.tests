@@ -1,4 +1,5 @@
 // These tests run the real main on a simulated network and clock.
+import random
 import tasks
 import server/scenarios { checkpoint, close, send_sigterm, wait, write_bytes, write_bytes_until }
 
@@ -442,5 +443,46 @@ test "a player can't flood a rival off the server by reconnecting" with scenario
 
     expect not receive("ann").contains("You fell too far behind.")
     expect send("ann", "pass").starts_with("ann passes.\n")
+  })
+}
+
+test "however they come and go, five rivals can't outdo the pace of five seats" (seed: Int)
+    with scenarios {
+  is_playing = each(false, true)
+  with_server(() => {
+    var rng = random.new(seed), heard = 0
+    ways_in = if is_playing {
+      begin_game_with_keys(["ann", "bob", "cy", "di", "ed", "flo"])[1..].map(line => Text(line))
+    } else {
+      seat("attic", ["ann"])
+      List.filled_by(5, rival => "join attic p{rival}")
+    }
+
+    began = checkpoint().at
+    for visit in 0..30 {
+      rival = rng.below(5)
+      noises = [
+        "say hi\n",
+        if is_playing { "sell {3 * rival + 4} for 1\n" } else { "leave\n{ways_in[rival]}\n" },
+      ]
+      burst = noises[rng.below(2)].repeat(rng.between(50, 99))
+      _ = write_bytes("visit{visit}", "{ways_in[rival]}\n{burst}", 1ms)
+      if rng.chance(0.9) { close("visit{visit}") }
+
+      // Each departure follows an arrival, so only the arrivals are counted.
+      news = write_bytes("ann", "", 1ms).bytes().utf8_lossy().lines()
+      heard += news.count(line => not line.ends_with("left.") and not line.ends_with("cut off."))
+      expect heard <= 5 * (120 + (checkpoint().at - began) * 20 / 1000)
+    }
+
+    expect heard >= 100
+  })
+}
+
+test "a line counts toward a client's pace, even if it's refused" with scenarios {
+  line = each("dance", "look", "x".repeat(401))
+  with_server(() => {
+    replies = write_bytes_until("a", "{line}\n".repeat(200), 1s, _ => false)
+    expect 100 <= replies.bytes().utf8_lossy().count("\n! ") <= 125
   })
 }
