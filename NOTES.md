@@ -50,6 +50,8 @@ The `rules` command (src/wording.stet) gives the rules of play. These are the re
 - Radios have 2 valves, then 3, 3, and 4 from then on. Equal scores share the win.
 - A name is 1 to 16 letters or digits, in lower case. A line is at most 400 bytes, with no control
   characters. After a burst of 100 lines, a client is slowed to 20 a second.
+- A seat has that pace too, with a burst of 120, however many connections take turns in it. Beyond
+  that, a command for it is refused, even `join` or `rejoin`. Leaving is never refused.
 - A client is disconnected after an hour's silence, if it falls 512 KB behind in reading, or if it
   keeps the server waiting to send for a minute.
 - Once there are 1,000 workshops, each new one ends a game that nobody is connected to, if any.

@@ -34,7 +34,9 @@ test "a client that doesn't read is let go, and its outbox stops growing" {
 
 // ## Seats
 
+// This keeps to the pace, as a connection does.
 fn obey(client: ClientId, line: Str) {
+  _ = tasks.sleep(workshop.pace.per / workshop.pace.n)
   order = command.parse(line)
   shared_state.change(Shared, (hall, tx) => hall.obey(edit tx, client, order))
 }

@@ -448,6 +448,7 @@ test "a player can't flood a rival off the server by reconnecting" with scenario
 
 test "however they come and go, five rivals can't outdo the pace of five seats" (seed: Int)
     with scenarios {
+  set_time_limit(120s)
   is_playing = each(false, true)
   with_server(() => {
     var rng = random.new(seed), heard = 0
@@ -476,6 +477,18 @@ test "however they come and go, five rivals can't outdo the pace of five seats" 
     }
 
     expect heard >= 100
+  })
+}
+
+test "a seat that was flooded works again in a moment, and the others never stop" with scenarios {
+  with_server(() => {
+    rejoin = begin_game_with_keys(["ann", "bob"])[0]
+    _ = write_bytes("ann", "say hi\n".repeat(90), 1ms)
+    expect send("new", "{rejoin}\n{"say hi\n".repeat(90)}").contains("! Too much has come from")
+
+    _ = receive("bob")
+    expect send("bob", "say hi\n".repeat(90)) == "<bob> hi\n".repeat(90)
+    expect send("new", "pass").contains("ann passes.\n")
   })
 }
 

@@ -1,17 +1,14 @@
 // Handles one connection: it passes each line to the hall, and sends what's in the client's outbox.
 import net
-import rate_limit { Bucket, BucketLimit }
+import rate_limit { Bucket }
 import shared_state
 import tasks
 import server/listener
 import ./command
 import ./hall { Shared }
-import ./workshop { ClientId }
+import ./workshop { ClientId, pace }
 
 const max_line_size = 400
-
-// Most lines are repeated to a whole workshop, so a flood of them could overflow others' outboxes.
-const pace: BucketLimit = BucketLimit { n: 20, per: 1s, burst: 100 }
 
 const welcome = """
   GUARANTEED GOOD VALVES
@@ -51,6 +48,7 @@ pub fn handle_connection(edit connection: listener.Connection) {
       () => shared_state.read(Shared, state => state.has_output(client)),
     ) catch :too_long {
       connection.skip_line()
+      keep_pace(edit connection, edit allowance)
       complain(client, "That line is too long.")
       continue
     }

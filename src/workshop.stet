@@ -2,6 +2,7 @@
 // connection: each method adds what the players should be told to a list of letters.
 import codec
 import random
+import rate_limit { Bucket, BucketLimit }
 import sha256
 import ./command { Name, Request }
 import ./deal
@@ -14,6 +15,14 @@ const min_players = 2
 const max_players = 6
 const turn_time = 3m
 const missing_turn_time = 30s  // for a player who's cut off or ran out of time, until they're back
+
+// Most lines are repeated to a whole workshop, so a flood of them could overflow others' outboxes.
+// Each connection is slowed to this pace.
+pub const pace: BucketLimit = BucketLimit { n: 20, per: 1s, burst: 100 }
+
+// A new connection has a new burst, so each seat is held to the pace too, whoever sits in it. The
+// extra second's worth keeps it from refusing a line that one connection was allowed.
+const seat_pace: BucketLimit = BucketLimit { ..pace, burst: pace.burst + pace.n }
 
 // Stands for one connection, and is never used again.
 pub type ClientId = distinct Int
@@ -31,6 +40,7 @@ pub type Workshop {
   members: List<Member> = [],
   game: Game? = none,
   turn_began: MonotonicTime,
+  allowances: List<Bucket>,  // for each seat, including the empty ones
 }
   // Nothing that anyone does restarts the clock of a turn that's under way.
   claim every pub method {
@@ -43,7 +53,14 @@ spec fn is_later(a: Game, b: Game) -> Bool {
   a.round > b.round or (a.round == b.round and a.turn > b.turn)
 }
 
-pub fn Workshop.new(name: Name) -> Workshop { Workshop { name, turn_began: Clock.monotonic() } }
+pub fn Workshop.new(name: Name) -> Workshop {
+  now = Clock.monotonic()
+  Workshop {
+    name,
+    turn_began: now,
+    allowances: List.filled(max_players, Bucket.full(seat_pace, now)),
+  }
+}
 
 pub fn Workshop.is_empty(self) -> Bool { @members.is_empty() }
 
@@ -59,6 +76,7 @@ pub fn Workshop.join(edit self, edit mail: List<Letter>, client: ClientId, name:
   if @members.any(member => member.name == name) { fail refusal("That name is taken there.") }
   if @members.size >= max_players { fail refusal("That workshop is full.") }
 
+  @keep_pace(@members.size)
   @members.push(Member { name, key: codec.hex(Random.bytes(16)), presence: :here(client) })
   @announce(edit mail, "{name} sits down. Here now: {@names().join(", ")}.")
 }
@@ -108,9 +126,11 @@ pub fn Workshop.client_in(self, seat: Seat) -> ClientId? {
 
 pub fn Workshop.rejoin(edit self, edit mail: List<Letter>, client: ClientId, seat: Seat) {
   // The client gets that seat, and nobody else's changes.
-  claim @members.size == (old @members).size and @members[seat].presence == :here(client)
+  claim @members.size == (old @members).size
+  claim if succeeds { @members[seat].presence == :here(client) } else { @members == old @members }
   claim every other, member in old @members { other == seat or @members[other] == member }
 
+  @keep_pace(seat)
   @members[seat].presence = :here(client)
   @members[seat].missing_since = none
   @announce(edit mail, "{@members[seat].name} is back.")
@@ -138,6 +158,7 @@ pub fn Workshop.obey(edit self, edit mail: List<Letter>, client: ClientId, reque
   }
 
   seat = @seat_of(client)
+  @keep_pace(seat)
   @hear_from(client)
   match request {
     :say(words) => @announce(edit mail, "<{@members[seat].name}> {words}")
@@ -234,6 +255,12 @@ pub fn Workshop.check_clock(edit self, edit mail: List<Letter>) {
 }
 
 // ## Telling
+
+fn Workshop.keep_pace(edit self, seat: Seat) {
+  if @allowances[seat].try_take(seat_pace, Clock.monotonic()) is :wait(_) {
+    fail refusal("Too much has come from that seat just now. Try again in a moment.")
+  }
+}
 
 fn Workshop.prompt(self, edit mail: List<Letter>, game: Game) {
   for seat in 0..@members.size {

@@ -1,3 +1,4 @@
+import tasks
 import ./deal { Deal, rounds }
 import ./valve { Condition, ValveId }
 
@@ -118,6 +119,7 @@ test "all that a player is sent is the same, whatever is being kept from them" (
 
   // The last round is left out, because its end reveals every bad valve.
   while shops[0].game is some(game) and game.round < rounds {
+    _ = tasks.sleep(pace.per / pace.n)  // as a connection would
     seat = if rng.chance(0.5) { game.turn } else { Seat(rng.below(players)) }
     twin = random_twin(edit rng, game.view(seat), seat != viewer and rng.chance(0.5))
     var next = copy shops
