@@ -47,3 +47,10 @@ test "a valve's kind, its number and the valve before it don't change its odds" 
     expect_fair_odds(sample(deals, (luck, id) => luck.conditions.get(id - 1) == condition))
   }
 }
+
+test "someone who works out the seed from the boxes and radios still doesn't know the conditions" {
+  var dealers = random.new(7), onlookers = random.new(7)
+  (luck, guess) = (draw(edit dealers, 6), draw(edit onlookers, 6))
+  expect guess.boxes == luck.boxes and guess.radios == luck.radios
+  expect guess.conditions != luck.conditions
+}
