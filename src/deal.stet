@@ -19,7 +19,8 @@ pub data Deal {
   radios: List<List<Radio>>,    // for each seat, in the order that they're brought in
 }
 
-// Draws enough for every repairer to open a box, or to mend a radio, in every round.
+// Draws enough for every repairer to open a box, or to mend a radio, in every round. The
+// conditions don't come from `rng`, since players see enough of its output to tell its seed.
 pub fn draw(edit rng: random.Rng, repairers: Size) -> Deal {
   // Everyone's radios need 2 valves, then 3, 3, and 4 from then on.
   claim result.radios.size == repairers
@@ -33,7 +34,7 @@ pub fn draw(edit rng: random.Rng, repairers: Size) -> Deal {
   boxes = List.filled_by(repairers * (rounds + 1), n => draw_box(edit rng, n, repairers))
   Deal {
     boxes,
-    conditions: List.filled_by(boxes.size * box_size, _ => die[rng.below(die.size)]),
+    conditions: List.filled_by(boxes.size * box_size, _ => die[Random.below(die.size)]),
     radios: List.filled_by(
       repairers,
       _ => List.filled_by(rounds + 1, n => draw_radio(edit rng, n)),

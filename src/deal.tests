@@ -1,4 +1,8 @@
+import clock { FakeRandom }
+
 // The seeds are fixed, so these tests of odds can't fail by chance.
+with Random = FakeRandom.new()
+
 fn many_deals() -> List<Deal> {
   List.filled_by(300, seed => {
     var rng = random.new(seed)

@@ -169,16 +169,20 @@ test "a game goes on without someone who leaves, and can be played again" with s
 
 test "every game has its own luck, so the last one's end gives nothing away" with scenarios {
   with_server(() => {
-    var endings = Set<Text>()
+    var endings = Set<Text>(), boxes = Set<List<Text>>()
     for _ in 0..3 {
       begin_game(["ann", "bob"])
       _ = send("bob", "leave")
-      ending = send("ann", "rummage\n".repeat(15)).cut_text("The bad valves").1
-      endings.add(ending else "")
+      (play, ending) = send("ann", "rummage\n".repeat(15)).cut_text("The bad valves")
+      boxes.add(play.lines().filter(line => line.contains("turns up")).map(line => Text(line)))
+
+      // Only the numbers and conditions, since the kinds could differ by themselves.
+      words = (ending else "").words()
+      endings.add(words.filter(word => word.starts_with("#") or word is "weak" | "dead").join(" "))
       _ = send("ann", "leave")
     }
 
-    expect endings.size == 3
+    expect endings.size == 3 and boxes.size == 3
   })
 }
 
