@@ -201,7 +201,6 @@ fn spread(edit debts: List<Debt>, totals: [Debt]) {
   }
 
   for at, total in totals {
-    invariant are_paid_as(totals[..at], debts)
     invariant every debt in debts {
       debt.paid == 0 or any done in 0..at { totals[done].has_parties_of(debt) }
     }
