@@ -7,13 +7,25 @@ SPEC.md is a brief, so these were decided here. Each is the owner's to change.
   they hold. Each seller passes the claim on them to their own seller, up to that guarantee's limit.
 - **Can a claim skip a seller?** No. It stops at the first sale that didn't cover the fault, since
   that seller has lost nothing.
+- **Does my guarantee come back with the valve?** No. If I sell a guaranteed valve as is and later
+  buy it back, I can't claim on my first seller. The alternative is to let a holder claim on any
+  guarantee that they were ever given on it.
 - **Is a debt that can't be met carried over?** No, because a guarantee pays at most once. What's
   left unpaid comes off the debtor's final score.
 - **Which fixed rule assigns leftover coins?** Each goes to the creditor who would be the least
-  fully paid with it, and a tie goes to the earlier sale (D'Hondt's rule). With largest remainders, a
-  poorer debtor can pay a creditor more, and debts that run in a circle may have no fair settlement.
+  fully paid with it, and a tie goes to the earlier sale (D'Hondt's rule). With largest remainders,
+  a poorer debtor can pay a creditor more, and debts in a circle may have no fair settlement.
 - **Does selling take a turn?** No. Only work at the bench does, so nobody sits idle.
 - **Are games saved?** No. A game lasts about half an hour, and a restart ends it.
+- **Is a key new for each game?** No. It lasts while its player stays seated, so one who shares a
+  finished game's transcript gives away their seat in the next. With a new key each time, a player
+  whose connection had died unnoticed before the start couldn't get back in.
+- **Does a new game forgive running out of time?** No. Such a player still gets 30 seconds until
+  they're heard from, though the start tells everyone 3 minutes. It could clear that instead.
+- **May chat imitate the server?** It always begins with `<name>`, but padding can make a terminal
+  wrap it so that it looks like an offer. `look` shows the real ones. Chat could be wrapped for it.
+- **Whose game ends when the server is crowded?** Any that nobody is connected to, so a stranger who
+  opens 1,000 workshops might end one whose players were all just cut off. It could spare those.
 
 ## Rules that must always hold
 1. A valve's condition never changes, however often it's sold.
@@ -34,7 +46,7 @@ The `rules` command (src/wording.stet) gives the rules of play. These are the re
   turn, until they rejoin or a command of theirs is carried out.
 - A player who leaves or quits can't come back to that game, and passes at once. Their offers,
   guarantees and purse stay in it.
-- Each player is given a key when a game starts. `rejoin` moves their seat to a new connection and
+- Each player is shown their key when a game starts. `rejoin` moves their seat to a new connection and
   closes any old one. A wrong key ends the connection, but a mistyped command doesn't.
 - Anyone seated can start a game, and nobody can join one that's under way. Play goes in the order
   of sitting down, and those still connected at the end keep their seats.

@@ -60,7 +60,7 @@ can reach the port can play, and nothing is encrypted.
 - Two games that differ only in what you mustn't know give you the same views, events and refusals
   (src/secrecy.stet). You learn a condition only from your own test, a public proof or a radio's
   symptom, until the last turn reveals every bad valve. You aren't shown which valve another player
-  tested, or which were in their failed radio.
+  tested, or which were in their failed radio. The boxes and radios still to come aren't covered.
 - A view is addressed only to the seat that it was made for, and an event only to the seats that may
   see it.
 - A radio's symptom is that of its worst valve, and a condition on a valve's label is true.
@@ -69,7 +69,7 @@ can reach the port can play, and nothing is encrypted.
 - `rejoin` gives a connection only the seat that has its key, and never one that was given up.
 - A trade or a job is made for the seat of the connection that sent it. The only other move that's
   ever made for you is a pass.
-- A job is refused out of turn, and a pass in turn never is. Nothing restarts the clock of a turn
+- The game refuses a job out of turn, and never a pass in turn. Nothing restarts the clock of a turn
   that's under way, and it counts as overdue after 3 minutes.
 
 The proofs start from a command that has been parsed, and stop at text that's addressed to a
@@ -83,15 +83,17 @@ connection. They say nothing of a call that panics, or of how long a reply takes
 - That a settlement pays as much as it can when debts run in a circle, against a plain model.
 - That no other text gives a secret away, by comparing all that a player is sent in two games with
   different secrets. That text reaches only its addressee, and a refusal only its sender.
-- That keys are new and private, and that connections keep the right seats as players come and go,
-  against a plain model.
+- That each player who sits down gets a new and private key, and that connections keep the right
+  seats as players come and go, against a plain model.
 - When the server passes for a player who's overdue or has left, and players who act at the same
   time or stop reading.
+- That a flood is held to the pace, however many connections it uses, and that a command fits in its
+  connection's memory, however far behind the other players are.
 - The longest chain of sales, through the built server (test/longest_chain.stet).
 
 The market checks at run time that a sale is affordable and its valve is still in play, and indexes
 and sums are checked too. If such a check failed, that command would be undone and its connection
-closed.
+closed. One index, in the search for overdue turns, would stop the server instead.
 
 ## The code
 Each file in src/ uses only those before it here, apart from the small refusal.stet.
@@ -104,5 +106,5 @@ Each file in src/ uses only those before it here, apart from the small refusal.s
 | game | Turns and offers, and what each player may see |
 | secrecy | A part of game that never runs, with the proof that it keeps its secrets |
 | command, wording | Text in, and text out |
-| workshop | Seats, keys and the turn clock |
+| workshop | Seats, keys, the turn clock and the pace |
 | hall, talk, main | The shared state, each connection's loop, starting up, and what may call what |
