@@ -244,7 +244,9 @@ pub spec fn Market.paid_by(self, seat: Int) -> Int {
 // The payments that took the sales from `before` to `after`.
 spec fn payments(before: [Sale], after: [Sale]) -> [Debt] {
   range_list(0, min(before.size, after.size)).map(i => Debt {
-    ..before[i].debt(),
+    debtor: before[i].seller,
+    creditor: before[i].buyer,
+    owed: if before[i].stage is :due { before[i].claimed } else { 0 },
     paid: if before[i].stage is :due { after[i].paid } else { 0 },
   })
 }
