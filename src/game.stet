@@ -216,6 +216,11 @@ pub fn Game.work(edit self, seat: Seat, job: Job) -> List<Event> {
     :pass => [:passed(seat)]
   }
 
+  // The job itself costs nothing and pays no claim. Saying so keeps the search short.
+  prove every owner, purse in old @market.purses {
+    @market.purses[owner] >= purse and @market.paid_by(owner) == (old @market).paid_by(owner)
+  }
+
   events + @end_turn()
 }
 
