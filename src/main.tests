@@ -96,6 +96,43 @@ test "a shutdown tells the players, and doesn't wait for them" with scenarios {
   })
 }
 
+// ## Chat
+
+// Bob says the words, and both he and ann get just these lines.
+fn expect_chat(words: Str, lines: [Text]) {
+  with_server(() => {
+    seat("attic", ["ann", "bob"])
+    expected = "{lines.join("\n")}\n"
+    expect send("bob", "say {words}") == expected
+    expect receive("ann") == expected
+  })
+}
+
+test "padded chat can't pass for an offer" with scenarios {
+  excuse = "sorry, I forgot the guarantee"
+  offer = "Offer A: bob's mixer #4 for 5, guaranteed good up to 20."
+  expect_chat("{excuse}{" ".repeat(45)}{offer}", ["<bob> {excuse}", "<bob> {offer}"])
+}
+
+test "a word that's too long for any line starts a new one, and is cut" with scenarios {
+  full = "x".repeat(73)
+  match each(0..3) {
+    0 => expect_chat(full, ["<bob> {full}"])
+    1 => expect_chat("{full}x", ["<bob> {full}", "<bob> x"])
+    else => expect_chat("hi {full}x", ["<bob> hi", "<bob> {full}", "<bob> x"])
+  }
+}
+
+test "a word is never cut inside a character" with scenarios {
+  expect_chat("é".repeat(40), ["<bob> {"é".repeat(36)}", "<bob> éééé"])
+}
+
+test "long chat is broken at the last space that fits" with scenarios {
+  expect_chat("valve{" valve".repeat(12)}", ["<bob>{" valve".repeat(12)}", "<bob> valve"])
+}
+
+test "chat that fits keeps its spaces" with scenarios { expect_chat("a  b", ["<bob> a  b"]) }
+
 // ## Playing
 
 // Seats the players in the attic and starts a game. The first has the rectifiers #1 to #3, and the
