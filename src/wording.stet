@@ -55,6 +55,15 @@ pub fn rules() -> Text {
     """
 }
 
+// ## Chat
+
+pub fn chat(speaker: Name, words: Str) -> List<Text> {
+  // No line is long enough for a terminal of 80 columns to wrap, and each says who is speaking.
+  claim every line in result { line.size < 80 and line.starts_with("<{speaker}> ") }
+
+  ["<{speaker}> {words}"]
+}
+
 // ## Events
 
 // `names` has a name for each seat.

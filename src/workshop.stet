@@ -161,7 +161,7 @@ pub fn Workshop.obey(edit self, edit mail: List<Letter>, client: ClientId, reque
   @keep_pace(seat)
   @hear_from(client)
   match request {
-    :say(words) => @announce(edit mail, "<{@members[seat].name}> {words}")
+    :say(words) => @announce(edit mail, wording.chat(@members[seat].name, words).join("\n"))
     :start => @start(edit mail)
     :look => @show(edit mail, @playing(), seat, wording.whole_view)
     :work(job) => {

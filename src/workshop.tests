@@ -135,3 +135,62 @@ test "all that a player is sent is the same, whatever is being kept from them" (
     shops = next
   }
 }
+
+// ## Chat
+
+// Words of any length, with characters of every size, and with any padding between them.
+fn random_remark(edit rng: random.Rng) -> Text {
+  var remark = ""
+  for _ in 0..rng.between(1, 12) {
+    remark += " ".repeat(if rng.chance(0.8) { 1 } else { rng.between(2, 90) })
+    for _ in 0..rng.between(1, if rng.chance(0.8) { 12 } else { 90 }) {
+      remark += if rng.chance(0.7) { "x" } else { ["é", "語", "📻"][rng.below(3)] }
+    }
+  }
+
+  Text(remark.first_bytes(396).trim())
+}
+
+// Fills each line a word at a time, or a character at a time if the word doesn't fit.
+fn model_chat(name: Str, remark: Str) -> Text {
+  empty = "<{name}> "
+  var lines: List<Text> = [empty], gap = ""
+  for word in remark.split(' ') {
+    if not word.is_empty() {
+      if "{lines[lines.size - 1]}{gap}{word}".size <= 79 {
+        lines[lines.size - 1] += gap
+      } else if lines != [empty] {
+        lines.push(empty)
+      }
+
+      for char in word.chars {
+        if "{lines[lines.size - 1]}{char}".size > 79 { lines.push(empty) }
+        lines[lines.size - 1].push_char(char)
+      }
+
+      gap = ""
+    }
+
+    gap += " "
+  }
+
+  lines.join("\n")
+}
+
+test "a remark arrives whole and in one piece, with its speaker's name on every row" (seed: Int) {
+  var rng = random.new(seed), shop = Workshop("attic"), mail = List<Letter>()
+  name = Name("b".repeat(rng.between(1, 16)))
+  shop.join(edit mail, ClientId(0), "ann")
+  shop.join(edit mail, ClientId(1), name)
+  for _ in 0..20 {
+    remark = random_remark(edit rng)
+    letters = shop.act(1, :send("say {remark}"))
+    rows = letters[0].text.lines()
+    expect rows.all(row => row.size < 80 and row.starts_with("<{name}> "))
+    expect rows.map(row => row.cut(' ').1 else "").join("").replace(" ", "")
+      == remark.replace(" ", "")
+
+    text = model_chat(name, remark)
+    expect letters == [Letter { to: ClientId(0), text }, Letter { to: ClientId(1), text }]
+  }
+}
