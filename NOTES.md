@@ -22,8 +22,6 @@ SPEC.md is a brief, so these were decided here. Each is the owner's to change.
   whose connection had died unnoticed before the start couldn't get back in.
 - **Does a new game forgive running out of time?** No. Such a player still gets 30 seconds until
   they're heard from, though the start tells everyone 3 minutes. It could clear that instead.
-- **May chat imitate the server?** It always begins with `<name>`, but padding can make a terminal
-  wrap it so that it looks like an offer. `look` shows the real ones. Chat could be wrapped for it.
 - **Whose game ends when the server is crowded?** Any that nobody is connected to, so a stranger who
   opens 1,000 workshops might end one whose players were all just cut off. It could spare those.
 
@@ -38,6 +36,7 @@ SPEC.md is a brief, so these were decided here. Each is the owner's to change.
 7. Nobody can act for me, or hold up my game by leaving or going quiet.
 8. A valve's travels are unbroken, from its finder through each sale to its holder.
 9. A valve or a coin leaves me only by my own offer or purchase, my own job or a settlement.
+10. On a terminal of 80 columns or more, every row of another player's chat begins with their name.
 
 ## Other rules
 The `rules` command (src/wording.stet) gives the rules of play. These are the rest.
@@ -64,6 +63,9 @@ The `rules` command (src/wording.stet) gives the rules of play. These are the re
   characters. After a burst of 100 lines, a client is slowed to 20 a second.
 - A seat has that pace too, with a burst of 120, however many connections take turns in it. Beyond
   that, a command for it is refused, even `join` or `rejoin`. Leaving is never refused.
+- Chat is broken at the last space that lets a line fit, and the spaces at the break are dropped. A
+  word too long for any line starts a new one, and is cut after the last whole character (Unicode
+  code point) that fits. A `say`'s lines arrive together, and it counts once toward the pace.
 - A client is disconnected after an hour's silence, if it falls 512 KB behind in reading, or if it
   keeps the server waiting to send for a minute.
 - Once there are 1,000 workshops, each new one ends a game that nobody is connected to, if any.

@@ -36,6 +36,10 @@ explains the game, and `help` lists the commands. A game might open like this:
 A reply that begins with `!` is a refusal, which costs nothing. Games are kept in memory, anyone who
 can reach the port can play, and nothing is encrypted.
 
+Players may bluff, but not in the server's voice. Chat comes in lines of at most 79 bytes, each
+beginning with `<name> `. That protects terminals of 80 columns or more. A narrower one may wrap a
+line so that it looks like an offer, and `look` shows the real ones.
+
 ## What's proved
 **Valves and guarantees**
 - No move changes a valve's condition, which is the one that was drawn for it. The die that's used
@@ -72,12 +76,18 @@ can reach the port can play, and nothing is encrypted.
 - The game refuses a job out of turn, and never a pass in turn. Nothing restarts the clock of a turn
   that's under way, and it counts as overdue after 3 minutes.
 
+**Chat**
+- Each line that a remark is broken into has at most 79 bytes, and begins with its speaker's name.
+  A remark that fits in one line is left as it is.
+
 The proofs start from a command that has been parsed, and stop at text that's addressed to a
 connection. They say nothing of a call that panics, or of how long a reply takes.
 
 ## What's only tested
 - That text is read and worded rightly, including the printed travels and scores. An onlooker's own
   books are compared with whole random games.
+- That chat is sent as those lines, together, broken in the right places and with nothing lost,
+  against a plain model.
 - That a valid offer, purchase, test or radio is accepted, and that an offer's letter is its own.
 - That the die is thrown fairly and afresh for each game, and that radios are brought in order.
 - That a settlement pays as much as it can when debts run in a circle, against a plain model.

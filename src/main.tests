@@ -133,6 +133,32 @@ test "long chat is broken at the last space that fits" with scenarios {
 
 test "chat that fits keeps its spaces" with scenarios { expect_chat("a  b", ["<bob> a  b"]) }
 
+const long_say = "say {"x".repeat(390)}\n"
+
+// The six lines that it's sent as, from a speaker whose name has three letters.
+fn long_chat(speaker: Str) -> Text {
+  "<{speaker}> {"x".repeat(73)}\n".repeat(5) + "<{speaker}> {"x".repeat(25)}\n"
+}
+
+test "a remark counts once toward the pace, however many lines it takes" with scenarios {
+  with_server(() => {
+    seat("attic", ["ann", "bob"])
+    _ = write_bytes("bob", long_say.repeat(100), 1ms)
+    expect receive("ann") == long_chat("bob").repeat(100)
+  })
+}
+
+test "the lines of remarks that are made at once aren't mixed" with scenarios {
+  with_server(() => {
+    speakers = ["bob", "cyd", "dot"]
+    seat("attic", ["ann", "bob", "cyd", "dot"])
+    _ = simulate(only: [], () => tasks.map(speakers, speaker => send(speaker, long_say)))
+    heard = receive("ann")
+    expect heard.lines().size == 18
+    for speaker in speakers { expect heard.count(long_chat(speaker)) == 1 }
+  })
+}
+
 // ## Playing
 
 // Seats the players in the attic and starts a game. The first has the rectifiers #1 to #3, and the
@@ -312,16 +338,15 @@ test "hanging up doesn't give a missing player more time" with scenarios {
 test "a player who stops reading is cut off, and holds nobody up" with scenarios {
   with_server(() => {
     begin_game(["ann", "bob"])
-    words = "x".repeat(390)
     var heard = ""
     for _ in 0..20 {
-      heard += send("bob", "say {words}\n".repeat(90))
+      heard += send("bob", long_say.repeat(90))
       wait(5s)
     }
 
     heard += receive("bob")
-    expect heard.count("<bob> {words}\n") == 20 * 90
-    expect heard.replace("<bob> {words}\n", "")
+    expect heard.count(long_chat("bob")) == 20 * 90
+    expect heard.replace(long_chat("bob"), "")
       .starts_with("ann has been cut off.\nann is out of time.\nann passes.\n\nYOUR TURN")
   })
 }
@@ -330,9 +355,8 @@ test "a player who reads keeps their connection, however far behind the others f
     with scenarios {
   with_server(() => {
     begin_game(["ann", "bob", "cy", "di", "ed", "flo"])
-    words = "x".repeat(390)
     for _ in 0..15 {
-      expect send("ann", "say {words}\n".repeat(80)) == "<ann> {words}\n".repeat(80)
+      expect send("ann", long_say.repeat(80)) == long_chat("ann").repeat(80)
       wait(4s)
     }
 
@@ -479,7 +503,7 @@ test "a deserted game plays itself out, and its workshop closes" with scenarios 
 test "a player can't flood a rival off the server by reconnecting" with scenarios {
   with_server(() => {
     rejoin = begin_game_with_keys(["ann", "bob"])[1]
-    chat = "say {"x".repeat(390)}\n".repeat(99)
+    chat = long_say.repeat(99)
     for i in 0..20 { _ = write_bytes("again{i}", "{rejoin}\n{chat}", 1ms) }
 
     expect not receive("ann").contains("You fell too far behind.")

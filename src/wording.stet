@@ -57,11 +57,29 @@ pub fn rules() -> Text {
 
 // ## Chat
 
+const max_chat_line_size = 79
+
+// Breaks the words at spaces, and only cuts one that's too long for a line of its own. Sizes are in
+// bytes, since no character takes more columns than that.
 pub fn chat(speaker: Name, words: Str) -> List<Text> {
   // No line is long enough for a terminal of 80 columns to wrap, and each says who is speaking.
   claim every line in result { line.size < 80 and line.starts_with("<{speaker}> ") }
+  claim if "<{speaker}> {words}".size < 80 { result == ["<{speaker}> {words}"] }
+  claim terminates
 
-  ["<{speaker}> {words}"]
+  prefix = "<{speaker}> "
+  room = max_chat_line_size - prefix.size
+  var lines = List<Text>(), rest = words
+  while rest.size > room {
+    decreases rest.size
+
+    end = rest.bytes[..room + 1].find_last(' ') else rest.first_bytes(room).size
+    lines.push("{prefix}{rest[..end].trim_end()}")
+    rest = rest[end..].trim_start()
+  }
+
+  lines.push("{prefix}{rest}")
+  lines
 }
 
 // ## Events
