@@ -3,6 +3,18 @@ import ./deal { rounds }
 import ./refusal { Refusal }
 import ./talk
 
+test "a client that doesn't read is let go, and its outbox stops growing" {
+  var hall = Hall {}, tx = Tx.for_test()
+  client = hall.connect()
+  for _ in 0..2000 { hall.tell(edit tx, client, "x".repeat(400)) }
+
+  outbox = hall.take_output(client)
+  expect outbox.is_last and outbox.text.ends_with("x\nYou fell too far behind.\n")
+  expect outbox.text.size < max_outbox_size + 100
+}
+
+// ## Making room
+
 fn Hall.sit_down(edit self, edit tx: Tx, name: Str, player: Name) -> ClientId {
   client = @connect()
   @obey(edit tx, client, :join(Name(name), player))
@@ -22,14 +34,77 @@ test "deserted games make way for new workshops, and a game with a player in it 
   expect hall.workshops.size() == roomy_workshop_count and hall.workshops.has("shop0")
 }
 
-test "a client that doesn't read is let go, and its outbox stops growing" {
-  var hall = Hall {}, tx = Tx.for_test()
-  client = hall.connect()
-  for _ in 0..2000 { hall.tell(edit tx, client, "x".repeat(400)) }
+// A game between ann and bob, with their connections and the line that would bring each back.
+data Pair { players: List<ClientId>, rejoins: List<Text> }
 
-  outbox = hall.take_output(client)
-  expect outbox.is_last and outbox.text.ends_with("x\nYou fell too far behind.\n")
-  expect outbox.text.size < max_outbox_size + 100
+fn Hall.begin_game(edit self, edit tx: Tx, name: Str) -> Pair {
+  players = [@sit_down(edit tx, name, "ann"), @sit_down(edit tx, name, "bob")]
+  @obey(edit tx, players[0], :seated(:start))
+  rejoins = players.map(player => text_after(@take_output(player).text, "come back with: "))
+  Pair { players, rejoins }
+}
+
+fn Hall.desert(edit self, edit tx: Tx, pair: Pair) {
+  for player in pair.players { @disconnect(edit tx, player) }
+}
+
+// Returns what a new connection is told when it sends the line.
+fn Hall.reply_to(edit self, edit tx: Tx, line: Str) -> Text {
+  client = @connect()
+  @obey(edit tx, client, command.parse(line))
+  @take_output(client).text
+}
+
+fn Hall.count_working_keys(edit self, edit tx: Tx, pair: Pair) -> Int {
+  pair.rejoins.count(line => @reply_to(edit tx, line).contains(" is back.\n"))
+}
+
+test "a stranger who deserts 3,000 games doesn't end one whose players were cut off" {
+  var hall = Hall {}, tx = Tx.for_test()
+  attic = hall.begin_game(edit tx, "attic")
+  for player in attic.players { hall.obey(edit tx, player, :seated(:work(:rummage))) }
+
+  _ = tasks.sleep(2s)
+  hall.desert(edit tx, attic)
+  for number in 0..3000 {
+    junk = hall.begin_game(edit tx, "junk{number}")
+    _ = tasks.sleep(1ms)
+    hall.desert(edit tx, junk)
+  }
+
+  reply = hall.reply_to(edit tx, attic.rejoins[0])
+  expect reply.starts_with("ann is back.\nRound 2 of 15, ann's turn.\n")
+  expect reply.cut_text("You have 15 coins.").1?.count("#") == 6
+}
+
+test "workshops with someone connected don't count toward the 1,000" {
+  var hall = Hall {}, tx = Tx.for_test()
+  _ = hall.begin_game(edit tx, "attic")
+  for number in 1..50 { _ = hall.sit_down(edit tx, "busy{number}", "cy") }
+
+  pairs = List.filled_by(999, number => hall.begin_game(edit tx, "shop{number}"))
+  for pair in pairs { hall.desert(edit tx, pair) }
+
+  expect hall.reply_to(edit tx, "join cellar di") == "di sits down. Here now: di.\n"
+  expect pairs.all(pair => hall.count_working_keys(edit tx, pair) == 2)
+}
+
+test "of 1,000 deserted games, just the one that was played for the least time makes way" {
+  var hall = Hall {}, tx = Tx.for_test()
+  for player in [Name("ann"), "bob"] { _ = hall.sit_down(edit tx, "attic", player) }
+
+  others = List.filled_by(999, number => hall.begin_game(edit tx, "shop{number}"))
+  _ = tasks.sleep(2s)
+  shortest = hall.begin_game(edit tx, "shed")
+  for pair in others[..500] { hall.desert(edit tx, pair) }
+
+  _ = tasks.sleep(1s)
+  hall.desert(edit tx, shortest)
+  for pair in others[500..] { hall.desert(edit tx, pair) }
+
+  expect hall.reply_to(edit tx, "join cellar di") == "di sits down. Here now: di.\n"
+  expect hall.count_working_keys(edit tx, shortest) == 0
+  expect others.all(pair => hall.count_working_keys(edit tx, pair) == 2)
 }
 
 // ## Seats
