@@ -107,6 +107,98 @@ test "of 1,000 deserted games, just the one that was played for the least time m
   expect others.all(pair => hall.count_working_keys(edit tx, pair) == 2)
 }
 
+// A game as its players would time it. A seat's `rejoin` is none once it has been given up.
+data ModelGame { name: Text, players: List<ModelPlayer>, began: MonotonicTime, played: Duration }
+data ModelPlayer { client: ClientId?, rejoin: Text? }
+
+fn ModelGame.is_deserted(self) -> Bool { @players.all(player => player.client is none) }
+
+fn Hall.begin_model_game(edit self, edit tx: Tx, name: Str) -> ModelGame {
+  pair = @begin_game(edit tx, name)
+  players = [0, 1].map(at => ModelPlayer { client: pair.players[at], rejoin: pair.rejoins[at] })
+  ModelGame { name, players, began: Clock.monotonic(), played: 0s }
+}
+
+// One of the game's players is cut off, leaves, comes back, or finishes it and starts another.
+fn Hall.come_or_go(edit self, edit tx: Tx, edit game: ModelGame, edit rng: random.Rng) {
+  clients = game.players.filter_map(player => player.client)
+  edit player = game.players[rng.below(2)]
+  client = player.client else {
+    if player.rejoin is some(line) and rng.chance(0.4) {
+      returning = @connect()
+      @obey(edit tx, returning, command.parse(line))
+      player.client = returning
+    }
+
+    return
+  }
+
+  if clients.size == 2 and rng.chance(0.2) {
+    while not @take_output(client).text.contains("to play again") {
+      _ = tasks.sleep(100ms)
+      for passer in clients {
+        @obey(edit tx, passer, :seated(:work(:pass))) catch _ {}
+      }
+    }
+
+    @obey(edit tx, client, :seated(:start))
+    game.began = Clock.monotonic()
+    return
+  }
+
+  if rng.chance(0.2) {
+    @obey(edit tx, client, :leave)
+    player.rejoin = none
+  } else {
+    @disconnect(edit tx, client)
+  }
+
+  player.client = none
+  if game.is_deserted() { game.played = Clock.monotonic() - game.began }
+}
+
+// The steps take too little time for a game to run out by the clock.
+test "a new workshop ends just the least played of 1,000 or more deserted games" (seed: Int) {
+  set_time_limit(120s)
+  var rng = random.new(seed), hall = Hall {}, tx = Tx.for_test()
+  crowd = rng.between(994, 1002)
+  var games = List.filled_by(crowd, number => hall.begin_model_game(edit tx, "old{number}"))
+  _ = tasks.sleep(Duration.from_seconds(rng.below(120)))
+  for edit game in games {
+    _ = tasks.sleep(Duration.from_ms(rng.below(2)))
+    for edit player in game.players {
+      if player.client.take() is some(client) { hall.disconnect(edit tx, client) }
+    }
+
+    game.played = Clock.monotonic() - game.began
+  }
+
+  for step in 0..80 {
+    _ = tasks.sleep(Duration.from_seconds(rng.below(3)))
+    for game in games.last_items(6) { hall.check_clock(edit tx, Name(game.name)) }
+
+    if rng.chance(0.85) {
+      at = games.size - 1 - rng.below(6)
+      hall.come_or_go(edit tx, edit games[at], edit rng)
+      if games[at].players.all(player => player.rejoin is none) { _ = games.remove(at) }
+      expect hall.workshops.size() == games.size
+      continue
+    }
+
+    times = games.filter(game => game.is_deserted()).map(game => game.played)
+    newest = hall.begin_model_game(edit tx, "new{step}")
+    ended = games.filter(game => not hall.workshops.has(Name(game.name)))
+    if times.size < 1000 {
+      expect ended == []
+    } else {
+      expect ended is [game] and game.is_deserted() and game.played == times.min()
+    }
+
+    games.retain(game => not ended.has(game))
+    games.push(newest)
+  }
+}
+
 // ## Seats
 
 // This keeps to the pace, as a connection does.
