@@ -22,8 +22,6 @@ SPEC.md is a brief, so these were decided here. Each is the owner's to change.
   whose connection had died unnoticed before the start couldn't get back in.
 - **Does a new game forgive running out of time?** No. Such a player still gets 30 seconds until
   they're heard from, though the start tells everyone 3 minutes. It could clear that instead.
-- **Whose game ends when the server is crowded?** Any that nobody is connected to, so a stranger who
-  opens 1,000 workshops might end one whose players were all just cut off. It could spare those.
 
 ## Rules that must always hold
 1. A valve's condition never changes, however often it's sold.
@@ -37,6 +35,8 @@ SPEC.md is a brief, so these were decided here. Each is the owner's to change.
 8. A valve's travels are unbroken, from its finder through each sale to its holder.
 9. A valve or a coin leaves me only by my own offer or purchase, my own job or a settlement.
 10. On a terminal of 80 columns or more, every row of another player's chat begins with their name.
+11. A game never ends early while someone is connected to it, nor to make room while a deserted one
+    that was played for less time is kept.
 
 ## Other rules
 The `rules` command (src/wording.stet) gives the rules of play. These are the rest.
@@ -68,4 +68,4 @@ The `rules` command (src/wording.stet) gives the rules of play. These are the re
   code point) that fits. A `say`'s lines arrive together, and it counts once toward the pace.
 - A client is disconnected after an hour's silence, if it falls 512 KB behind in reading, or if it
   keeps the server waiting to send for a minute.
-- Once there are 1,000 workshops, each new one ends a game that nobody is connected to, if any.
+- When the least played deserted games are tied, any one of them may make room for a new workshop.

@@ -36,6 +36,10 @@ explains the game, and `help` lists the commands. A game might open like this:
 A reply that begins with `!` is a refusal, which costs nothing. Games are kept in memory, anyone who
 can reach the port can play, and nothing is encrypted.
 
+A game that nobody is connected to is deserted. Its players can `rejoin` until it runs out by the
+turn clock. But if 1,000 or more games are deserted, each new workshop ends one of them: the one
+that was played for the shortest time, from its start until it was last deserted.
+
 Players may bluff, but not in the server's voice. Chat comes in lines of at most 79 bytes, each
 beginning with `<name> `. That protects terminals of 80 columns or more. A narrower one may wrap a
 line so that it looks like an offer, and `look` shows the real ones.
@@ -97,6 +101,8 @@ connection. They say nothing of a call that panics, or of how long a reply takes
   seats as players come and go, against a plain model.
 - When the server passes for a player who's overdue or has left, and players who act at the same
   time or stop reading.
+- Which game is ended to make room, and that it's never one with someone connected, against a plain
+  model.
 - That a flood is held to the pace, however many connections it uses, and that a command fits in its
   connection's memory, however far behind the other players are.
 - The longest chain of sales, through the built server (test/longest_chain.stet).

@@ -7,7 +7,7 @@ import ./refusal { refusal }
 import ./wording
 import ./workshop { ClientId, Letter, Workshop }
 
-const roomy_workshop_count = 1000
+const deserted_game_limit = 1000
 
 // A client that falls further behind than this is disconnected. The most that one turn can print
 // is about 300 KB, when 900 sales are claimed on, settled and listed at the end of a game.
@@ -163,15 +163,20 @@ fn Hall.join(edit self, edit tx: Tx, client: ClientId, name: Name, player: Name)
   @clients.at_to_edit(client).workshop = name
 }
 
-// The listener limits the workshops that have someone in them, by limiting connections. Deserted
-// ones make way in a crowd, so that starting games and hanging up can't fill the server.
 fn Hall.open_workshop(edit self, name: Name) {
-  if @workshops.size() >= roomy_workshop_count {
-    deserted = @workshops.keys_where((_, shop) => shop.is_deserted())
-    if deserted.first() is some(unwanted) { @workshops.remove(unwanted) }
-  }
-
+  if @game_to_end() is some(unwanted) { @workshops.remove(unwanted) }
   @workshops.put(name, Workshop(name))
+}
+
+// The listener limits the workshops that have someone in them, by limiting connections. Deserted
+// ones make way in a crowd, so that starting games and hanging up can't fill the server. The least
+// played goes first, so such games push each other out before they reach a real one.
+fn Hall.game_to_end(self) -> Name? {
+  if @workshops.size() < deserted_game_limit { return none }  // This only saves the search.
+
+  deserted = @workshops.keys_where((_, shop) => shop.is_deserted())
+  if deserted.size < deserted_game_limit { return none }
+  deserted.min_by(name => @workshops.at(name).time_played())
 }
 
 fn Hall.rejoin(edit self, edit tx: Tx, client: ClientId, name: Name, key: Str) {

@@ -1,3 +1,4 @@
+import clock { FakeRandom }
 import random
 import ./deal { rounds }
 import ./refusal { Refusal }
@@ -23,7 +24,7 @@ fn Hall.sit_down(edit self, edit tx: Tx, name: Str, player: Name) -> ClientId {
 
 test "deserted games make way for new workshops, and a game with a player in it doesn't" {
   var hall = Hall {}, tx = Tx.for_test()
-  for number in 0..roomy_workshop_count + 20 {
+  for number in 0..deserted_game_limit + 20 {
     ann = hall.sit_down(edit tx, "shop{number}", "ann")
     bob = hall.sit_down(edit tx, "shop{number}", "bob")
     hall.obey(edit tx, ann, :seated(:start))
@@ -31,7 +32,7 @@ test "deserted games make way for new workshops, and a game with a player in it 
     if number > 0 { hall.disconnect(edit tx, bob) }
   }
 
-  expect hall.workshops.size() == roomy_workshop_count and hall.workshops.has("shop0")
+  expect hall.workshops.size() == deserted_game_limit + 1 and hall.workshops.has("shop0")
 }
 
 // A game between ann and bob, with their connections and the line that would bring each back.
@@ -134,6 +135,7 @@ fn Hall.come_or_go(edit self, edit tx: Tx, edit game: ModelGame, edit rng: rando
   }
 
   if clients.size == 2 and rng.chance(0.2) {
+    _ = @take_output(client)  // It may hold the end of an earlier game.
     while not @take_output(client).text.contains("to play again") {
       _ = tasks.sleep(100ms)
       for passer in clients {
@@ -157,9 +159,10 @@ fn Hall.come_or_go(edit self, edit tx: Tx, edit game: ModelGame, edit rng: rando
   if game.is_deserted() { game.played = Clock.monotonic() - game.began }
 }
 
-// The steps take too little time for a game to run out by the clock.
-test "a new workshop ends just the least played of 1,000 or more deserted games" (seed: Int) {
-  set_time_limit(120s)
+// The steps take too little time for a game to run out by the clock. The deals don't matter here,
+// and generating a thousand of them would be slow.
+test "a new workshop ends just the least played of 1,000 or more deserted games" (seed: Int)
+    with Random = FakeRandom.new() {
   var rng = random.new(seed), hall = Hall {}, tx = Tx.for_test()
   crowd = rng.between(994, 1002)
   var games = List.filled_by(crowd, number => hall.begin_model_game(edit tx, "old{number}"))

@@ -39,8 +39,10 @@ pub type Workshop {
   name: Name,
   members: List<Member> = [],
   game: Game? = none,
+  game_began: MonotonicTime,
   turn_began: MonotonicTime,
-  allowances: List<Bucket>,  // for each seat, including the empty ones
+  last_departure: MonotonicTime,  // when someone last left or was cut off
+  allowances: List<Bucket>,       // for each seat, including the empty ones
 }
   // Nothing that anyone does restarts the clock of a turn that's under way.
   claim every pub method {
@@ -57,7 +59,9 @@ pub fn Workshop.new(name: Name) -> Workshop {
   now = Clock.monotonic()
   Workshop {
     name,
+    game_began: now,
     turn_began: now,
+    last_departure: now,
     allowances: List.filled(max_players, Bucket.full(seat_pace, now)),
   }
 }
@@ -68,6 +72,9 @@ pub fn Workshop.is_empty(self) -> Bool { @members.is_empty() }
 pub fn Workshop.is_deserted(self) -> Bool {
   @members.all(member => member.presence is not :here(_))
 }
+
+// How long a deserted game was played, from its start until it was last deserted.
+pub fn Workshop.time_played(self) -> Duration { @last_departure - @game_began }
 
 // ## Coming and going
 
@@ -84,6 +91,7 @@ pub fn Workshop.join(edit self, edit mail: List<Letter>, client: ClientId, name:
 pub fn Workshop.leave(edit self, edit mail: List<Letter>, client: ClientId) {
   seat = @seat_of(client)
   @members[seat].presence = :gone
+  @last_departure = Clock.monotonic()
   @announce(edit mail, "{@members[seat].name} has left.")
   if @game is none {
     _ = @members.remove(seat)
@@ -96,9 +104,11 @@ pub fn Workshop.leave(edit self, edit mail: List<Letter>, client: ClientId) {
 pub fn Workshop.lose_connection(edit self, edit mail: List<Letter>, client: ClientId) {
   if @game is none { return @leave(edit mail, client) }
 
+  now = Clock.monotonic()
+  @last_departure = now
   edit member = @members[@seat_of(client)]
   member.presence = :cut_off
-  member.missing_since = member.missing_since else Clock.monotonic()
+  member.missing_since = member.missing_since else now
   name = member.name
   @announce(edit mail, "{name} has been cut off.")
 }
@@ -182,6 +192,7 @@ fn Workshop.start(edit self, edit mail: List<Letter>) {
 
   var rng = random.new(Random.below(Int.max_value()))
   @game = Game(deal.draw(edit rng, @members.size))
+  @game_began = Clock.monotonic()
   @announce(edit mail, "The workshop opens. The order of play is: {@names().join(", ")}.")
   @announce(edit mail, "You have {turn_time.seconds() / 60} minutes for a turn.")
   @announce(edit mail, "Type `look` to see what everyone has and needs.")
