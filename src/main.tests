@@ -303,6 +303,33 @@ test "someone who ran out of time gets 30 seconds a turn, until they're heard fr
   })
 }
 
+test "someone who ran out of time in the last game begins the next with three minutes"
+    with scenarios {
+  with_server(() => {
+    begin_game(["ann", "bob"])
+    for turn in 0..29 {
+      _ = send(if turn % 2 == 0 { "ann" } else { "bob" }, "pass")
+    }
+
+    wait(181s)
+    ending = receive("ann")
+    expect ending.starts_with("bob is out of time.\n") and ending.ends_with("to play again.\n")
+    expect send("ann", "start").contains("You have 3 minutes for a turn.")
+
+    expect send("ann", "pass").ends_with("It's bob's turn.\n")
+    wait(175s)
+    expect receive("ann") == ""
+    wait(6s)
+    expect receive("ann").starts_with("bob is out of time.\n")
+
+    _ = send("ann", "pass")
+    wait(28s)
+    expect receive("ann") == ""
+    wait(3s)
+    expect receive("ann").starts_with("bob is out of time.\n")
+  })
+}
+
 test "a turn ends after three minutes, whoever comes and goes during it" with scenarios {
   with_server(() => {
     rejoins = begin_game_with_keys(["ann", "bob", "cy"])
