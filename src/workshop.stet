@@ -51,6 +51,13 @@ pub type Workshop {
     }
   }
 
+  // Whatever happened in an earlier game, nobody begins a new one as missing.
+  claim every pub method {
+    if old @game is none and @game is not none {
+      every member in @members { member.missing_since is none }
+    }
+  }
+
 spec fn is_later(a: Game, b: Game) -> Bool {
   a.round > b.round or (a.round == b.round and a.turn > b.turn)
 }
@@ -246,6 +253,11 @@ pub fn Workshop.hear_from(edit self, client: ClientId) {
 pub fn Workshop.is_overdue(self, now: MonotonicTime) -> Bool {
   claim if @game is not none and now - @turn_began >= 3m { result }
   claim if now - @turn_began < 30s { not result }
+
+  // A player who isn't missing has the full time.
+  claim if @game is some(game) and @members.get(game.turn)?.missing_since is none {
+    result == (now - @turn_began >= 3m)
+  }
 
   game = @game else return false
   if now - @turn_began >= turn_time { return true }
