@@ -20,8 +20,6 @@ SPEC.md is a brief, so these were decided here. Each is the owner's to change.
 - **Is a key new for each game?** No. It lasts while its player stays seated, so one who shares a
   finished game's transcript gives away their seat in the next. With a new key each time, a player
   whose connection had died unnoticed before the start couldn't get back in.
-- **Does a new game forgive running out of time?** No. Such a player still gets 30 seconds until
-  they're heard from, though the start tells everyone 3 minutes. It could clear that instead.
 
 ## Rules that must always hold
 1. A valve's condition never changes, however often it's sold.
@@ -37,12 +35,13 @@ SPEC.md is a brief, so these were decided here. Each is the owner's to change.
 10. On a terminal of 80 columns or more, every row of another player's chat begins with their name.
 11. A game never ends early while someone is connected to it, nor to make room while a deserted one
     that was played for less time is kept.
+12. Nothing that happened in an earlier game shortens my turn in this one.
 
 ## Other rules
 The `rules` command (src/wording.stet) gives the rules of play. These are the rest.
 
 - A turn ends as a pass after 3 minutes. A player who's cut off or ran out of time gets 30 seconds a
-  turn, until they rejoin or a command of theirs is carried out.
+  turn, until they rejoin, a command of theirs is carried out or a new game begins.
 - A player who leaves or quits can't come back to that game, and passes at once. Their offers,
   guarantees and purse stay in it.
 - Each player is shown their key when a game starts. `rejoin` moves their seat to a new connection and

@@ -79,6 +79,8 @@ line so that it looks like an offer, and `look` shows the real ones.
   ever made for you is a pass.
 - The game refuses a job out of turn, and never a pass in turn. Nothing restarts the clock of a turn
   that's under way, and it counts as overdue after 3 minutes.
+- Nobody begins a new game marked as missing, and the turn of a player who isn't marked doesn't
+  count as overdue any sooner.
 
 **Chat**
 - Each line that a remark is broken into has at most 79 bytes, and begins with its speaker's name.
@@ -99,8 +101,8 @@ connection. They say nothing of a call that panics, or of how long a reply takes
   different secrets. That text reaches only its addressee, and a refusal only its sender.
 - That each player who sits down gets a new and private key, and that connections keep the right
   seats as players come and go, against a plain model.
-- When the server passes for a player who's overdue or has left, and players who act at the same
-  time or stop reading.
+- Who is marked as missing during a game, and when the server passes for a player who's overdue or
+  has left. Players who act at the same time or stop reading.
 - Which game is ended to make room, and that it's never one with someone connected, against a plain
   model.
 - That a flood is held to the pace, however many connections it uses, and that a command fits in its

@@ -200,6 +200,8 @@ fn Workshop.start(edit self, edit mail: List<Letter>) {
   var rng = random.new(Random.below(Int.max_value()))
   @game = Game(deal.draw(edit rng, @members.size))
   @game_began = Clock.monotonic()
+  for edit member in @members { member.missing_since = none }
+
   @announce(edit mail, "The workshop opens. The order of play is: {@names().join(", ")}.")
   @announce(edit mail, "You have {turn_time.seconds() / 60} minutes for a turn.")
   @announce(edit mail, "Type `look` to see what everyone has and needs.")
