@@ -1,25 +1,10 @@
 # Notes
 
 ## Open questions
-SPEC.md is a brief, so these were decided here. Each is the owner's to change.
-
-- **What is a claim worth?** Whoever proves a fault claims the whole limit of the guarantee that
-  they hold. Each seller passes the claim on them to their own seller, up to that guarantee's limit.
-- **Can a claim skip a seller?** No. It stops at the first sale that didn't cover the fault, since
-  that seller has lost nothing.
-- **Does my guarantee come back with the valve?** No. If I sell a guaranteed valve as is and later
-  buy it back, I can't claim on my first seller. The alternative is to let a holder claim on any
-  guarantee that they were ever given on it.
-- **Is a debt that can't be met carried over?** No, because a guarantee pays at most once. What's
-  left unpaid comes off the debtor's final score.
-- **Which fixed rule assigns leftover coins?** Each goes to the creditor who would be the least
-  fully paid with it, and a tie goes to the earlier sale (D'Hondt's rule). With largest remainders,
-  a poorer debtor can pay a creditor more, and debts in a circle may have no fair settlement.
-- **Does selling take a turn?** No. Only work at the bench does, so nobody sits idle.
-- **Are games saved?** No. A game lasts about half an hour, and a restart ends it.
-- **Is a key new for each game?** No. It lasts while its player stays seated, so one who shares a
-  finished game's transcript gives away their seat in the next. With a new key each time, a player
-  whose connection had died unnoticed before the start couldn't get back in.
+- **Should a new game restart the hour's silence?** It doesn't, since that limit is the connection's
+  and not the game's. So someone who has sent nothing for nearly an hour, even through an earlier
+  game, can be disconnected during their turn, and then has 30 seconds like anyone who's cut off.
+  If rule 12 is meant to cover that, the hour could count from a game's start too.
 
 ## Rules that must always hold
 1. A valve's condition never changes, however often it's sold.
@@ -40,12 +25,23 @@ SPEC.md is a brief, so these were decided here. Each is the owner's to change.
 ## Other rules
 The `rules` command (src/wording.stet) gives the rules of play. These are the rest.
 
+- Whoever proves a fault claims the whole limit of the guarantee that they hold. Each seller passes
+  the claim on them to their own seller, up to that guarantee's limit.
+- A claim never skips a seller. It stops at the first sale that didn't cover the fault.
+- A guarantee doesn't come back to someone who sold the valve as is and bought it back.
+- A debt that can't be met isn't carried over. What's unpaid comes off the debtor's final score.
+- A short purse is split by each creditor's total, however many claims make it up. Each leftover
+  coin goes to the creditor who would be the least fully paid with it, and a tie goes to the earlier
+  sale (D'Hondt's rule).
+- Selling doesn't take a turn. Only work at the bench does.
+- Games aren't saved, so a restart ends them.
+- A key lasts for as long as its player stays seated, from one game to the next.
 - A turn ends as a pass after 3 minutes. A player who's cut off or ran out of time gets 30 seconds a
   turn, until they rejoin, a command of theirs is carried out or a new game begins.
 - A player who leaves or quits can't come back to that game, and passes at once. Their offers,
   guarantees and purse stay in it.
-- Each player is shown their key when a game starts. `rejoin` moves their seat to a new connection and
-  closes any old one. A wrong key ends the connection, but a mistyped command doesn't.
+- Each player is shown their key when a game starts. `rejoin` moves their seat to a new connection
+  and closes any old one. A wrong key ends the connection, but a mistyped command doesn't.
 - Anyone seated can start a game, and nobody can join one that's under way. Play goes in the order
   of sitting down, and those still connected at the end keep their seats.
 - Purses, hands, offers, sales and symptoms are public. Which valve was tested, and which were in a

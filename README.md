@@ -36,6 +36,10 @@ explains the game, and `help` lists the commands. A game might open like this:
 A reply that begins with `!` is a refusal, which costs nothing. Games are kept in memory, anyone who
 can reach the port can play, and nothing is encrypted.
 
+When a game starts, each player is shown a key for `rejoin`. **Don't share your key,** even in the
+transcript of a finished game. It lasts for as long as you stay seated, and whoever has it can take
+your seat.
+
 A game that nobody is connected to is deserted. Its players can `rejoin` until it runs out by the
 turn clock. But if 1,000 or more games are deserted, each new workshop ends one of them: the one
 that was played for the shortest time, from its start until it was last deserted.

@@ -448,6 +448,18 @@ test "each key leads to its own seat and its own secrets, whoever's turn it is" 
   })
 }
 
+test "a key lasts into the next game, while its player stays seated" with scenarios {
+  with_server(() => {
+    rejoin = begin_game_with_key()
+    for _ in 0..15 {
+      for player in ["ann", "bob"] { _ = send(player, "pass") }
+    }
+
+    expect send("ann", "start").contains("come back with: {rejoin}\n")
+    expect send("new", rejoin).contains("ann is back.\nRound 1 of 15")
+  })
+}
+
 test "the same name at the same table gets a new key" with scenarios {
   with_server(() => {
     earlier = begin_game_with_key()

@@ -71,6 +71,16 @@ test "a valve that comes home makes its first seller claim against themselves, i
   expect market.purses == [starting_coins, starting_coins]
 }
 
+test "a guarantee doesn't come back to someone who sold the valve as is and bought it back" {
+  var market = Market.new(3)
+  id = market.add_valve(0, :output, :dead)
+  market.sell(id, 1, 0, good(9))
+  market.sell(id, 2, 0, no_guarantee)
+  market.sell(id, 1, 0, no_guarantee)
+  market.condemn(id)
+  expect market.settle() == []
+}
+
 test "claims over different valves share one short purse" {
   var market = Market.new(3)
   for (buyer, limit) in [(1, good(20)), (2, good(40))] {
