@@ -111,7 +111,8 @@ connection. They say nothing of a call that panics, or of how long a reply takes
   model.
 - That a flood is held to the pace, however many connections it uses, and that a command fits in its
   connection's memory, however far behind the other players are.
-- The longest chain of sales, through the built server (test/longest_chain.stet).
+- The longest chain of sales, through the built server (test/longest_chain.stet), and a crowd of
+  3,000 deserted games (test/deserted_games.stet).
 
 The market checks at run time that a sale is affordable and its valve is still in play, and indexes
 and sums are checked too. If such a check failed, that command would be undone and its connection

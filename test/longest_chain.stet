@@ -6,35 +6,13 @@ import exec
 import net
 import settings
 import server/listener { Connection }
+import ./client { ask, read_to, sit_down, start_server }
 
 const rounds = 15
 const sales_per_round = 50
 
 // Names of the greatest length make the longest reports.
 fn name(seat: Int) -> Text { "repairernumber0{seat}" }
-
-// Returns all that arrives, up to the end of the first line that has `marker`.
-fn read_to(edit client: Connection, marker: Str) -> Text {
-  var text = ""
-  loop {
-    line = client.read_line(1000).utf8_lossy()
-    if line.starts_with("! ") { panic("a command was refused: {line}") }
-    text.add("{line}\n")
-    if line.contains(marker) { return text }
-  }
-}
-
-// Sends a line, and returns the first line of the reply that has `marker`.
-fn ask(edit client: Connection, line: Str, marker: Str) -> Text {
-  client.send("{line}\n")
-  read_to(edit client, marker).lines().last() else panic("a line was read")
-}
-
-fn sit_down(socket: net.Conn, workshop: Str, player: Str) -> Connection {
-  var client = listener.wrap_outgoing(socket.id(), 30s)
-  _ = ask(edit client, "join {workshop} {player}", "{player} sits down")
-  client
-}
 
 fn sell(edit players: List<Connection>, valve: Int, seller: Int, buyer: Int) {
   offer = ask(edit players[seller], "sell {valve} for 0 good 99", ": {name(seller)}'s ")
@@ -93,12 +71,8 @@ fn finish(edit players: List<Connection>, valve: Int, holder: Int, sales: Int) {
 }
 
 fn main() {
-  program = Env.get("PROGRAM") else panic("PROGRAM isn't set")
   port = settings.port("PORT") else panic("PORT isn't set")
-  command = exec.any_program(program, ["--listen", "127.0.0.1:{port}"])
-  :started(server) = exec.start(command, exec.Start { output: :pipe, error: :inherit })
-    else panic("the server didn't start")
-  if Exec.stream(server, :output)?.next() is none { panic("the server didn't start") }
+  server = start_server(port)
 
   crowd = List.filled_by(300, _ => net.connect("127.0.0.1", port))
   for i, socket in crowd {

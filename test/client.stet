@@ -1,0 +1,36 @@
+// What the scripts share: starting the built server, and talking to it as a player.
+import exec
+import net
+import server/listener { Connection }
+
+pub fn start_server(port: net.Port) -> exec.Child {
+  program = Env.get("PROGRAM") else panic("PROGRAM isn't set")
+  command = exec.any_program(program, ["--listen", "127.0.0.1:{port}"])
+  :started(server) = exec.start(command, exec.Start { output: :pipe, error: :inherit })
+    else panic("the server didn't start")
+  if Exec.stream(server, :output)?.next() is none { panic("the server didn't start") }
+  server
+}
+
+// Returns all that arrives, up to the end of the first line that has `marker`.
+pub fn read_to(edit client: Connection, marker: Str) -> Text {
+  var text = ""
+  loop {
+    line = client.read_line(1000).utf8_lossy()
+    if line.starts_with("! ") { panic("a command was refused: {line}") }
+    text.add("{line}\n")
+    if line.contains(marker) { return text }
+  }
+}
+
+// Sends a line, and returns the first line of the reply that has `marker`.
+pub fn ask(edit client: Connection, line: Str, marker: Str) -> Text {
+  client.send("{line}\n")
+  read_to(edit client, marker).lines().last() else panic("a line was read")
+}
+
+pub fn sit_down(socket: net.Conn, workshop: Str, player: Str) -> Connection {
+  var client = listener.wrap_outgoing(socket.id(), 30s)
+  _ = ask(edit client, "join {workshop} {player}", "{player} sits down")
+  client
+}
