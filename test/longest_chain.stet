@@ -23,7 +23,7 @@ fn sell(edit players: List<Connection>, valve: Int, seller: Int, buyer: Int) {
 // Everyone tests and rummages until a bad valve turns up, and then they pass it around.
 fn play(edit players: List<Connection>) {
   var untested = List.filled_by(6, seat => List.filled_by(3, i => 3 * seat + i + 1))
-  var valves_found = 18, bad_valve: Int? = none, holder = 0, sales = 0
+  var valves_found = 18, bad_valve: Int? = none, finder = 0, holder = 0, sales = 0
   _ = ask(edit players[0], "start", "YOUR TURN")
   for round in 1..=rounds {
     for seat in 0..6 {
@@ -35,13 +35,16 @@ fn play(edit players: List<Connection>) {
             sales += 1
           }
 
-          if round == rounds { return finish(edit players, valve, holder, sales + 1) }
+          if round == rounds {
+            return finish(edit players, valve, finder, holder, sales + 1)
+          }
         }
 
         _ = ask(edit players[seat], "pass", "{name(seat)} passes")
       } else if untested[seat].pop() is some(valve) {
         if not ask(edit players[seat], "test {valve}", "the meter").contains("GOOD") {
           bad_valve = valve
+          finder = seat
           holder = seat
         }
       } else {
@@ -55,7 +58,11 @@ fn play(edit players: List<Connection>) {
   panic("no bad valve turned up")
 }
 
-fn finish(edit players: List<Connection>, valve: Int, holder: Int, sales: Int) {
+fn finish(edit players: List<Connection>, valve: Int, finder: Int, holder: Int, sales: Int) {
+  // If the last buyer found the valve too, the debts run in a circle and cancel out.
+  everyone = List.filled_by(6, seat => name(seat)).join(" and ")
+  outcome = if finder == 5 { "{everyone} share the win!" } else { "{name(5)} wins!" }
+
   sell(edit players, valve, holder, 5)
   began = Clock.monotonic()
   players[5].send("prove {valve}\n")
@@ -64,7 +71,7 @@ fn finish(edit players: List<Connection>, valve: Int, holder: Int, sales: Int) {
     report = read_to(edit player, "to play again")
     if report.count(" claims 99\n") != sales { panic("a guarantee wasn't claimed on") }
     if report.count(" on #{valve}.\n") != sales { panic("a claim wasn't settled") }
-    if not report.contains("{name(5)} wins!") { panic("the last buyer didn't win") }
+    if not report.contains("\n{outcome}\n") { panic("the wrong player won") }
   }
 
   Console.print("{sales} claims were settled and reported in {Clock.monotonic() - began}")
