@@ -1,10 +1,7 @@
 # Notes
 
 ## Open questions
-- **Should a new game restart the hour's silence?** It doesn't, since that limit is the connection's
-  and not the game's. So someone who has sent nothing for nearly an hour, even through an earlier
-  game, can be disconnected during their turn, and then has 30 seconds like anyone who's cut off.
-  If rule 12 is meant to cover that, the hour could count from a game's start too.
+None.
 
 ## Rules that must always hold
 1. A valve's condition never changes, however often it's sold.
@@ -20,7 +17,11 @@
 10. On a terminal of 80 columns or more, every row of another player's chat begins with their name.
 11. A game never ends early while someone is connected to it, nor to make room while a deserted one
     that was played for less time is kept.
-12. Nothing that happened in an earlier game shortens my turn in this one.
+12. Nothing that happened in an earlier game shortens my turn in this one. The hour's silence isn't
+    part of a game: it belongs to the connection, and a new game doesn't restart it.
+13. A robot knows no more than a person in its seat would, and makes no move that they'd be refused.
+14. A robot never holds up a game, or keeps a workshop open.
+15. Nobody can take a robot's seat or move for it, and nobody can dismiss a person.
 
 ## Other rules
 The `rules` command (src/wording.stet) gives the rules of play. These are the rest.
@@ -35,15 +36,15 @@ The `rules` command (src/wording.stet) gives the rules of play. These are the re
   sale (D'Hondt's rule).
 - Selling doesn't take a turn. Only work at the bench does.
 - Games aren't saved, so a restart ends them.
-- A key lasts for as long as its player stays seated, from one game to the next.
+- A person's key lasts for as long as they stay seated, from one game to the next.
 - A turn ends as a pass after 3 minutes. A player who's cut off or ran out of time gets 30 seconds a
   turn, until they rejoin, a command of theirs is carried out or a new game begins.
 - A player who leaves or quits can't come back to that game, and passes at once. Their offers,
   guarantees and purse stay in it.
-- Each player is shown their key when a game starts. `rejoin` moves their seat to a new connection
+- Each person is shown their key when a game starts. `rejoin` moves their seat to a new connection
   and closes any old one. A wrong key ends the connection, but a mistyped command doesn't.
 - Anyone seated can start a game, and nobody can join one that's under way. Play goes in the order
-  of sitting down, and those still connected at the end keep their seats.
+  of sitting down, and robots and those still connected at the end keep their seats.
 - Purses, hands, offers, sales and symptoms are public. Which valve was tested, and which were in a
   radio that failed, aren't.
 - An offer is open to everyone, and the first to accept gets it. New terms get a new letter.
@@ -64,3 +65,27 @@ The `rules` command (src/wording.stet) gives the rules of play. These are the re
 - A client is disconnected after an hour's silence, if it falls 512 KB behind in reading, or if it
   keeps the server waiting to send for a minute.
 - When the least played deserted games are tied, any one of them may make room for a new workshop.
+- A workshop closes, robots and all, once no person is seated or able to rejoin.
+
+### Robots
+- Between games, anyone seated can seat a robot, by the rules and refusals of `join`, or dismiss
+  one. Robots count toward the 2 to 6 players.
+- Both commands count toward the sender's pace alone, and those who move up after a dismissal keep
+  what's left of their own. A robot's moves count toward nobody's.
+- ` (robot)` follows its name when it sits down or leaves, and in the lists of who's here and of the
+  order of play. Elsewhere its name is plain.
+- A robot has no key, never chats and never counts as someone connected.
+- It moves only when its turn comes, and then at once: it buys, does a job and sells. Its offers
+  stay open between its turns.
+- It *keeps* one valve of each kind that its radio needs: one that it has tried in a radio, or else
+  the lowest numbered. The rest are *spares*.
+- It buys only what the rules allow it to, for 4 coins or less, guaranteed good up to 10 or more,
+  taking the cheapest and then the oldest offer. First it buys one of each kind that its radio needs
+  and it lacks, in the radio's order. In rounds 1 to 12 it then buys one more, of any kind of which
+  it has no spare.
+- If the valves that it keeps have failed together, it proves one that isn't yet proved good: a
+  bought one if it can, and the lowest numbered of those. Otherwise it switches on if it has every
+  kind, and rummages if it hasn't.
+- It offers just its lowest numbered spare of each kind, for 4, guaranteed good up to 10. It
+  withdraws its other offers and then makes the missing ones, each in order of valve number. That
+  follows any settlement and new round that its job brought, and is skipped if the game has ended.
