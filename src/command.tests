@@ -5,6 +5,9 @@ expect parse("say  Mind the GAP, señor") == :seated(:say("Mind the GAP, señor"
 expect parse("join attic") fails Refusal { reason: "Write it as: join WORKSHOP NAME" }
 expect parse("say") fails Refusal { reason: "Write it as: say WORDS" }
 
+expect parse("Robot REX") == :seated(:seat_robot("rex"))
+expect parse("robot") fails Refusal { reason: "Write it as: robot NAME" }
+
 expect parse("test 7") == :seated(:work(:test(6)))
 expect parse("prove 7") == :seated(:work(:prove(6)))
 expect parse("withdraw 7") == :seated(:trade(:withdraw(6)))
@@ -34,9 +37,9 @@ test "a valve is a number from 1" {
 }
 
 test "a name can't pass for other text" {
-  expect parse("join attic {each("ann:", "añn", "abcdefghijklmnopq")}") fails Refusal {
-    reason: "A name is 1 to 16 letters (a to z) or digits.",
-  }
+  expect parse(
+    "{each("join attic", "robot")} {each("ann:", "añn", "abcdefghijklmnopq")}"
+  ) fails Refusal { reason: "A name is 1 to 16 letters (a to z) or digits." }
 }
 
 test "chat can't hold a control character" {

@@ -108,6 +108,18 @@ test "of 1,000 deserted games, just the one that was played for the least time m
   expect others.all(pair => hall.count_working_keys(edit tx, pair) == 2)
 }
 
+test "a game whose people are all cut off is deserted, whatever robots are in it" {
+  var hall = Hall {}, tx = Tx.for_test()
+  for number in 0..deserted_game_limit + 20 {
+    ann = hall.sit_down(edit tx, "shop{number}", "ann")
+    for line in ["robot rex", "start"] { hall.obey(edit tx, ann, command.parse(line)) }
+
+    if number > 0 { hall.disconnect(edit tx, ann) }
+  }
+
+  expect hall.workshops.size() == deserted_game_limit + 1 and hall.workshops.has("shop0")
+}
+
 // A game as its players would time it. A seat's `rejoin` is none once it has been given up.
 data ModelGame { name: Text, players: List<ModelPlayer>, began: MonotonicTime, played: Duration }
 data ModelPlayer { client: ClientId?, rejoin: Text? }

@@ -603,3 +603,101 @@ test "a line counts toward a client's pace, even if it's refused" with scenarios
     expect 100 <= replies.bytes().utf8_lossy().count("\n! ") <= 125
   })
 }
+
+// ## Robots
+
+// Ann sits down in the attic, and seats the robots after her.
+fn seat_ann_and(robots: [Str]) {
+  seat("attic", ["ann"])
+  for name in robots { _ = send("ann", "robot {name}") }
+}
+
+// Ann starts a game. Returns the line that would bring her back.
+fn start_with_key() -> Text {
+  opening = send("ann", "start")
+  expect opening.count("come back with: ") == 1
+  Text(opening.lines().filter_map(line => line.cut_text("come back with: ").1)[0])
+}
+
+test "a robot is seated by the rules of `join`" with scenarios {
+  with_server(() => {
+    expect send("ann", "robot rex").ends_with("! Sit down first, with: join WORKSHOP NAME\n")
+    seat("attic", ["ann"])
+    expect send("ann", "robot rex") == "rex (robot) sits down. Here now: ann, rex (robot).\n"
+    for name in ["rex", "ann"] {
+      expect send("ann", "robot {name}") == "! That name is taken there.\n"
+    }
+
+    expect send("bob", "join attic rex").ends_with("! That name is taken there.\n")
+    for number in 2..=5 { _ = send("ann", "robot r{number}") }
+
+    expect send("ann", "robot r6") == "! That workshop is full.\n"
+    expect send("bob", "join attic bob") == "! That workshop is full.\n"
+    _ = send("ann", "start")
+    expect send("ann", "robot r6") == "! A game is under way there.\n"
+  })
+}
+
+test "one person plays a whole game with five robots, who stay for the next" with scenarios {
+  with_server(() => {
+    robots = ["r1", "r2", "r3", "r4", "r5"]
+    order = "The order of play is: ann, {robots.map(name => "{name} (robot)").join(", ")}.\n"
+    seat_ann_and(robots)
+    expect send("ann", "start").contains(order)
+
+    play = List.filled_by(15, _ => send("ann", "pass")).join("")
+    expect play.count("YOUR TURN") == 14 and play.ends_with("Type `start` to play again.\n")
+    expect not play.contains("out of time") and not play.contains("(robot)")
+    for name in robots { expect play.count("It's {name}'s turn.\n") == 15 }
+
+    scores = play.cut_text("Final scores:").1 else ""
+    expect scores.count(" mended") == 6
+    expect send("ann", "start").contains(order)
+  })
+}
+
+test "a game with robots waits 30 seconds a turn for a person who's cut off" with scenarios {
+  with_server(() => {
+    seat_ann_and(["r1", "r2", "r3", "r4", "r5"])
+    rejoin = start_with_key()
+    close("ann")
+    (away, round) = each((28s, 1), (32s, 2), (64s, 3))
+    wait(away)
+    expect send("new", rejoin).contains("ann is back.\nRound {round} of 15, ann's turn.\n")
+  })
+}
+
+test "robots don't keep a workshop open" with scenarios {
+  with_server(() => {
+    seat_ann_and(["r1", "r2", "r3", "r4", "r5"])
+    is_playing = each(false, true)
+    if is_playing { _ = send("ann", "start") }
+
+    line = each("leave", "quit", "")
+    if line != "" { _ = send("ann", line) } else { close("ann") }
+
+    if is_playing and line == "" {
+      wait(7m)
+      expect send("bob", "join attic bob").ends_with("! A game is under way there.\n")
+      wait(1m)
+    }
+
+    expect send("bob", "join attic bob").ends_with("bob sits down. Here now: bob.\n")
+  })
+}
+
+test "a robot in the first seat moves as soon as the keys have been shown" with scenarios {
+  with_server(() => {
+    seat_ann_and(["rex"])
+    seat("attic", ["bob"])
+    _ = send("ann", "leave")
+    opening = send("bob", "start")
+    expect opening.contains("The order of play is: rex (robot), bob.\n")
+    after_key = (opening.cut_text("come back with: ").1 else "").lines()[1..]
+    expect after_key[0] == "It's rex's turn." and after_key[1].starts_with("rex turns up a box")
+    expect opening.contains("YOUR TURN")
+
+    _ = send("bob", "leave")
+    expect send("ann", "join attic ann") == "ann sits down. Here now: ann.\n"
+  })
+}

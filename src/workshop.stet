@@ -9,6 +9,7 @@ import ./deal
 import ./game { Event, Game, View }
 import ./market { Seat }
 import ./refusal { Refusal, refusal }
+import ./robot
 import ./wording
 
 const min_players = 2
@@ -29,10 +30,17 @@ pub type ClientId = distinct Int
 
 pub data Letter { to: ClientId, text: Text }
 
-type Presence = here(ClientId) | cut_off | gone
+type Presence = here(ClientId) | cut_off | gone | robot
 
-// Whoever shows a member's key can take over their seat.
-data Member { name: Name, key: Text, presence: Presence, missing_since: MonotonicTime? = none }
+// Whoever shows a member's key can take over their seat. A robot has none.
+data Member { name: Name, key: Text?, presence: Presence, missing_since: MonotonicTime? = none }
+
+// A person who is seated, or able to rejoin.
+fn Member.is_attending(self) -> Bool { @presence is :here(_) | :cut_off }
+
+fn Member.title(self) -> Text {
+  if @presence is :robot { "{@name} (robot)" } else { @name }
+}
 
 // During a game, a member's position is their seat, so one who leaves stays listed until it ends.
 pub type Workshop {
@@ -73,7 +81,8 @@ pub fn Workshop.new(name: Name) -> Workshop {
   }
 }
 
-pub fn Workshop.is_empty(self) -> Bool { @members.is_empty() }
+// Robots don't count.
+pub fn Workshop.is_empty(self) -> Bool { not @members.any(member => member.is_attending()) }
 
 // Nobody is connected, though someone may yet come back.
 pub fn Workshop.is_deserted(self) -> Bool {
@@ -86,13 +95,25 @@ pub fn Workshop.time_played(self) -> Duration { @last_departure - @game_began }
 // ## Coming and going
 
 pub fn Workshop.join(edit self, edit mail: List<Letter>, client: ClientId, name: Name) {
+  @check_may_sit(name)
+  @keep_pace(@members.size)
+  @sit_down(edit mail, Member { name, key: codec.hex(Random.bytes(16)), presence: :here(client) })
+}
+
+fn Workshop.seat_robot(edit self, edit mail: List<Letter>, name: Name) {
+  @check_may_sit(name)
+  @sit_down(edit mail, Member { name, key: none, presence: :robot })
+}
+
+fn Workshop.check_may_sit(self, name: Name) {
   if @game is not none { fail refusal("A game is under way there.") }
   if @members.any(member => member.name == name) { fail refusal("That name is taken there.") }
   if @members.size >= max_players { fail refusal("That workshop is full.") }
+}
 
-  @keep_pace(@members.size)
-  @members.push(Member { name, key: codec.hex(Random.bytes(16)), presence: :here(client) })
-  @announce(edit mail, "{name} sits down. Here now: {@names().join(", ")}.")
+fn Workshop.sit_down(edit self, edit mail: List<Letter>, member: Member) {
+  @members.push(member)
+  @announce(edit mail, "{member.title()} sits down. Here now: {@roll_call()}.")
 }
 
 pub fn Workshop.leave(edit self, edit mail: List<Letter>, client: ClientId) {
@@ -120,9 +141,11 @@ pub fn Workshop.lose_connection(edit self, edit mail: List<Letter>, client: Clie
   @announce(edit mail, "{name} has been cut off.")
 }
 
-// A key opens the seat that it was made for, unless that has been given up.
+// A key opens the person's seat that it was made for, unless that has been given up.
 pub spec fn Workshop.opens(self, key: Str, seat: Int) -> Bool {
-  @members.get(seat) is some(member) and member.key == key and member.presence is not :gone
+  @members.get(seat) is some(member)
+    and member.key == key
+    and member.presence is :here(_) | :cut_off
 }
 
 pub fn Workshop.seat_with_key(self, key: Str) -> Seat? {
@@ -133,7 +156,9 @@ pub fn Workshop.seat_with_key(self, key: Str) -> Seat? {
   }
 
   @members.find_where(
-    member => member.presence is not :gone and sha256.constant_time_eq(member.key, key)
+    member => member.is_attending()
+      and member.key is some(own)
+      and sha256.constant_time_eq(own, key)
   )
 }
 
@@ -161,6 +186,8 @@ fn Workshop.seat_of(self, client: ClientId) -> Seat {
 
 fn Workshop.names(self) -> List<Name> { @members.map(member => member.name) }
 
+fn Workshop.roll_call(self) -> Text { @members.map(member => member.title()).join(", ") }
+
 // ## Playing
 
 // The seat comes from the connection, and never from the request, so nobody can act for another.
@@ -171,7 +198,9 @@ pub fn Workshop.obey(edit self, edit mail: List<Letter>, client: ClientId, reque
 
   claim before Game.work(_, seat, job) {
     spec presence = (old @members).get(seat)?.presence
-    (request == :work(job) and presence == :here(client)) or (job is :pass and presence == :gone)
+    (request == :work(job) and presence == :here(client))
+      or (job is :pass and presence == :gone)
+      or presence == :robot
   }
 
   seat = @seat_of(client)
@@ -179,6 +208,7 @@ pub fn Workshop.obey(edit self, edit mail: List<Letter>, client: ClientId, reque
   @hear_from(client)
   match request {
     :say(words) => @announce(edit mail, wording.chat(@members[seat].name, words).join("\n"))
+    :seat_robot(name) => @seat_robot(edit mail, name)
     :start => @start(edit mail)
     :look => @show(edit mail, @playing(), seat, wording.whole_view)
     :work(job) => {
@@ -202,36 +232,47 @@ fn Workshop.start(edit self, edit mail: List<Letter>) {
   @game_began = Clock.monotonic()
   for edit member in @members { member.missing_since = none }
 
-  @announce(edit mail, "The workshop opens. The order of play is: {@names().join(", ")}.")
+  @announce(edit mail, "The workshop opens. The order of play is: {@roll_call()}.")
   @announce(edit mail, "You have {turn_time.seconds() / 60} minutes for a turn.")
   @announce(edit mail, "Type `look` to see what everyone has and needs.")
   for seat, member in @members {
-    @tell(edit mail, seat, "If you're cut off, come back with: rejoin {@name} {member.key}")
+    key = member.key else continue
+    @tell(edit mail, seat, "If you're cut off, come back with: rejoin {@name} {key}")
   }
 
   @begin_turn(edit mail)
 }
 
-// Passes for those who have gone, and then either prompts the next player or clears up the game.
+// Plays for robots and passes for those who have gone, and then either prompts the next person or
+// clears up the game.
 fn Workshop.begin_turn(edit self, edit mail: List<Letter>) {
-  // No turn waits for someone who has gone.
+  // No turn waits for a robot, or for someone who has gone.
   claim if @game is some(after) {
     not after.is_over()
       and @members.get(after.turn)?.presence != :gone
+      and @members.get(after.turn)?.presence != :robot
       and old @game is some(before)
       and not is_later(before, after)
       and (is_later(after, before) or (old @members).get(before.turn)?.presence != :gone)
   }
 
-  while @game is some(game) and not game.is_over() {
+  while @game is some(game) and not game.is_over() and not @is_empty() {
     turn = game.turn
     @turn_began = Clock.monotonic()
-    if @members[turn].presence is not :gone { return @prompt(edit mail, game) }
-    @pass_for_player(edit mail)
+    match @members[turn].presence {
+      :here(_) | :cut_off => return @prompt(edit mail, game)
+      :gone => @pass_for_player(edit mail)
+      :robot => {
+        @prompt(edit mail, game)
+        @play_for_robot(edit mail, turn) catch refused {
+          panic("a robot's move was refused: {refused.reason}")
+        }
+      }
+    }
   }
 
   @game = none
-  @members.retain(member => member.presence is :here(_))
+  @members.retain(member => member.presence is :here(_) | :robot)
   @announce(edit mail, "Type `start` to play again.")
 }
 
@@ -243,6 +284,11 @@ fn Workshop.pass_for_player(edit self, edit mail: List<Letter>) {
   }
 
   @report(edit mail, events)
+}
+
+fn Workshop.play_for_robot(edit self, edit mail: List<Letter>, seat: Seat) {
+  job = robot.job(@playing().view(seat))
+  @report(edit mail, @playing().work(seat, job))
 }
 
 // ## The clock

@@ -1,0 +1,33 @@
+// How a robot plays. It's given only its seat's view, and remembers nothing, so it knows no more
+// than a person in that seat would.
+import ./game { Job, Label, View }
+
+// One valve of each kind that its radio needs, if it has any. One that it has tried comes first, so
+// that it finds a fault and doesn't sell it on.
+fn kept_valves(view: View) -> List<Label> {
+  bench = view.benches[view.viewer]
+  bench.radio.sockets.filter_map(
+    kind => bench.valves
+      .filter(label => label.kind == kind)
+      .min_by(label => (not has_tried(view, label), label.id))
+  )
+}
+
+fn has_tried(view: View, label: Label) -> Bool {
+  view.trials.any(trial => trial.valves.has(label.id))
+}
+
+pub fn job(view: View) -> Job uses nothing {
+  kept = kept_valves(view)
+  ids = kept.map(label => label.id)
+  if view.trials.any(trial => trial.valves.all(id => ids.has(id))) {
+    // A fault in a valve that it bought can be claimed for.
+    suspect = kept
+        .filter(label => not label.is_proved_good)
+        .min_by(label => (label.last_sale is none, label.id))
+      else panic("valves that failed together can't all be proved good")
+    return :prove(suspect.id)
+  }
+
+  if ids.size == view.benches[view.viewer].radio.sockets.size { :switch_on(ids) } else { :rummage }
+}
