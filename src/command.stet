@@ -10,7 +10,14 @@ pub type Name = Text
   where 1 <= it.size <= 16 and it.bytes.all(byte => byte is 'a'..='z' | '0'..='9')
 
 // A command that needs a seat, and is carried out by its workshop.
-pub type Request = say(Text) | seat_robot(Name) | start | look | work(Job) | trade(Trade)
+pub type Request =
+  | say(Text)
+  | seat_robot(Name)
+  | dismiss(Name)
+  | start
+  | look
+  | work(Job)
+  | trade(Trade)
 
 pub type Command =
   | join(workshop: Name, player: Name)
@@ -25,6 +32,7 @@ table Verb | usage: Str                                | purpose: Str {
   join     | "join WORKSHOP NAME"                      | "sit down, in a new or old workshop"
   rejoin   | "rejoin WORKSHOP KEY"                     | "come back after being cut off"
   robot    | "robot NAME"                              | "seat a robot, between games"
+  dismiss  | "dismiss NAME"                            | "remove a robot, between games"
   start    | "start"                                   | "begin a game for 2 to 6 players"
   look     | "look"                                    | "see every bench"
   rummage  | "rummage"                                 | "(a turn) find 3 untested valves"
@@ -79,6 +87,7 @@ fn parse_arguments(verb: Verb, words: [Str]) -> Command? {
 fn parse_request(verb: Verb, words: [Str]) -> Request? {
   match (verb, words) {
     (:robot, [name]) => :seat_robot(parse_name(name))
+    (:dismiss, [name]) => :dismiss(parse_name(name))
     (:start, []) => :start
     (:look, []) => :look
     (:rummage, []) => :work(:rummage)

@@ -6,6 +6,7 @@ expect parse("join attic") fails Refusal { reason: "Write it as: join WORKSHOP N
 expect parse("say") fails Refusal { reason: "Write it as: say WORDS" }
 
 expect parse("Robot REX") == :seated(:seat_robot("rex"))
+expect parse("dismiss Rex") == :seated(:dismiss("rex"))
 expect parse("robot") fails Refusal { reason: "Write it as: robot NAME" }
 
 expect parse("test 7") == :seated(:work(:test(6)))
@@ -38,7 +39,7 @@ test "a valve is a number from 1" {
 
 test "a name can't pass for other text" {
   expect parse(
-    "{each("join attic", "robot")} {each("ann:", "añn", "abcdefghijklmnopq")}"
+    "{each("join attic", "robot", "dismiss")} {each("ann:", "añn", "abcdefghijklmnopq")}"
   ) fails Refusal { reason: "A name is 1 to 16 letters (a to z) or digits." }
 }
 

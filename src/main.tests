@@ -638,6 +638,44 @@ test "a robot is seated by the rules of `join`" with scenarios {
   })
 }
 
+test "anyone seated can dismiss a robot between games, and nobody can dismiss a person"
+    with scenarios {
+  with_server(() => {
+    seat_ann_and(["rex", "r2", "r3", "r4", "r5"])
+    expect send("bob", "dismiss rex").ends_with("! Sit down first, with: join WORKSHOP NAME\n")
+    expect send("ann", "dismiss ann") == "! Only a robot can be dismissed.\n"
+    expect send("ann", "dismiss zed") == "! Nobody here is called zed.\n"
+    expect send("ann", "dismiss rex") == "rex (robot) has left.\n"
+
+    everyone = "ann, r2 (robot), r3 (robot), r4 (robot), r5 (robot), bob"
+    expect send("bob", "join attic bob") == "bob sits down. Here now: {everyone}.\n"
+    expect send("ann", "dismiss bob").ends_with("! Only a robot can be dismissed.\n")
+    if each(false, true) {
+      expect send("bob", "dismiss r2") == "r2 (robot) has left.\n"
+      expect receive("ann") == "r2 (robot) has left.\n"
+    } else {
+      expect send("ann", "start").contains("The order of play is: {everyone}.\n")
+      expect send("ann", "robot r6") == "! A game is under way there.\n"
+      expect send("ann", "dismiss r2") == "! Nobody can be dismissed during a game.\n"
+    }
+  })
+}
+
+test "when several seat and dismiss robots at once, each seat is filled or freed once"
+    with scenarios {
+  with_server(() => {
+    people = ["ann", "bob", "cy", "di"]
+    seat("attic", people)
+    _ = send("ann", "robot rex")
+    seated = simulate(only: [], () => tasks.map(people, person => send(person, "robot {person}2")))
+    expect seated.count(reply => reply.contains("! That workshop is full.\n")) == 3
+
+    freed = simulate(only: [], () => tasks.map(people, person => send(person, "dismiss rex")))
+    expect freed.count(reply => reply.contains("! Nobody here is called rex.\n")) == 3
+    expect freed.all(reply => reply.count("rex (robot) has left.\n") == 1)
+  })
+}
+
 test "one person plays a whole game with five robots, who stay for the next" with scenarios {
   with_server(() => {
     robots = ["r1", "r2", "r3", "r4", "r5"]

@@ -128,6 +128,20 @@ pub fn Workshop.leave(edit self, edit mail: List<Letter>, client: ClientId) {
   }
 }
 
+fn Workshop.dismiss(edit self, edit mail: List<Letter>, name: Name) {
+  if @game is not none { fail refusal("Nobody can be dismissed during a game.") }
+  seat = @members.find_where(member => member.name == name)
+    else fail refusal("Nobody here is called {name}.")
+  if @members[seat].presence is not :robot { fail refusal("Only a robot can be dismissed.") }
+
+  @announce(edit mail, "{@members[seat].title()} has left.")
+  _ = @members.remove(seat)
+
+  // Those who move up keep their own allowances, so a flooder can't trade theirs for a neighbor's.
+  vacated = @allowances.remove(seat)
+  @allowances.push(vacated)
+}
+
 // During a game, the seat is kept for `rejoin`.
 pub fn Workshop.lose_connection(edit self, edit mail: List<Letter>, client: ClientId) {
   if @game is none { return @leave(edit mail, client) }
@@ -209,6 +223,7 @@ pub fn Workshop.obey(edit self, edit mail: List<Letter>, client: ClientId, reque
   match request {
     :say(words) => @announce(edit mail, wording.chat(@members[seat].name, words).join("\n"))
     :seat_robot(name) => @seat_robot(edit mail, name)
+    :dismiss(name) => @dismiss(edit mail, name)
     :start => @start(edit mail)
     :look => @show(edit mail, @playing(), seat, wording.whole_view)
     :work(job) => {

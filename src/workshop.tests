@@ -194,3 +194,40 @@ test "a remark arrives whole and in one piece, with its speaker's name on every 
     expect letters == [Letter { to: ClientId(0), text }, Letter { to: ClientId(1), text }]
   }
 }
+
+// ## Robots
+
+// Returns all that the sender is told.
+fn Workshop.send(edit self, client: Seat, line: Str) -> Text {
+  letters = @act(client, :send(line)).filter(letter => letter.to == ClientId(client))
+  letters.map(letter => letter.text).join("\n")
+}
+
+// How many more commands the client could send at this moment.
+fn Workshop.allowance_of(self, client: Seat) -> Int {
+  var draft = copy self, count = 0
+  while not draft.send(client, "say hi").starts_with("! Too much") { count += 1 }
+
+  count
+}
+
+test "seating and dismissing count toward the sender's pace, and a robot's moves toward nobody's" {
+  var shop = Workshop("attic"), mail = List<Letter>()
+  shop.join(edit mail, ClientId(0), "ann")
+  for name in ["rex", "sal"] { _ = shop.send(0, "robot {name}") }
+
+  shop.join(edit mail, ClientId(1), "bob")
+  expect shop.allowance_of(0) == 117 and shop.allowance_of(1) == 119
+
+  for _ in 0..10 { _ = shop.send(1, "say hi") }
+
+  _ = shop.send(1, "dismiss rex")
+  expect shop.allowance_of(0) == 117 and shop.allowance_of(1) == 108
+
+  _ = shop.send(0, "start")
+  for _ in 0..rounds {
+    for client in 0..2 { _ = shop.send(client, "pass") }
+  }
+
+  expect shop.game is none and shop.allowance_of(0) == 101 and shop.allowance_of(1) == 93
+}
