@@ -18,7 +18,7 @@ claim never uses Game.view except [Workshop.show, Workshop.play_for_robot]
 claim never uses wording.event except [Workshop.report]
 
 // And these are the only ways to make a move, or to take over a seat.
-claim never uses Game.trade except [Workshop.obey]
+claim never uses Game.trade except [Workshop.obey, Workshop.play_for_robot]
 claim never uses Game.work except [Workshop.obey, Workshop.pass_for_player, Workshop.play_for_robot]
 claim never uses Workshop.obey except [Hall.obey]
 claim never uses Workshop.rejoin except [Hall.rejoin]

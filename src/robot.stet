@@ -1,6 +1,11 @@
 // How a robot plays. It's given only its seat's view, and remembers nothing, so it knows no more
 // than a person in that seat would.
-import ./game { Job, Label, View }
+import ./game { Job, Label, Trade, View }
+import ./valve { Coins, Guarantee, Kind, ValveId }
+
+// The terms that it sells on.
+pub const price: Coins = 4
+pub const guarantee: Guarantee = Guarantee { promise: :good, limit: 10 }
 
 // One valve of each kind that its radio needs, if it has any. One that it has tried comes first, so
 // that it finds a fault and doesn't sell it on.
@@ -17,6 +22,15 @@ fn has_tried(view: View, label: Label) -> Bool {
   view.trials.any(trial => trial.valves.has(label.id))
 }
 
+// Of the valves of this kind that it doesn't keep, the lowest numbered.
+fn first_spare(view: View, kind: Kind) -> ValveId? {
+  kept = kept_valves(view).map(label => label.id)
+  view.benches[view.viewer].valves
+    .filter(label => label.kind == kind and not kept.has(label.id))
+    .map(label => label.id)
+    .min()
+}
+
 pub fn job(view: View) -> Job uses nothing {
   kept = kept_valves(view)
   ids = kept.map(label => label.id)
@@ -30,4 +44,12 @@ pub fn job(view: View) -> Job uses nothing {
   }
 
   if ids.size == view.benches[view.viewer].radio.sockets.size { :switch_on(ids) } else { :rummage }
+}
+
+// The trades that leave it offering just its first spare of each kind.
+pub fn sales(view: View) -> List<Trade> uses nothing {
+  wanted = Kind.all.filter_map(kind => first_spare(view, kind)).sorted()
+  open = view.offers.filter(offer => offer.seller == view.viewer).map(offer => offer.valve).sorted()
+  open.filter(id => not wanted.has(id)).map(id => Trade.withdraw(id))
+    + wanted.filter(id => not open.has(id)).map(id => Trade.offer(id, price, guarantee))
 }

@@ -25,3 +25,12 @@ test "after a failure, a robot proves its valves until it finds a bad one" {
   expect first_jobs([:good, :good, :good, :good, :good, :good, :weak], 5)
     == [:rummage, :switch_on([0, 6]), :prove(0), :prove(6), :switch_on([0, 7])]
 }
+
+test "a robot withdraws its wrong offers before it makes the missing ones" {
+  var game = Game(rigged_deal(2, []))
+  _ = game.work(0, :rummage)
+  for id in [ValveId(8), 2] { _ = game.trade(0, :offer(id, price, guarantee)) }
+
+  expect sales(game.view(0))
+    == [:withdraw(2), :withdraw(8), :offer(1, price, guarantee), :offer(7, price, guarantee)]
+}

@@ -207,7 +207,8 @@ fn Workshop.roll_call(self) -> Text { @members.map(member => member.title()).joi
 // The seat comes from the connection, and never from the request, so nobody can act for another.
 pub fn Workshop.obey(edit self, edit mail: List<Letter>, client: ClientId, request: Request) {
   claim before Game.trade(_, seat, trade) {
-    request == :trade(trade) and (old @members).get(seat)?.presence == :here(client)
+    spec presence = (old @members).get(seat)?.presence
+    (request == :trade(trade) and presence == :here(client)) or presence == :robot
   }
 
   claim before Game.work(_, seat, job) {
@@ -304,6 +305,10 @@ fn Workshop.pass_for_player(edit self, edit mail: List<Letter>) {
 fn Workshop.play_for_robot(edit self, edit mail: List<Letter>, seat: Seat) {
   job = robot.job(@playing().view(seat))
   @report(edit mail, @playing().work(seat, job))
+  if @playing().is_over() { return }
+
+  sales = robot.sales(@playing().view(seat))
+  for trade in sales { @report(edit mail, [@playing().trade(seat, trade)]) }
 }
 
 // ## The clock

@@ -1,5 +1,6 @@
 import tasks
 import ./deal { Deal, rounds }
+import ./rigged { rigged_deal }
 import ./valve { Condition, ValveId }
 
 type Players = Int where 2 <= it <= 6
@@ -230,4 +231,43 @@ test "seating and dismissing count toward the sender's pace, and a robot's moves
   }
 
   expect shop.game is none and shop.allowance_of(0) == 101 and shop.allowance_of(1) == 93
+}
+
+// Ann plays first, and the robots after her.
+fn playing_with_robots(luck: Deal) -> Workshop {
+  var shop = Workshop("attic"), mail = List<Letter>()
+  shop.join(edit mail, ClientId(0), "ann")
+  for name in ["rex", "sal"][..luck.radios.size - 1] { _ = shop.send(0, "robot {name}") }
+
+  shop.game = Game(luck)
+  shop
+}
+
+// Ann sends the lines and passes. Returns what she sees from then until her next turn.
+fn Workshop.pass_after(edit self, lines: [Str]) -> Text {
+  for line in lines { expect not @send(0, line).starts_with("! ") }
+
+  Text(@send(0, "pass").cut_text("\n\nYOUR TURN").0)
+}
+
+test "a robot's offer stays open between its turns, and is replaced once it's taken" {
+  var shop = playing_with_robots(rigged_deal(2, []))
+  expect shop.pass_after([]) == """
+    ann passes.
+    It's rex's turn.
+    rex turns up a box of mixer valves: #7 #8 #9.
+
+    === Round 2 of 15 ===
+    Offer A: rex's mixer #5 for 4, guaranteed good up to 10.
+    """
+  expect shop.pass_after([]).ends_with("=== Round 3 of 15 ===")
+  expect shop.pass_after(["buy A"])
+    .ends_with("===\nOffer B: rex's mixer #6 for 4, guaranteed good up to 10.")
+}
+
+test "a robot doesn't sell once its job has ended the game" {
+  var shop = playing_with_robots(rigged_deal(2, []))
+  for _ in 1..rounds { _ = shop.pass_after([]) }
+
+  expect shop.pass_after(["buy A"]).ends_with("\nrex wins!\nType `start` to play again.")
 }
