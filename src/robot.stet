@@ -1,11 +1,14 @@
 // How a robot plays. It's given only its seat's view, and remembers nothing, so it knows no more
 // than a person in that seat would.
-import ./game { Job, Label, Trade, View }
+import ./game { Job, Label, Offer, Trade, View }
 import ./valve { Coins, Guarantee, Kind, ValveId }
 
-// The terms that it sells on.
+// The terms that it sells on, which are also the worst that it buys on.
 pub const price: Coins = 4
 pub const guarantee: Guarantee = Guarantee { promise: :good, limit: 10 }
+
+// After this round, it only buys what its radio lacks.
+pub const last_dealing_round = 12
 
 // One valve of each kind that its radio needs, if it has any. One that it has tried comes first, so
 // that it finds a fault and doesn't sell it on.
@@ -29,6 +32,46 @@ fn first_spare(view: View, kind: Kind) -> ValveId? {
     .filter(label => label.kind == kind and not kept.has(label.id))
     .map(label => label.id)
     .min()
+}
+
+// The offers that it accepts, in order. There are at most five, so the round's limit is never met.
+pub fn purchases(view: View) -> List<Offer> uses nothing {
+  bench = view.benches[view.viewer]
+  var chosen = List<Offer>()
+  for kind in bench.radio.sockets {
+    if bench.valves.any(label => label.kind == kind) { continue }
+    if best_offer(view, chosen, [kind]) is some(offer) { chosen.push(offer) }
+  }
+
+  // It keeps all of those, so they don't change its spares.
+  if view.round <= last_dealing_round {
+    kinds = Kind.all.filter(kind => first_spare(view, kind) is none)
+    if best_offer(view, chosen, kinds) is some(offer) { chosen.push(offer) }
+  }
+
+  chosen
+}
+
+// The cheapest that suits, once it has bought those in `chosen`. A tie goes to the oldest, since
+// offers are listed in the order that they were made.
+fn best_offer(view: View, chosen: [Offer], kinds: [Kind]) -> Offer? {
+  bench = view.benches[view.viewer]
+  spendable = bench.coins - bench.owed - chosen.sum(offer => Int(offer.price))
+  view.offers
+    .filter(
+      offer => offer.seller != view.viewer
+        and not chosen.has(offer)
+        and kinds.has(offer.kind)
+        and has_fair_terms(offer)
+        and (offer.price == 0 or offer.price <= spendable)
+    )
+    .min_by(offer => offer.price)
+}
+
+fn has_fair_terms(offer: Offer) -> Bool {
+  offer.price <= price
+    and offer.guarantee.promise == guarantee.promise
+    and offer.guarantee.limit >= guarantee.limit
 }
 
 pub fn job(view: View) -> Job uses nothing {

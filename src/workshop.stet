@@ -303,6 +303,11 @@ fn Workshop.pass_for_player(edit self, edit mail: List<Letter>) {
 }
 
 fn Workshop.play_for_robot(edit self, edit mail: List<Letter>, seat: Seat) {
+  purchases = robot.purchases(@playing().view(seat))
+  for offer in purchases {
+    @report(edit mail, [@playing().trade(seat, :buy(offer.code))])
+  }
+
   job = robot.job(@playing().view(seat))
   @report(edit mail, @playing().work(seat, job))
   if @playing().is_over() { return }
