@@ -1,5 +1,6 @@
 import tasks
 import ./deal { Deal, rounds }
+import ./model_robot { ModelRobot }
 import ./radio { Radio }
 import ./rigged { rigged_deal }
 import ./valve { Condition, ValveId }
@@ -396,4 +397,64 @@ test "a robot buys the cheapest first, and keeps the lowest numbered" {
     rex switches on the Bijou Two... a FAINT voice
     """)
   expect shop.game?.view(1).trials.map(trial => trial.valves) == [[0, 3]]
+}
+
+// A person's random command, with many offers on or near the terms that robots buy on.
+fn random_line(edit rng: random.Rng, view: View) -> Text {
+  if rng.chance(0.4) {
+    id = random_valve(edit rng, view)
+    return "sell {id + 1} for {rng.below(6)} good {[9, 10, 10, 40][rng.below(4)]}"
+  }
+
+  if random_twin(edit rng, view, false).acts[0] is :send(line) { line } else { "pass" }
+}
+
+// A refused move of a robot's would panic. Bad valves are common in some of these games, so that
+// robots fall into debt.
+test "robots play whole games as a plain model does, and never keep a person waiting" (
+  seed: Int,
+  players: Players,
+) {
+  var rng = random.new(seed), shop = Workshop("attic"), mail = List<Letter>()
+  var luck = deal.draw(edit rng, players)
+  spoiled = rng.float() / 2
+  for edit condition in luck.conditions {
+    if rng.chance(spoiled) { condition = Condition.all[1 + rng.below(2)] }
+  }
+
+  var people: List<Seat> = [0], models = Map<Seat, ModelRobot>()
+  shop.join(edit mail, ClientId(0), "p0")
+  for seat in 1..players {
+    if rng.chance(0.25) {
+      shop.join(edit mail, ClientId(seat), Name("p{seat}"))
+      people.push(Seat(seat))
+    } else {
+      _ = shop.send(0, "robot p{seat}")
+      models[Seat(seat)] = ModelRobot { seat: Seat(seat) }
+    }
+  }
+
+  names = shop.names()
+  var game = Game(luck)
+  shop.game = game
+  while not game.is_over() {
+    _ = tasks.sleep(pace.per / pace.n)  // as a connection would
+    seat = if rng.chance(0.7) { game.turn } else { people[rng.below(people.size)] }
+    line = random_line(edit rng, game.view(seat))
+    told = shop.send(seat, line)
+    own_events: List<Event> = match command.parse(line) {
+      :seated(:work(job)) => game.work(seat, job) catch _ { continue }
+      :seated(:trade(trade)) => [game.trade(seat, trade) catch _ { continue }]
+      else => continue
+    }
+
+    var expected = own_events.map(event => wording.event(names, event))
+    while not game.is_over() and edit models.get(game.turn) is some(model) {
+      expected.push("It's p{game.turn}'s turn.")
+      expected += model.take_turn(edit game).map(event => wording.event(names, event))
+    }
+
+    expect told.starts_with(expected.join("\n"))
+    expect if game.is_over() { shop.game is none } else { shop.game?.view(seat) == game.view(seat) }
+  }
 }
