@@ -33,16 +33,26 @@ explains the game, and `help` lists the commands. A game might open like this:
 | ann | `buy A` | accept that offer, which doesn't use her turn |
 | ann | `prove 4` | spend her turn having it inspected |
 
+To play alone, or to fill seats, add robots between games. `dismiss NAME` removes one.
+
+    join attic ann
+    robot rex
+    robot sal
+    start
+
+Robots mend radios and deal in valves, knowing no more than you would. Each moves as soon as its
+turn comes, and `rules` gives its terms. Try `sell 1 for 4 good 10` and then `pass`.
+
 A reply that begins with `!` is a refusal, which costs nothing. Games are kept in memory, anyone who
 can reach the port can play, and nothing is encrypted.
 
-When a game starts, each player is shown a key for `rejoin`. **Don't share your key,** even in the
+When a game starts, each person is shown a key for `rejoin`. **Don't share your key,** even in the
 transcript of a finished game. It lasts for as long as you stay seated, and whoever has it can take
 your seat.
 
-A game that nobody is connected to is deserted. Its players can `rejoin` until it runs out by the
-turn clock. But if 1,000 or more games are deserted, each new workshop ends one of them: the one
-that was played for the shortest time, from its start until it was last deserted.
+A game that nobody is connected to is deserted, even if it has robots. Its people can `rejoin` until
+it runs out by the turn clock. But if 1,000 or more games are deserted, each new workshop ends one
+of them: the one that was played for the shortest time, from its start until it was last deserted.
 
 Players may bluff, but not in the server's voice. Chat comes in lines of at most 79 bytes, each
 beginning with `<name> `. That protects terminals of 80 columns or more. A narrower one may wrap a
@@ -128,6 +138,7 @@ Each file in src/ uses only those before it here, apart from the small refusal.s
 | market | Valves, purses, sales and claims |
 | game | Turns and offers, and what each player may see |
 | secrecy | A part of game that never runs, with the proof that it keeps its secrets |
+| robot | What a robot buys, does and sells, given its seat's view |
 | command, wording | Text in, and text out |
 | workshop | Seats, keys, the turn clock and the pace |
 | hall, talk, main | The shared state, each connection's loop, starting up, and what may call what |

@@ -172,7 +172,7 @@ fn begin_game(players: [Str]) {
 test "a game needs two players, and takes no latecomers" with scenarios {
   with_server(() => {
     seat("attic", ["ann"])
-    expect send("ann", "start") == "! It takes at least 2 to trade.\n"
+    expect send("ann", "start") == "! It takes at least 2 to trade. Seat a robot with: robot NAME\n"
     expect send("ann", "look") == "! No game is under way. Begin one with: start\n"
 
     seat("attic", ["bob"])
@@ -617,6 +617,19 @@ fn start_with_key() -> Text {
   opening = send("ann", "start")
   expect opening.count("come back with: ") == 1
   Text(opening.lines().filter_map(line => line.cut_text("come back with: ").1)[0])
+}
+
+test "the welcome, the help and the rules tell of robots" with scenarios {
+  with_server(() => {
+    expect receive("a").contains("`robot NAME`")
+    help = send("a", "help")
+    expect help.contains("\n  robot NAME ") and help.contains("\n  dismiss NAME ")
+
+    rules = send("a", "rules")
+    expect rules.contains("It buys for 4 coins or less, guaranteed good up to 10 or more")
+    expect rules.contains("in rounds 1 to 12")
+      and rules.contains("for 4, guaranteed good up to 10.")
+  })
 }
 
 test "a robot is seated by the rules of `join`" with scenarios {

@@ -13,6 +13,7 @@ const max_line_size = 400
 const welcome = """
   GUARANTEED GOOD VALVES
   Sit down with `join WORKSHOP NAME`, and give your friends the workshop's name.
+  To play alone, or to fill a seat, add a robot with `robot NAME`.
   Type `rules` to learn the game, and `help` for the commands.
   """
 

@@ -5,6 +5,7 @@ import ./deal { box_size, rounds }
 import ./game { Bench, Event, Label, Offer, Standing, Travels, View }
 import ./market { Sale, starting_coins }
 import ./radio { Model }
+import ./robot
 import ./valve { Guarantee, ValveId, list_kinds, tag }
 
 fn tags(ids: [ValveId]) -> Text { ids.map(id => tag(id)).join(" ") }
@@ -52,6 +53,11 @@ pub fn rules() -> Text {
             proportion to what each is owed, rounded down. Each leftover coin
             goes to the one who would be least fully paid with it, or in a tie
             to the earlier sale. What you couldn't pay comes off your score.
+    ROBOTS  A robot knows no more than you would, and only moves on its own turn.
+            It buys for {robot.price} coins or less, {terms(robot.guarantee)} or more:
+            one of each kind that its radio lacks, and in rounds 1 to {robot.last_dealing_round} one
+            more, of a kind that it has no spare of. It offers one spare of each
+            kind for {robot.price}, {terms(robot.guarantee)}.
     """
 }
 

@@ -241,7 +241,9 @@ fn Workshop.playing(self) -> edit Game fails Refusal {
 
 fn Workshop.start(edit self, edit mail: List<Letter>) {
   if @game is not none { fail refusal("The game has already begun.") }
-  if @members.size < min_players { fail refusal("It takes at least {min_players} to trade.") }
+  if @members.size < min_players {
+    fail refusal("It takes at least {min_players} to trade. Seat a robot with: robot NAME")
+  }
 
   var rng = random.new(Random.below(Int.max_value()))
   @game = Game(deal.draw(edit rng, @members.size))
