@@ -1,0 +1,63 @@
+// Plays robots through the built server at both extremes: 1,000 games of one person with five
+// robots, and a game in which the robot's view has as many sales as five people can make.
+import exec
+import net
+import settings
+import server/listener { Connection }
+import ./client { ask, read_to, sit_down, start_server }
+
+const rounds = 15
+
+fn name(seat: Int) -> Text { "repairernumber0{seat}" }
+
+fn expect_six_scores(edit player: Connection) {
+  _ = read_to(edit player, "Final scores:")
+  if read_to(edit player, "to play again").count(" mended") != 6 { panic("a score is missing") }
+}
+
+fn play_alone(port: net.Port, workshop: Str) {
+  socket = net.connect("127.0.0.1", port)
+  var player = sit_down(socket, workshop, name(0))
+  for seat in 1..6 { _ = ask(edit player, "robot {name(seat)}", "sits down") }
+
+  _ = ask(edit player, "start", "YOUR TURN")
+  for _ in 1..rounds { _ = ask(edit player, "pass", "YOUR TURN") }
+
+  player.send("pass\n")
+  expect_six_scores(edit player)
+}
+
+// The people pass #1 around as often as they may, and rummage on every turn.
+fn play_with_the_most_sales(port: net.Port) {
+  sockets = List.filled_by(5, _ => net.connect("127.0.0.1", port))
+  var players = List.filled_by(5, seat => sit_down(sockets[seat], "attic", name(seat)))
+  _ = ask(edit players[0], "robot {name(5)}", "(robot) sits down")
+  _ = ask(edit players[0], "start", "YOUR TURN")
+  for _ in 0..rounds {
+    for sale in 0..50 {
+      (seller, buyer) = (sale % 5, (sale + 1) % 5)
+      offer = ask(edit players[seller], "sell 1 for 0 good 99", ": {name(seller)}'s ")
+      code = offer.trim_prefix("Offer ").cut(':').0
+      _ = ask(edit players[buyer], "buy {code}", "{name(buyer)} buys")
+    }
+
+    for seat in 0..5 {
+      _ = ask(edit players[seat], "rummage", "{name(seat)} turns up")
+    }
+  }
+
+  for edit player in players { expect_six_scores(edit player) }
+}
+
+fn main() {
+  port = settings.port("PORT") else panic("PORT isn't set")
+  server = start_server(port)
+
+  began = Clock.monotonic()
+  for number in 0..1000 { play_alone(port, "shop{number}") }
+
+  Console.print("1,000 games with five robots each were played in {Clock.monotonic() - began}")
+  play_with_the_most_sales(port)
+
+  if exec.stop(server, :term, 10s) is not :exited(0) { panic("the server didn't stop cleanly") }
+}
