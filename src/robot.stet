@@ -27,6 +27,10 @@ fn has_tried(view: View, label: Label) -> Bool {
 
 // Of the valves of this kind that it doesn't keep, the lowest numbered.
 fn first_spare(view: View, kind: Kind) -> ValveId? {
+  claim if result is some(id) {
+    any label in view.benches[view.viewer].valves { label.id == id and label.kind == kind }
+  }
+
   kept = kept_valves(view).map(label => label.id)
   view.benches[view.viewer].valves
     .filter(label => label.kind == kind and not kept.has(label.id))
@@ -36,6 +40,21 @@ fn first_spare(view: View, kind: Kind) -> ValveId? {
 
 // The offers that it accepts, in order. There are at most five, so the round's limit is never met.
 pub fn purchases(view: View) -> List<Offer> uses nothing {
+  // It only takes others' open offers on its terms, and none of them twice.
+  claim every offer in result {
+    view.offers.has(offer)
+      and offer.seller != view.viewer
+      and offer.price <= 4
+      and offer.guarantee.promise is :good
+      and offer.guarantee.limit >= 10
+  }
+
+  claim every i, offer in result { not result[..i].has(offer) }
+
+  // It never spends coins that it hasn't got, or that are claimed from it.
+  claim result.sum(offer => Int(offer.price))
+    <= max(view.benches[view.viewer].coins - view.benches[view.viewer].owed, 0)
+
   bench = view.benches[view.viewer]
   var chosen = List<Offer>()
   for kind in bench.radio.sockets {
@@ -75,6 +94,17 @@ fn has_fair_terms(offer: Offer) -> Bool {
 }
 
 pub fn job(view: View) -> Job uses nothing {
+  // It only proves a valve of its own that isn't proved good, and fills each socket from its hand.
+  spec bench = view.benches[view.viewer]
+  claim match result {
+    :prove(id) => any label in bench.valves { label.id == id and not label.is_proved_good }
+    :switch_on(ids) => ids.size == bench.radio.sockets.size and every i, id in ids {
+      any label in bench.valves { label.id == id and label.kind == bench.radio.sockets[i] }
+    }
+    :rummage => true
+    :test(_) | :pass => false
+  }
+
   kept = kept_valves(view)
   ids = kept.map(label => label.id)
   if view.trials.any(trial => trial.valves.all(id => ids.has(id))) {
@@ -91,6 +121,19 @@ pub fn job(view: View) -> Job uses nothing {
 
 // The trades that leave it offering just its first spare of each kind.
 pub fn sales(view: View) -> List<Trade> uses nothing {
+  // It only withdraws its own offers, and offers its own valves on its terms.
+  claim every trade in result {
+    match trade {
+      :withdraw(id) => any offer in view.offers {
+        offer.valve == id and offer.seller == view.viewer
+      }
+      :offer(id, asked, terms) => asked == 4
+        and terms == Guarantee { promise: :good, limit: 10 }
+        and any label in view.benches[view.viewer].valves { label.id == id }
+      :buy(_) => false
+    }
+  }
+
   wanted = Kind.all.filter_map(kind => first_spare(view, kind)).sorted()
   open = view.offers.filter(offer => offer.seller == view.viewer).map(offer => offer.valve).sorted()
   open.filter(id => not wanted.has(id)).map(id => Trade.withdraw(id))

@@ -6,7 +6,7 @@ import rate_limit { Bucket, BucketLimit }
 import sha256
 import ./command { Name, Request }
 import ./deal
-import ./game { Event, Game, View }
+import ./game { Event, Game, Job, Trade, View }
 import ./market { Seat }
 import ./refusal { Refusal, refusal }
 import ./robot
@@ -33,7 +33,8 @@ pub data Letter { to: ClientId, text: Text }
 type Presence = here(ClientId) | cut_off | gone | robot
 
 // Whoever shows a member's key can take over their seat. A robot has none.
-data Member { name: Name, key: Text?, presence: Presence, missing_since: MonotonicTime? = none }
+type Member { name: Name, key: Text?, presence: Presence, missing_since: MonotonicTime? = none }
+  claim @presence is not :robot or @key is none
 
 // A person who is seated, or able to rejoin.
 fn Member.is_attending(self) -> Bool { @presence is :here(_) | :cut_off }
@@ -66,6 +67,24 @@ pub type Workshop {
     }
   }
 
+  // While a game lasts, no robot's seat becomes a person's, and no person's a robot's.
+  claim every pub method {
+    if old @game is not none and @game is not none {
+      @members.size == (old @members).size and every seat, member in old @members {
+        (@members[seat].presence is :robot) == (member.presence is :robot)
+      }
+    }
+  }
+
+  // The turn is never left with a robot.
+  claim every pub method {
+    if not waits_for_robot(old self) { not waits_for_robot(self) }
+  }
+
+spec fn waits_for_robot(shop: Workshop) -> Bool {
+  shop.game is some(game) and shop.members.get(game.turn)?.presence == :robot
+}
+
 spec fn is_later(a: Game, b: Game) -> Bool {
   a.round > b.round or (a.round == b.round and a.turn > b.turn)
 }
@@ -82,7 +101,11 @@ pub fn Workshop.new(name: Name) -> Workshop {
 }
 
 // Robots don't count.
-pub fn Workshop.is_empty(self) -> Bool { not @members.any(member => member.is_attending()) }
+pub fn Workshop.is_empty(self) -> Bool {
+  claim result == every member in @members { member.presence is :robot | :gone }
+
+  not @members.any(member => member.is_attending())
+}
 
 // Nobody is connected, though someone may yet come back.
 pub fn Workshop.is_deserted(self) -> Bool {
@@ -129,6 +152,17 @@ pub fn Workshop.leave(edit self, edit mail: List<Letter>, client: ClientId) {
 }
 
 fn Workshop.dismiss(edit self, edit mail: List<Letter>, name: Name) {
+  // It removes just a robot of that name, and only between games.
+  claim if succeeds {
+    old @game is none and any seat, member in old @members {
+      member.name == name
+        and member.presence is :robot
+        and @members == (old @members)[..seat] + (old @members)[seat + 1..]
+    }
+  } else {
+    @members == old @members
+  }
+
   if @game is not none { fail refusal("Nobody can be dismissed during a game.") }
   seat = @members.find_where(member => member.name == name)
     else fail refusal("Nobody here is called {name}.")
@@ -181,6 +215,8 @@ pub fn Workshop.client_in(self, seat: Seat) -> ClientId? {
 }
 
 pub fn Workshop.rejoin(edit self, edit mail: List<Letter>, client: ClientId, seat: Seat) {
+  proved require @members.get(seat)?.presence != :robot
+
   // The client gets that seat, and nobody else's changes.
   claim @members.size == (old @members).size
   claim if succeeds { @members[seat].presence == :here(client) } else { @members == old @members }
@@ -208,14 +244,24 @@ fn Workshop.roll_call(self) -> Text { @members.map(member => member.title()).joi
 pub fn Workshop.obey(edit self, edit mail: List<Letter>, client: ClientId, request: Request) {
   claim before Game.trade(_, seat, trade) {
     spec presence = (old @members).get(seat)?.presence
-    (request == :trade(trade) and presence == :here(client)) or presence == :robot
+    (request == :trade(trade) and presence == :here(client))
+      or (presence == :robot and is_robots_trade(seat, trade))
   }
 
   claim before Game.work(_, seat, job) {
     spec presence = (old @members).get(seat)?.presence
     (request == :work(job) and presence == :here(client))
       or (job is :pass and presence == :gone)
-      or presence == :robot
+      or (presence == :robot and is_robots_job(seat, job))
+  }
+
+  // No command takes a seat from someone who's connected.
+  claim every person in old @members {
+    if person.presence is :here(_) {
+      any member in @members {
+        member.name == person.name and member.presence == person.presence
+      }
+    }
   }
 
   seat = @seat_of(client)
@@ -304,7 +350,29 @@ fn Workshop.pass_for_player(edit self, edit mail: List<Letter>) {
   @report(edit mail, events)
 }
 
+// The robot chose this move, from a view that was made for that seat.
+spec fn is_robots_job(seat: Seat, job: Job) -> Bool {
+  any robot.job(view) returned chosen { view.viewer == seat and chosen == job }
+}
+
+spec fn is_robots_trade(seat: Seat, trade: Trade) -> Bool {
+  any robot.sales(view) returned chosen { view.viewer == seat and chosen.has(trade) }
+    or any robot.purchases(view) returned chosen {
+      view.viewer == seat and any offer in chosen { trade == :buy(offer.code) }
+    }
+}
+
 fn Workshop.play_for_robot(edit self, edit mail: List<Letter>, seat: Seat) {
+  proved require @members.get(seat)?.presence == :robot
+
+  // It sees only its own seat's view, and the only moves that are made are those that it chooses.
+  claim before Game.view(_, viewer) { viewer == seat }
+  claim before robot.purchases(view) { last Game.view returned view }
+  claim before robot.job(view) { last Game.view returned view }
+  claim before robot.sales(view) { last Game.view returned view }
+  claim before Game.work(_, mover, job) { mover == seat and is_robots_job(seat, job) }
+  claim before Game.trade(_, mover, trade) { mover == seat and is_robots_trade(seat, trade) }
+
   purchases = robot.purchases(@playing().view(seat))
   for offer in purchases {
     @report(edit mail, [@playing().trade(seat, :buy(offer.code))])
