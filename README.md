@@ -88,13 +88,23 @@ line so that it looks like an offer, and `look` shows the real ones.
 - A radio's symptom is that of its worst valve, and a condition on a valve's label is true.
 
 **Seats and turns**
-- `rejoin` gives a connection only the seat that has its key, and never one that was given up.
-- A trade or a job is made for the seat of the connection that sent it. The only other move that's
-  ever made for you is a pass.
+- `rejoin` gives a connection only the seat that has its key, and never a robot's or one that was
+  given up.
+- A trade or a job that a connection sends is made for its own seat. The only other move that's ever
+  made for a person is a pass.
 - The game refuses a job out of turn, and never a pass in turn. Nothing restarts the clock of a turn
   that's under way, and it counts as overdue after 3 minutes.
 - Nobody begins a new game marked as missing, and the turn of a player who isn't marked doesn't
   count as overdue any sooner.
+
+**Robots**
+- A robot chooses from its own seat's view alone, so the proof about secrets covers it. The only
+  trades and jobs on its turn are those that it chose, and they go by the same rules as anyone's.
+- Going by that view, it buys only others' open offers for 4 coins or less, guaranteed good up to 10
+  or more, with coins that it has and that aren't claimed from it. It offers only its own valves,
+  for 4, guaranteed good up to 10.
+- The turn is never left with a robot. A robot has no key, and its seat stays its own all game.
+- `dismiss` removes only the robot that it names, between games, and never a person.
 
 **Chat**
 - Each line that a remark is broken into has at most 79 bytes, and begins with its speaker's name.
@@ -117,16 +127,21 @@ connection. They say nothing of a call that panics, or of how long a reply takes
   seats as players come and go, against a plain model.
 - Who is marked as missing during a game, and when the server passes for a player who's overdue or
   has left. Players who act at the same time or stop reading.
+- Which moves a robot chooses, in what order, and that none is refused, against a plain model over
+  whole random games.
+- That robots are seated by the rules of `join`, stay for the next game and use up nobody's pace.
+  That they don't count as connected, or keep a workshop open.
 - Which game is ended to make room, and that it's never one with someone connected, against a plain
   model.
 - That a flood is held to the pace, however many connections it uses, and that a command fits in its
   connection's memory, however far behind the other players are.
-- The longest chain of sales, through the built server (test/longest_chain.stet), and a crowd of
-  3,000 deserted games (test/deserted_games.stet).
+- The longest chain of sales, through the built server (test/longest_chain.stet), a crowd of 3,000
+  deserted games (test/deserted_games.stet), and 1,000 games with robots (test/robot_games.stet).
 
 The market checks at run time that a sale is affordable and its valve is still in play, and indexes
-and sums are checked too. If such a check failed, that command would be undone and its connection
-closed. One index, in the search for overdue turns, would stop the server instead.
+and sums are checked too. So is each robot's move, which mustn't be refused. If such a check failed,
+that command would be undone and its connection closed. One index, in the search for overdue turns,
+would stop the server instead.
 
 ## The code
 Each file in src/ uses only those before it here, apart from the small refusal.stet.
