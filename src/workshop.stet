@@ -163,6 +163,8 @@ fn Workshop.dismiss(edit self, edit mail: List<Letter>, name: Name) {
     @members == old @members
   }
 
+  claim keeps_the_connected(old @members, @members)
+
   if @game is not none { fail refusal("Nobody can be dismissed during a game.") }
   seat = @members.find_where(member => member.name == name)
     else fail refusal("Nobody here is called {name}.")
@@ -256,13 +258,7 @@ pub fn Workshop.obey(edit self, edit mail: List<Letter>, client: ClientId, reque
   }
 
   // No command takes a seat from someone who's connected.
-  claim every person in old @members {
-    if person.presence is :here(_) {
-      any member in @members {
-        member.name == person.name and member.presence == person.presence
-      }
-    }
-  }
+  claim keeps_the_connected(old @members, @members)
 
   seat = @seat_of(client)
   @keep_pace(seat)
@@ -278,6 +274,16 @@ pub fn Workshop.obey(edit self, edit mail: List<Letter>, client: ClientId, reque
       @begin_turn(edit mail)
     }
     :trade(trade) => @report(edit mail, [@playing().trade(seat, trade)])
+  }
+}
+
+spec fn keeps_the_connected(before: [Member], after: [Member]) -> Bool {
+  every person in before {
+    if person.presence is :here(_) {
+      any member in after {
+        member.name == person.name and member.presence == person.presence
+      }
+    }
   }
 }
 
@@ -319,6 +325,8 @@ fn Workshop.begin_turn(edit self, edit mail: List<Letter>) {
       and not is_later(before, after)
       and (is_later(after, before) or (old @members).get(before.turn)?.presence != :gone)
   }
+
+  claim keeps_the_connected(old @members, @members)
 
   while @game is some(game) and not game.is_over() and not @is_empty() {
     turn = game.turn
