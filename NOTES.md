@@ -1,7 +1,10 @@
 # Notes
 
 ## Open questions
-None.
+- Is it right that `trace` leaves out a condition that the sender doesn't know? Its ticket asks for
+  the inspector's heading, which names the condition, on any valve. That would be a free test of
+  anybody's valve, against rule 6, and the ticket's cases only trace valves whose condition is
+  public. So a secret one is left out, as in "#1, a rectifier: found by ann, held by ann."
 
 ## Rules that must always hold
 1. A valve's condition never changes, however often it's sold.
@@ -22,6 +25,9 @@ None.
 13. A robot knows no more than a person in its seat would, and makes no move that they'd be refused.
 14. A robot never holds up a game, or keeps a workshop open.
 15. Nobody can take a robot's seat or move for it, and nobody can dismiss a person.
+16. A trace shows every sale of its valve, in order, with the terms, claims and payments that were
+    announced.
+17. Tracing changes nothing in the game.
 
 ## Other rules
 The `rules` command (src/wording.stet) gives the rules of play. These are the rest.
@@ -66,6 +72,15 @@ The `rules` command (src/wording.stet) gives the rules of play. These are the re
   keeps the server waiting to send for a minute.
 - When the least played deserted games are tied, any one of them may make room for a new workshop.
 - A workshop closes, robots and all, once no person is seated or able to rejoin.
+
+### Tracing
+- During a game, anyone seated can `trace` any valve that has been found. Like `look`, it answers
+  only the sender, uses no turn, counts toward the pace and shows that they aren't missing.
+- The heading has the valve's condition only if it was proved, it went in a radio that played, or
+  the sender tested it, even if they've sold it since.
+- A valve is `held by` its holder, on offer or not, until it's `fitted by` them in a radio that
+  played, or `proved by` them to be faulty. An open offer isn't a sale.
+- A number is read as for `prove`, so one above 2^56 + 1 is refused as badly written.
 
 ### Robots
 - Between games, anyone seated can seat a robot, by the rules and refusals of `join`, or dismiss
