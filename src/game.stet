@@ -1,9 +1,9 @@
-// One game, from the deal to the last round. Its secrets are private, and only get out as views
-// and as events, each of which says who may see it.
+// One game, from the deal to the last round. Its secrets are private, and only get out as views,
+// traces and events, each of which says who may see it.
 part secrecy
 
 import ./deal { Deal, box_size, rounds }
-import ./market { Market, Sale, Seat, Valve }
+import ./market { Fate, Market, Sale, Seat, Valve }
 import ./radio { Model, Radio, Symptom }
 import ./refusal { Refusal, refusal }
 import ./valve { Coins, Condition, Guarantee, Kind, ValveId, tag }
@@ -75,6 +75,17 @@ pub data View {
   benches: List<Bench>,
   trials: List<Trial>,
   offers: List<Offer>,
+}
+
+// Any valve's story so far, as one viewer knows it, with its sales from first to last.
+pub data Trace {
+  id: ValveId,
+  kind: Kind,
+  condition: Condition?,
+  finder: Seat,
+  holder: Seat,
+  fate: Fate,
+  sales: List<Sale>,
 }
 
 data Repairer {
@@ -511,4 +522,13 @@ fn Game.label(self, viewer: Seat, id: ValveId) -> Label {
     is_proved_good: @proved_good.has(id),
     last_sale: @market.sales.last_where(sale => sale.valve == id),
   }
+}
+
+pub fn Game.trace(self, viewer: Seat, id: ValveId) -> Trace {
+  if id >= @market.valves.size { fail refusal("There's no valve {tag(id)}.") }
+  Travels { valve: Valve { kind, condition, finder, holder, fate }, sales, .. } = @travels(id)
+
+  // A valve only leaves the game in a way that shows everyone its condition.
+  known = if fate is :in_hand { @known_condition(viewer, id) } else { condition }
+  Trace { id, kind, condition: known, finder, holder, fate, sales }
 }

@@ -231,6 +231,27 @@ test "a debtor who owes more than they have can still take a gift" {
   expect game.market.holds(1, 0)
 }
 
+// ## Tracing
+
+test "a trace shows a tested condition only to its tester, even once it's sold" {
+  condition = each(Condition.all)
+  var game = Game(rigged_deal(3, [condition]))
+  expect game.trace(0, 0).condition is none
+
+  _ = game.work(0, :test(0))
+  game.pass_on(0, 1, 2, good(9))
+  expect List.filled_by(3, viewer => game.trace(viewer, 0).condition) == [condition, none, none]
+}
+
+test "a trace doesn't show which valves were in a radio that failed" {
+  var game = Game(rigged_deal(2, [:dead]))
+  game.pass_on(3, 0, 0, no_guarantee)
+  before = copy game
+  _ = game.work(0, :switch_on([0, 3]))
+  (viewer, id) = (each(0..2), each(0..6))
+  expect game.trace(viewer, id) == before.trace(viewer, id)
+}
+
 // ## Whole games
 
 type Move = job(Job) | sale(ValveId, Seat, Coins, Guarantee)
@@ -351,6 +372,78 @@ fn expect_whole_story(travels: Travels, announced: [(Offer, Seat)]) {
     == announced
       .filter(sale => sale.0.valve == travels.id)
       .map(((offer, buyer)) => (offer.seller, buyer, offer.price, offer.guarantee))
+}
+
+// Brings an onlooker's own traces up to date with one of a move's events.
+fn take_notes(edit notes: List<Trace>, move: Move, what: Event) {
+  match what {
+    :rummaged(seat, kind, ids) => {
+      for id in ids {
+        notes.push(Trace {
+          id,
+          kind,
+          condition: none,
+          finder: seat,
+          holder: seat,
+          fate: :in_hand,
+          sales: [],
+        })
+      }
+    }
+    :sold(Offer { seller, valve: id, price, guarantee, .. }, buyer) => {
+      notes[id].holder = buyer
+      notes[id].sales.push(Sale { valve: id, seller, buyer, price, guarantee })
+    }
+    :read_meter(_, id, condition) => notes[id].condition = condition
+    :proved_good(_, id) => notes[id].condition = :good
+    :switched_on(_, _, :plays) => {
+      :job(:switch_on(ids)) = move else panic("only switching on plays a radio")
+      for id in ids {
+        notes[id] = Trace { ..notes[id], condition: :good, fate: :fitted }
+      }
+    }
+    :proved_faulty(Travels { id, valve, sales }) => {
+      notes[id] = Trace { ..notes[id], condition: valve.condition, fate: :condemned }
+      for i, edit sale in notes[id].sales {
+        sale = Sale { ..sale, stage: sales[i].stage, claimed: sales[i].claimed }
+      }
+    }
+    :settled(claims, _) => {
+      for payment in claims {
+        edit sale = notes[payment.valve].sales.first_where(sale => sale.stage is :due)
+          else panic("a payment follows a claim")
+        sale = Sale { ..sale, stage: :settled, paid: payment.paid }
+      }
+    }
+    else => {}
+  }
+}
+
+test "a trace has all that its viewer was told of the valve, and no more" (
+  seed: Int,
+  players: Players,
+) {
+  var rng = random.new(seed)
+  luck = deal.draw(edit rng, players)
+  viewer = Seat(rng.below(players))
+  var game = Game(luck), notes = List<Trace>()
+  for seat in 0..players {
+    ids = List.filled_by(box_size, i => ValveId(seat * box_size + i))
+    take_notes(edit notes, :job(:rummage), :rummaged(seat, luck.boxes[seat], ids))
+  }
+
+  while not game.is_over() {
+    for note in notes { expect game.trace(viewer, note.id) == note }
+
+    expect game.trace(viewer, notes.size) fails Refusal {
+      reason: "There's no valve #{notes.size + 1}.",
+    }
+
+    move = random_move(edit rng, game)
+    for event in game.play(move) {
+      if event.is_seen_by(viewer) { take_notes(edit notes, move, event) }
+    }
+  }
 }
 
 // What an event is meant to give away about a condition.
