@@ -33,6 +33,16 @@ explains the game, and `help` lists the commands. A game might open like this:
 | ann | `buy A` | accept that offer, which doesn't use her turn |
 | ann | `prove 4` | spend her turn having it inspected |
 
+During a game, `trace VALVE` shows you any valve's travels so far, with the claims and payments on
+them. It doesn't use your turn. Just after ann's purchase, `trace 4` would give:
+
+    #4, a mixer: found by bob, held by ann.
+      bob -> ann  for 5  guaranteed good up to 8
+
+A valve is `held by` someone until it's `fitted by` them in a radio that plays, or `proved by` them
+to be faulty. A trace isn't a test: it gives the condition, as in "a good mixer", only if you tested
+the valve yourself, or it has been proved or fitted.
+
 To play alone, or to fill seats, add robots between games. `dismiss NAME` removes one.
 
     join attic ann

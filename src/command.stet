@@ -16,6 +16,7 @@ pub type Request =
   | dismiss(Name)
   | start
   | look
+  | trace(ValveId)
   | work(Job)
   | trade(Trade)
 
@@ -35,6 +36,7 @@ table Verb | usage: Str                                | purpose: Str {
   dismiss  | "dismiss NAME"                            | "remove a robot, between games"
   start    | "start"                                   | "begin a game for 2 to 6 players"
   look     | "look"                                    | "see every bench"
+  trace    | "trace VALVE"                             | "see its sales and claims so far"
   rummage  | "rummage"                                 | "(a turn) find 3 untested valves"
   test     | "test VALVE"                              | "(a turn) test it in private"
   switch   | "switch VALVE VALVE ..."                  | "(a turn) try them in your radio"
@@ -90,6 +92,7 @@ fn parse_request(verb: Verb, words: [Str]) -> Request? {
     (:dismiss, [name]) => :dismiss(parse_name(name))
     (:start, []) => :start
     (:look, []) => :look
+    (:trace, [id]) => :trace(try parse_valve(id))
     (:rummage, []) => :work(:rummage)
     (:test, [id]) => :work(:test(try parse_valve(id)))
     (:switch, [_, ..]) => {

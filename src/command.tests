@@ -11,6 +11,7 @@ expect parse("robot") fails Refusal { reason: "Write it as: robot NAME" }
 
 expect parse("test 7") == :seated(:work(:test(6)))
 expect parse("prove 7") == :seated(:work(:prove(6)))
+expect parse("Trace #7") == :seated(:trace(6))
 expect parse("withdraw 7") == :seated(:trade(:withdraw(6)))
 
 expect parse("switch #3 1") == :seated(:work(:switch_on([2, 0])))

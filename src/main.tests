@@ -274,6 +274,46 @@ test "of those who accept an offer at once, one gets the valve and only they pay
   })
 }
 
+// ## Tracing
+
+test "a trace needs a seat and a game" with scenarios {
+  with_server(() => {
+    no_game = "! No game is under way. Begin one with: start\n"
+    expect send("ann", "help").contains("\n  trace VALVE ")
+    expect send("ann", "trace 1") == "! Sit down first, with: join WORKSHOP NAME\n"
+    seat("attic", ["ann", "bob"])
+    expect send("ann", "trace 1") == no_game
+
+    _ = send("ann", "start")
+    expect send("ann", "trace 1") == "#1, a rectifier: found by ann, held by ann.\n"
+    for line in ["trace", "trace x", "trace 0", "trace 1 2"] {
+      expect send("ann", line) == "! Write it as: trace VALVE\n"
+    }
+
+    _ = send("bob", "leave")
+    expect send("ann", "pass\n".repeat(15)).ends_with("Type `start` to play again.\n")
+    expect send("ann", "trace 1") == no_game
+  })
+}
+
+test "a trace that's made as its valve is sold agrees with what its sender has heard"
+    with scenarios {
+  with_server(() => {
+    begin_game(["ann", "bob", "cy"])
+    _ = send("ann", "sell 1 for 4")
+    _ = receive("cy")
+    moves = [("bob", "buy A"), ("cy", "trace 1")]
+    replies = simulate(only: [], () => tasks.map(moves, ((player, line)) => send(player, line)))
+
+    news = "bob buys ann's rectifier #1 for 4, as is.\n"
+    unsold = "#1, a rectifier: found by ann, held by ann.\n"
+    sold = "#1, a rectifier: found by ann, held by bob.\n  ann -> bob  for 4  as is\n"
+    heard = replies[1] + receive("cy")
+    expect heard == unsold + news or heard == news + sold
+    expect receive("ann") == news
+  })
+}
+
 // ## Going quiet
 
 test "a turn ends after three minutes, however much its player talks and trades" with scenarios {
@@ -292,8 +332,8 @@ test "someone who ran out of time gets 30 seconds a turn, until they're heard fr
     begin_game(["ann", "bob"])
     wait(181s)
     _ = send("bob", "pass")
-    line = each("", "buy Z", "look", "rules", "help")
-    is_back = line is "look" | "rules" | "help"
+    line = each("", "buy Z", "look", "trace 1", "rules", "help")
+    is_back = line is "look" | "trace 1" | "rules" | "help"
     _ = send("ann", line)
 
     wait(28s)

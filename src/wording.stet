@@ -1,8 +1,8 @@
-// Puts events and views into words. It's never given a game, so it has no secrets to let slip.
+// Puts events, views and traces into words. It's never given a game, so it can't let a secret slip.
 import unicode
 import ./command { Name }
 import ./deal { box_size, rounds }
-import ./game { Bench, Event, Label, Offer, Standing, Travels, View }
+import ./game { Bench, Event, Label, Offer, Standing, Trace, Travels, View }
 import ./market { Sale, starting_coins }
 import ./radio { Model }
 import ./robot
@@ -144,7 +144,11 @@ fn travel_lines(names: [Name], travels: Travels) -> List<Text> {
 
   heading =
     "{tag(travels.id)}, a {valve.condition} {valve.kind}: found by {names[valve.finder]}, {fate}."
-  [heading] + columns(travels.sales.map(sale => sale_row(names, sale)))
+  [heading] + sale_lines(names, travels.sales)
+}
+
+fn sale_lines(names: [Name], sales: [Sale]) -> List<Text> {
+  columns(sales.map(sale => sale_row(names, sale)))
 }
 
 fn sale_row(names: [Name], sale: Sale) -> List<Text> {
@@ -254,4 +258,23 @@ fn label_row(names: [Name], label: Label) -> List<Text> {
   known = if label.condition is some(condition) { "{how} {condition}" } else { "?" }
   source = label.last_sale.map(sale => "from {names[sale.seller]}, {terms(sale.guarantee)}")
   [tag(label.id), label.kind.name, known, source else ""]
+}
+
+// ## Traces
+
+pub fn story(names: [Name], traced: Trace) -> Text {
+  Trace { id, kind, condition, finder, holder, fate, sales } = traced
+  what = match condition {
+    some(known) => "a {known} {kind}"
+    none => if kind is :output { "an {kind}" } else { "a {kind}" }
+  }
+
+  how = match fate {
+    :in_hand => "held"
+    :fitted => "fitted"
+    :condemned => "proved"
+  }
+
+  heading = "{tag(id)}, {what}: found by {names[finder]}, {how} by {names[holder]}."
+  ([heading] + sale_lines(names, sales)).join("\n")
 }

@@ -10,6 +10,7 @@ import ./game { Event, Game, Job, Trade, View }
 import ./market { Seat }
 import ./refusal { Refusal, refusal }
 import ./robot
+import ./valve { ValveId }
 import ./wording
 
 const min_players = 2
@@ -269,6 +270,7 @@ pub fn Workshop.obey(edit self, edit mail: List<Letter>, client: ClientId, reque
     :dismiss(name) => @dismiss(edit mail, name)
     :start => @start(edit mail)
     :look => @show(edit mail, @playing(), seat, wording.whole_view)
+    :trace(id) => @show_trace(edit mail, @playing(), seat, id)
     :work(job) => {
       @report(edit mail, @playing().work(seat, job))
       @begin_turn(edit mail)
@@ -460,6 +462,10 @@ fn Workshop.show(
   }
 
   @tell(edit mail, seat, layout(@names(), game.view(seat)))
+}
+
+fn Workshop.show_trace(self, edit mail: List<Letter>, game: Game, seat: Seat, id: ValveId) {
+  @tell(edit mail, seat, wording.story(@names(), game.trace(seat, id)))
 }
 
 fn Workshop.report(self, edit mail: List<Letter>, events: [Event]) {

@@ -3,7 +3,7 @@ import ./deal { Deal, rounds }
 import ./model_robot { ModelRobot }
 import ./radio { Radio }
 import ./rigged { rigged_deal }
-import ./valve { Condition, ValveId }
+import ./valve { Condition }
 
 type Players = Int where 2 <= it <= 6
 
@@ -135,6 +135,11 @@ test "all that a player is sent is the same, whatever is being kept from them" (
 
     seen = mails.map(mail => mail.filter(letter => letter.to == ClientId(viewer)))
     expect seen[0] == seen[1]
+
+    // Nor does a trace tell them apart. It's of a valve that the move named, if there is one.
+    _ = tasks.sleep(pace.per / pace.n)
+    tracing = Act.send("trace {(rng.choice(twin.valves[0]) else rng.below(40)) + 1}")
+    expect next[0].act(viewer, tracing) == next[1].act(viewer, tracing)
     shops = next
   }
 }
@@ -332,14 +337,19 @@ test "a robot proves a valve that it bought before one that it found" {
   expect shop.pass_after([]).contains("turn.\nrex hands #4 to the inspector... it's DEAD!\n")
 }
 
-test "robots sell a valve on, and the claim comes back along the chain" {
+// #1 is weak. Rex has no use for it, and sal has.
+fn deal_for_selling_on() -> Deal {
   var luck = rigged_deal(3, [:weak])
   luck.boxes[2] = :detector
   luck.boxes[3] = :detector
   luck.boxes[4] = :output
   luck.radios[1][0].sockets = [:mixer, :output]
   luck.radios[2][0].sockets = [:rectifier, :detector]
-  var shop = playing_with_robots(luck)
+  luck
+}
+
+test "robots sell a valve on, and the claim comes back along the chain" {
+  var shop = playing_with_robots(deal_for_selling_on())
   expect shop.pass_after(["sell 1 for 2 good 12"]) == """
     ann passes.
     It's rex's turn.
@@ -457,4 +467,142 @@ test "robots play whole games as a plain model does, and never keep a person wai
     expect told.starts_with(expected.join("\n"))
     expect if game.is_over() { shop.game is none } else { shop.game?.view(seat) == game.view(seat) }
   }
+}
+
+// ## Tracing
+
+const ann: Seat = 0
+const bob: Seat = 1
+const cy: Seat = 2
+
+// They have rectifiers, mixers and detectors, in that order, and the next box has outputs.
+fn three_playing(first: [Condition]) -> Workshop {
+  var luck = rigged_deal(3, first), shop = Workshop("attic"), mail = List<Letter>()
+  luck.boxes[2] = :detector
+  luck.boxes[3] = :output
+  for seat, name in ["ann", "bob", "cy"] { shop.join(edit mail, ClientId(seat), Name(name)) }
+
+  shop.game = Game(luck)
+  shop
+}
+
+fn Workshop.carry_out(edit self, lines: [(Seat, Str)]) {
+  for (seat, line) in lines { expect not @send(seat, line).starts_with("! ") }
+}
+
+// The sender is told just this, nobody else is told anything, and the game is as it was.
+fn Workshop.expect_reply(edit self, seat: Seat, line: Str, text: Str) {
+  before = copy self
+  expect @act(seat, :send(line)) == [Letter { to: ClientId(seat), text }]
+  expect @game == before.game and @turn_began == before.turn_began
+}
+
+test "a trace shows the claims that are waiting, and then what was paid" {
+  var shop = three_playing([:weak])
+  shop.carry_out([(ann, "sell 1 for 2 good 4"), (cy, "buy A")])
+  shop.carry_out([(cy, "sell 1 for 5 good 30"), (bob, "buy B"), (ann, "pass"), (bob, "prove 1")])
+  shop.expect_reply(
+    ann,
+    "trace 1",
+    """
+      #1, a weak rectifier: found by ann, proved by bob.
+        ann -> cy  for 2  guaranteed good up to 4   cy claims 4
+        cy -> bob  for 5  guaranteed good up to 30  bob claims 30
+      """,
+  )
+
+  shop.carry_out([(cy, "pass")])
+  shop.expect_reply(
+    bob,
+    "trace #1",
+    """
+      #1, a weak rectifier: found by ann, proved by bob.
+        ann -> cy  for 2  guaranteed good up to 4   ann paid 4
+        cy -> bob  for 5  guaranteed good up to 30  cy paid only 22 of 30
+      """,
+  )
+}
+
+test "a trace has every sale, even back to the finder, and no open offer" {
+  var shop = three_playing([])
+  shop.carry_out([(bob, "sell 4 for 3 alive 6"), (ann, "buy A")])
+  shop.carry_out([(ann, "prove 4"), (ann, "sell 4 for 6")])
+  shop.expect_reply(
+    cy,
+    "trace 4",
+    """
+      #4, a good mixer: found by bob, held by ann.
+        bob -> ann  for 3  guaranteed alive up to 6
+      """,
+  )
+
+  shop.carry_out([(cy, "buy B"), (cy, "sell 4 for 0 good 9"), (bob, "buy C")])
+  shop.expect_reply(
+    cy,
+    "trace 4",
+    """
+      #4, a good mixer: found by bob, held by bob.
+        bob -> ann  for 3  guaranteed alive up to 6
+        ann -> cy   for 6  as is
+        cy -> bob   for 0  guaranteed good up to 9
+      """,
+  )
+}
+
+test "a valve can be traced once it has gone in a radio that played" {
+  var shop = three_playing([])
+  shop.carry_out([(bob, "sell 4 for 3"), (ann, "buy A"), (ann, "switch 1 4")])
+  shop.expect_reply(cy, "trace 1", "#1, a good rectifier: found by ann, fitted by ann.")
+  shop.expect_reply(
+    cy,
+    "trace 4",
+    """
+      #4, a good mixer: found by bob, fitted by ann.
+        bob -> ann  for 3  as is
+      """,
+  )
+}
+
+test "a valve can't be traced until it has been found" {
+  var shop = three_playing(List.filled(9, Condition.good) + [Condition.dead])
+  shop.expect_reply(ann, "trace 10", "! There's no valve #10.")
+  shop.carry_out([(ann, "rummage"), (bob, "pass"), (cy, "pass")])
+  shop.expect_reply(bob, "trace 10", "#10, an output: found by ann, held by ann.")
+
+  shop.carry_out([(ann, "prove 10")])
+  shop.expect_reply(bob, "trace 10", "#10, a dead output: found by ann, proved by ann.")
+  for number in [13, (1 << 56) + 1] {
+    shop.expect_reply(bob, "trace {number}", "! There's no valve #{number}.")
+  }
+}
+
+test "a trace isn't a free test, and doesn't pass on another's" {
+  condition = each(Condition.all)
+  var shop = three_playing([condition])
+  unknown = "#1, a rectifier: found by ann, held by ann."
+  for seat in [ann, bob] { shop.expect_reply(seat, "trace 1", unknown) }
+
+  shop.carry_out([(ann, "test 1")])
+  shop.expect_reply(ann, "trace 1", "#1, a {condition} rectifier: found by ann, held by ann.")
+  shop.expect_reply(bob, "trace 1", unknown)
+}
+
+test "a trace follows a valve through robots' hands" {
+  var shop = playing_with_robots(deal_for_selling_on())
+  shop.carry_out([(ann, "sell 1 for 2 good 12"), (ann, "pass"), (ann, "pass")])
+  shop.expect_reply(
+    ann,
+    "trace 1",
+    """
+      #1, a weak rectifier: found by ann, proved by sal.
+        ann -> rex  for 2  guaranteed good up to 12  ann paid 10
+        rex -> sal  for 4  guaranteed good up to 10  rex paid 10
+      """,
+  )
+}
+
+test "a trace counts toward its sender's pace" {
+  var shop = three_playing([])
+  shop.carry_out([(bob, "trace 1")])
+  expect shop.allowance_of(ann) == 119 and shop.allowance_of(bob) == 118
 }
