@@ -1,7 +1,7 @@
 // Plays the largest game through the built server, while a crowd plays in other workshops. Five
 // players pass one bad valve around as often as they may, each time with the largest guarantee. A
 // sixth buys it last, and proves it on the last turn, so that the claims, their settlement and the
-// final report all arrive at once.
+// final report all arrive at once. Just before that, they trace it many times at once.
 import exec
 import net
 import settings
@@ -58,12 +58,27 @@ fn play(edit players: List<Connection>) {
   panic("no bad valve turned up")
 }
 
+// Together the replies are far more than an outbox holds, but each is sent before the next is made.
+fn trace_in_a_burst(edit player: Connection, valve: Int, sales: Int) {
+  began = Clock.monotonic()
+  player.send("trace {valve}\nsay done\n".repeat(50))
+  for _ in 0..50 {
+    story = read_to(edit player, "> done")
+    if not story.contains(", held by {name(5)}.\n") { panic("a trace has the wrong holder") }
+    if story.count("  for 0  guaranteed good up to 99\n") != sales { panic("a trace lost a sale") }
+  }
+
+  Console.print("{sales} sales were traced 50 times in {Clock.monotonic() - began}")
+}
+
 fn finish(edit players: List<Connection>, valve: Int, finder: Int, holder: Int, sales: Int) {
   // If the last buyer found the valve too, the debts run in a circle and cancel out.
   everyone = List.filled_by(6, seat => name(seat)).join(" and ")
   outcome = if finder == 5 { "{everyone} share the win!" } else { "{name(5)} wins!" }
 
   sell(edit players, valve, holder, 5)
+  trace_in_a_burst(edit players[5], valve, sales)
+
   began = Clock.monotonic()
   players[5].send("prove {valve}\n")
   players[5].flush()
