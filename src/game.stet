@@ -525,6 +525,33 @@ fn Game.label(self, viewer: Seat, id: ValveId) -> Label {
 }
 
 pub fn Game.trace(self, viewer: Seat, id: ValveId) -> Trace {
+  require viewer < @repairers.size
+
+  // Any valve that has been found can be traced, and all its sales are shown, in order.
+  claim succeeds == (id < @market.valves.size)
+  claim if succeeds {
+    result.sales == @market.sales.filter(sale => sale.valve == id)
+  }
+
+  claim if succeeds {
+    spec valve = @market.valves[id]
+    result.id == id
+      and result.kind == valve.kind
+      and result.finder == valve.finder
+      and result.holder == valve.holder
+      and result.fate == valve.fate
+  }
+
+  // Its condition is shown, and truly, just if the viewer tested it or everyone has seen it.
+  claim if succeeds {
+    spec valve = @market.valves[id]
+    if @repairers[viewer].tested.has(id) or @proved_good.has(id) or valve.fate is not :in_hand {
+      result.condition == valve.condition
+    } else {
+      result.condition is none
+    }
+  }
+
   if id >= @market.valves.size { fail refusal("There's no valve {tag(id)}.") }
   Travels { valve: Valve { kind, condition, finder, holder, fate }, sales, .. } = @travels(id)
 

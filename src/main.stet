@@ -12,9 +12,10 @@ import ./talk
 import ./wording
 import ./workshop { Workshop }
 
-// A game's views and events each have one way out, whose claims say who gets them. A robot's view
-// goes only to that robot.
+// A game's views, traces and events each have one way out, whose claims say who gets them. A
+// robot's view goes only to that robot.
 claim never uses Game.view except [Workshop.show, Workshop.play_for_robot]
+claim never uses Game.trace except [Workshop.show_trace]
 claim never uses wording.event except [Workshop.report]
 
 // And these are the only ways to make a move, or to take over a seat.

@@ -1,6 +1,6 @@
 // Proves that a game keeps its secrets, by playing two games that differ only in what one viewer
-// mustn't know. They look alike when they're dealt, no view or refusal tells them apart, and they
-// still look alike after each move. Nothing calls this code.
+// mustn't know. They look alike when they're dealt, no view, trace or refusal tells them apart, and
+// they still look alike after each move. Nothing calls this code.
 part of game
 
 // All else may differ: the other valves' conditions, those of valves that are yet to be found, and
@@ -25,6 +25,9 @@ spec fn look_alike(a: Game, b: Game, viewer: Seat) -> Bool {
     and differ_only_in_condition(a.market.valves, b.market.valves)
     and every id in a.repairers[viewer].tested { has_same_condition(a, b, id) }
     and every id in a.proved_good { has_same_condition(a, b, id) }
+    and every id, valve in a.market.valves {
+      if valve.fate is :condemned { has_same_condition(a, b, id) }
+    }
 }
 
 spec fn differ_only_in_condition(a: [Valve], b: [Valve]) -> Bool {
@@ -87,7 +90,7 @@ proof fn same_hand(a: Market, b: Market, seat: Seat) {
   )
 }
 
-// ## Trades and refusals
+// ## Traces, trades and refusals
 
 type Outcome<T> = done(T) | refused(Refusal)
 
@@ -95,8 +98,21 @@ fn Game.try_trade(edit self, seat: Seat, request: Trade) -> Outcome<Event> {
   :done(@trade(seat, request) catch refused { return :refused(refused) })
 }
 
+fn Game.try_trace(self, viewer: Seat, id: ValveId) -> Outcome<Trace> {
+  :done(@trace(viewer, id) catch refused { return :refused(refused) })
+}
+
 fn Game.try_work(edit self, seat: Seat, job: Job) -> Outcome<List<Event>> {
   :done(@work(seat, job) catch refused { return :refused(refused) })
+}
+
+// The viewer gets the same trace of any valve, or the same refusal.
+pub proof fn a_trace_shows_no_secret(a: Game, b: Game, viewer: Seat, id: ValveId) {
+  require look_alike(a, b, viewer)
+
+  claim if a.try_trace(viewer, id) returns one and b.try_trace(viewer, id) returns other {
+    one == other
+  }
 }
 
 // Anybody's trade has the same event, or the same refusal.

@@ -258,6 +258,13 @@ pub fn Workshop.obey(edit self, edit mail: List<Letter>, client: ClientId, reque
       or (presence == :robot and is_robots_job(seat, job))
   }
 
+  // Tracing changes nothing in the game or its clock, and nobody else is told of it.
+  claim if request is :trace(_) {
+    identical(@game, old @game)
+      and @turn_began == old @turn_began
+      and every i, letter in mail { (old mail).get(i) == letter or letter.to == client }
+  }
+
   // No command takes a seat from someone who's connected.
   claim keeps_the_connected(old @members, @members)
 
@@ -465,6 +472,12 @@ fn Workshop.show(
 }
 
 fn Workshop.show_trace(self, edit mail: List<Letter>, game: Game, seat: Seat, id: ValveId) {
+  // A trace is only sent to the seat that it was made for.
+  claim before Game.trace(_, viewer, traced) { viewer == seat and traced == id }
+  claim mail.size >= (old mail).size and every i, letter in mail {
+    (old mail).get(i) == letter or @members[seat].presence == :here(letter.to)
+  }
+
   @tell(edit mail, seat, wording.story(@names(), game.trace(seat, id)))
 }
 
