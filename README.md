@@ -80,6 +80,13 @@ line so that it looks like an offer, and `look` shows the real ones.
   claim is paid in full unless its debtor is left with nothing. A short purse is split by the fixed
   rule, which gives each creditor at least their proportional share, rounded down.
 
+**Traces**
+- Any valve that has been found can be traced, and no other. Its trace has its finder, its holder
+  and every sale that the market has recorded of it, in order, with their claims and payments.
+- Tracing changes nothing in the game, and doesn't restart the turn's clock.
+- A trace gives the valve's true condition if you tested it, or it has been proved or fitted.
+  Otherwise it gives none.
+
 **What's yours**
 - A valve leaves you only by your own job, or by a sale on the terms of an open offer that you made.
   A coin leaves you only by your own purchase, or in the settlement of a guarantee that you gave.
@@ -89,12 +96,13 @@ line so that it looks like an offer, and `look` shows the real ones.
 - A refused job or trade changes nothing in the game.
 
 **Secrets**
-- Two games that differ only in what you mustn't know give you the same views, events and refusals
-  (src/secrecy.stet). You learn a condition only from your own test, a public proof or a radio's
-  symptom, until the last turn reveals every bad valve. You aren't shown which valve another player
-  tested, or which were in their failed radio. The boxes and radios still to come aren't covered.
-- A view is addressed only to the seat that it was made for, and an event only to the seats that may
-  see it.
+- Two games that differ only in what you mustn't know give you the same views, traces, events and
+  refusals (src/secrecy.stet). You learn a condition only from your own test, a public proof or a
+  radio's symptom, until the last turn reveals every bad valve. You aren't shown which valve another
+  player tested, or which were in their failed radio. The boxes and radios still to come aren't
+  covered.
+- A view or a trace is addressed only to the seat that it was made for, and an event only to the
+  seats that may see it.
 - A radio's symptom is that of its worst valve, and a condition on a valve's label is true.
 
 **Seats and turns**
@@ -126,6 +134,8 @@ connection. They say nothing of a call that panics, or of how long a reply takes
 ## What's only tested
 - That text is read and worded rightly, including the printed travels and scores. An onlooker's own
   books are compared with whole random games.
+- That a trace's sales, claims and payments are those that were announced, against an onlooker's
+  notes over whole random games.
 - That chat is sent as those lines, together, broken in the right places and with nothing lost,
   against a plain model.
 - That a valid offer, purchase, test or radio is accepted, and that an offer's letter is its own.
@@ -145,8 +155,9 @@ connection. They say nothing of a call that panics, or of how long a reply takes
   model.
 - That a flood is held to the pace, however many connections it uses, and that a command fits in its
   connection's memory, however far behind the other players are.
-- The longest chain of sales, through the built server (test/longest_chain.stet), a crowd of 3,000
-  deserted games (test/deserted_games.stet), and 1,000 games with robots (test/robot_games.stet).
+- The longest chain of sales and its trace, through the built server (test/longest_chain.stet), a
+  crowd of 3,000 deserted games (test/deserted_games.stet), and 1,000 games with robots
+  (test/robot_games.stet).
 
 The market checks at run time that a sale is affordable and its valve is still in play, and indexes
 and sums are checked too. So is each robot's move, which mustn't be refused. If such a check failed,
