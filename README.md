@@ -69,23 +69,30 @@ beginning with `<name> `. That protects terminals of 80 columns or more. A narro
 line so that it looks like an offer, and `look` shows the real ones.
 
 ## What's proved
+These rules are about what the game does with a command that reaches it. It's only tested that your
+command gets there as you typed it, and that the answer is worded and sent. The proofs say nothing
+of a command that panics, or of how long a reply takes.
+
 **Valves and guarantees**
-- No move changes a valve's condition, which is the one that was drawn for it. The die that's used
-  has the odds that `rules` gives, and each player is dealt radios of 2, 3, 3 and then 4 valves.
+- No move changes a valve's condition, which is the one that was drawn for it. The die for those
+  draws has the odds that `rules` gives. Throwing it fairly is only tested.
+- Each player is dealt radios of 2, 3, 3 and then 4 valves.
 - A valve's travels are unbroken, from its finder through each sale to its holder.
 - A guarantee pays at most once, only for a proved fault that it covered, and never above its limit.
 - On your turn you can always prove a fault in a valve that you hold. That scraps it, and each of
   its sellers is claimed against for exactly what the chain of guarantees passes back.
 - Claims are settled when their round ends, and no sooner. A settlement never loops forever. Each
-  claim is paid in full unless its debtor is left with nothing. A short purse is split by the fixed
-  rule, which gives each creditor at least their proportional share, rounded down.
+  claim is paid in full unless its debtor is left with nothing. A debtor who's short splits their
+  coins by the rule in `rules`, and each creditor gets at least their proportional share, rounded
+  down.
 
 **Traces**
 - Any valve that has been found can be traced, and no other. Its trace has its finder, its holder
   and every sale that the market has recorded of it, in order, with their claims and payments.
 - Tracing changes nothing in the game, and doesn't restart the turn's clock.
-- A trace gives the valve's true condition if you tested it, or it has been proved or fitted.
-  Otherwise it gives none.
+- A trace never gives a false condition, and gives none unless you tested the valve, or it has been
+  proved or fitted. It always gives that of a fitted or scrapped valve. That it remembers your test,
+  or a proof that the valve is good, is only tested.
 
 **What's yours**
 - A valve leaves you only by your own job, or by a sale on the terms of an open offer that you made.
@@ -96,30 +103,31 @@ line so that it looks like an offer, and `look` shows the real ones.
 - A refused job or trade changes nothing in the game.
 
 **Secrets**
-- Two games that differ only in what you mustn't know give you the same views, traces, events and
-  refusals (src/secrecy.stet). You learn a condition only from your own test, a public proof or a
-  radio's symptom, until the last turn reveals every bad valve. You aren't shown which valve another
-  player tested, or which were in their failed radio. The boxes and radios still to come aren't
-  covered.
-- A view or a trace is addressed only to the seat that it was made for, and an event only to the
-  seats that may see it.
-- A radio's symptom is that of its worst valve, and a condition on a valve's label is true.
+- Two games that differ only in what you mustn't know show you the same benches, traces, moves
+  and refusals (src/secrecy.stet). Until the game ends, you learn a condition only from your own
+  test, a public proof or a radio's symptom. You aren't shown which valve another player tested, or
+  which were in their failed radio. The boxes and radios still to come aren't covered.
+- What `look`, `trace` or your turn's prompt shows you is addressed only to you, and so is your
+  test's result.
+- A condition that's listed beside a valve on a bench is true. A radio's symptom is worked out from
+  its worst valve. That the right symptom or test result is then announced is only tested.
 
 **Seats and turns**
 - `rejoin` gives a connection only the seat that has its key, and never a robot's or one that was
   given up.
 - A trade or a job that a connection sends is made for its own seat. The only other move that's ever
   made for a person is a pass.
-- The game refuses a job out of turn, and never a pass in turn. Nothing restarts the clock of a turn
-  that's under way, and it counts as overdue after 3 minutes.
-- Nobody begins a new game marked as missing, and the turn of a player who isn't marked doesn't
-  count as overdue any sooner.
+- The game refuses a job out of turn, and never a pass in turn.
+- Nothing restarts the clock during a turn, and the turn is overdue once the clock reaches 3
+  minutes. That each turn's clock starts from zero is only tested.
+- A turn is overdue sooner only if its player is marked as missing, and nobody begins a new game
+  with that mark. That it's given just for being cut off or running out of time is only tested.
 
 **Robots**
-- A robot chooses from its own seat's view alone, so the proof about secrets covers it. The only
-  trades and jobs on its turn are those that it chose, and they go by the same rules as anyone's.
-- Going by that view, it buys only others' open offers for 4 coins or less, guaranteed good up to 10
-  or more, with coins that it has and that aren't claimed from it. It offers only its own valves,
+- A robot sees only what a person in its seat may see, so it doesn't know your secrets. The only
+  moves made for it are those that it chose, and they go by the same rules as anyone's.
+- Going by what it sees, it buys only others' open offers for 4 coins or less, guaranteed good up to
+  10 or more, with coins that it has and that aren't claimed from it. It offers only its own valves,
   for 4, guaranteed good up to 10.
 - The turn is never left with a robot. A robot has no key, and its seat stays its own all game.
 - `dismiss` removes only the robot that it names, between games, and never a person.
@@ -128,17 +136,16 @@ line so that it looks like an offer, and `look` shows the real ones.
 - Each line that a remark is broken into has at most 79 bytes, and begins with its speaker's name.
   A remark that fits in one line is left as it is.
 
-The proofs start from a command that has been parsed, and stop at text that's addressed to a
-connection. They say nothing of a call that panics, or of how long a reply takes.
-
 ## What's only tested
-- That text is read and worded rightly, including the printed travels and scores. An onlooker's own
-  books are compared with whole random games.
+- That text is read and worded rightly, including the printed travels. That the ending reveals every
+  bad valve, and has the right scores and winner. An onlooker's own books are compared with whole
+  random games.
 - That a trace's sales, claims and payments are those that were announced, against an onlooker's
   notes over whole random games.
 - That chat is sent as those lines, together, broken in the right places and with nothing lost,
   against a plain model.
-- That a valid offer, purchase, test or radio is accepted, and that an offer's letter is its own.
+- That a valid offer, purchase, test or radio is accepted, that a radio takes just one valve of each
+  kind that it needs, and that an offer's letter is its own.
 - That the die is thrown fairly and afresh for each game, and that radios are brought in order.
 - That a settlement pays as much as it can when debts run in a circle, against a plain model.
 - That no other text gives a secret away, by comparing all that a player is sent in two games with
