@@ -327,19 +327,72 @@ test "a turn ends after three minutes, however much its player talks and trades"
   })
 }
 
-test "someone who ran out of time gets 30 seconds a turn, until they're heard from" with scenarios {
-  with_server(() => {
-    begin_game(["ann", "bob"])
-    wait(181s)
-    _ = send("bob", "pass")
-    line = each("", "buy Z", "look", "trace 1", "rules", "help")
-    is_back = line is "look" | "trace 1" | "rules" | "help"
-    _ = send("ann", line)
+const warning = "You have only 30 seconds for this turn. Press Enter to get 3 minutes.\n"
 
-    wait(28s)
-    expect receive("bob") == ""
-    wait(3s)
-    expect receive("bob").contains("ann is out of time.") == not is_back
+// Ann's first turn runs out, and she reads the news.
+fn let_ann_run_out_of_time() {
+  seat("attic", ["ann", "bob"])
+  expect not send("ann", "start").contains(warning)
+  wait(181s)
+  expect receive("ann").starts_with("ann is out of time.\n")
+  _ = receive("bob")
+}
+
+// The turn that began then is still ann's just before its time is up, and bob's just after.
+fn expect_anns_turn_to_last(time: Duration, began_ms: Int) {
+  wait(time - 2s - Duration.from_ms(checkpoint().at - began_ms))
+  expect receive("bob") == ""
+  wait(3s)
+  expect receive("bob").starts_with("ann is out of time.\n")
+}
+
+test "someone who ran out of time is warned of each turn of 30 seconds" with scenarios {
+  with_server(() => {
+    let_ann_run_out_of_time()
+    for _ in 0..2 {
+      began = checkpoint().at
+      expect send("bob", "pass").ends_with("It's ann's turn.\n")
+      expect receive("ann").ends_with("\n{warning}")
+      expect_anns_turn_to_last(30s, began)
+    }
+  })
+}
+
+test "any line shows that a player is back, and none restarts the clock" with scenarios {
+  (line, reply) = each(
+    ("rumage", "! That isn't a command. Type `help` for the list.\n"),
+    ("switch 1", "! Your radio needs one of each: "),
+    ("buy Z", "! Offer Z isn't open.\n"),
+    ("x".repeat(401), "! That line is too long.\n"),
+    ("", ""),
+    ("look", "Round 2 of 15"),
+    ("trace 1", "#1, a rectifier"),
+    ("rules", "You mend radios"),
+    ("help", "  join WORKSHOP NAME"),
+  )
+  with_server(() => {
+    let_ann_run_out_of_time()
+    began = checkpoint().at
+    _ = send("bob", "pass")
+    _ = receive("ann")
+
+    wait(10s)
+    heard = send("ann", line)
+    expect heard.starts_with(reply) and heard.is_empty() == line.is_empty()
+    expect_anns_turn_to_last(3m, began)
+  })
+}
+
+test "a line that comes just before a player's turn gives them all of it" with scenarios {
+  line = each("rumage", "switch 1", "x".repeat(401), "")
+  with_server(() => {
+    let_ann_run_out_of_time()
+    _ = send("ann", line)
+    began = checkpoint().at
+    _ = send("bob", "pass")
+    prompt = receive("ann")
+    expect prompt.contains("YOUR TURN") and not prompt.contains(warning)
+    expect_anns_turn_to_last(3m, began)
   })
 }
 
