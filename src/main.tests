@@ -396,6 +396,60 @@ test "a line that comes just before a player's turn gives them all of it" with s
   })
 }
 
+// A line that doesn't end a turn. Each stops at a different point on its way to the game.
+fn random_idle_line(edit rng: random.Rng) -> List<u8> {
+  lines: List<Text> = [
+    "",
+    " \t\r",
+    "x".repeat(rng.between(401, 5000)),
+    "\t.\t",
+    "rumage",
+    "sell 1",
+    "join cellar cy",
+    "rejoin attic 0",
+    "start",
+    "dismiss bob",
+    "switch 1",
+    "buy Z",
+    "say hi",
+    "look",
+    "help",
+  ]
+  if rng.chance(0.1) { [0xff, '\n'] } else { concat([lines[rng.below(lines.size)], "\n"]) }
+}
+
+test "a connected player's turn is cut short just if they were warned, and have sent nothing since" (
+  seed: Int,
+) with scenarios {
+  with_server(() => {
+    var rng = random.new(seed), is_silent = [false, false]  // since they last ran out of time
+    players = ["ann", "bob"]
+    seat("attic", players)
+    var began = checkpoint().at
+    _ = send("bob", "start")
+    for turn in 0..10 {
+      (mover, other) = (turn % 2, 1 - turn % 2)
+      prompt = receive(players[mover])
+      expect prompt.contains("YOUR TURN") and prompt.ends_with(warning) == is_silent[mover]
+      expect not receive(players[other]).contains(warning)
+
+      for sender in 0..2 {
+        wait(Duration.from_seconds(rng.below(14)))
+        if rng.chance(0.4) {
+          _ = write_bytes(players[sender], random_idle_line(edit rng), 200ms)
+          is_silent[sender] = false
+        }
+      }
+
+      // The server looks at its clocks once a second.
+      _ = write_bytes_until(players[mover], "", 4m, news => news.bytes().contains("out of time"))
+      lasted = checkpoint().at - replace(edit began, checkpoint().at)
+      expect (lasted - if is_silent[mover] { 30_000 } else { 180_000 }).abs() <= 1100
+      is_silent[mover] = true
+    }
+  })
+}
+
 test "someone who ran out of time in the last game begins the next with three minutes"
     with scenarios {
   with_server(() => {
