@@ -28,6 +28,8 @@
 16. A trace shows every sale of its valve, in order, with the terms, claims and payments that were
     announced.
 17. Tracing changes nothing in the game.
+18. While I'm connected, my turn is cut short only if its prompt warned me and I've sent nothing
+    since.
 
 ## Other rules
 The `rules` command (src/wording.stet) gives the rules of play. These are the rest.
@@ -44,7 +46,8 @@ The `rules` command (src/wording.stet) gives the rules of play. These are the re
 - Games aren't saved, so a restart ends them.
 - A person's key lasts for as long as they stay seated, from one game to the next.
 - A turn ends as a pass after 3 minutes. A player who's cut off or ran out of time gets 30 seconds a
-  turn, until they rejoin, a command of theirs is carried out or a new game begins.
+  turn, until they rejoin or send any line, or a new game begins. Even a refused or empty line
+  counts, and none restarts a turn's clock. The prompt of a shortened turn ends with a warning.
 - A player who leaves or quits can't come back to that game, and passes at once. Their offers,
   guarantees and purse stay in it.
 - Each person is shown their key when a game starts. `rejoin` moves their seat to a new connection
@@ -75,7 +78,7 @@ The `rules` command (src/wording.stet) gives the rules of play. These are the re
 
 ### Tracing
 - During a game, anyone seated can `trace` any valve that has been found. Like `look`, it answers
-  only the sender, uses no turn, counts toward the pace and shows that they aren't missing.
+  only the sender, uses no turn and counts toward the pace.
 - The heading has the valve's condition only if it was proved, it went in a radio that played, or
   the sender tested it, even if they've sold it since.
 - A valve is `held by` its holder, on offer or not, until it's `fitted by` them in a radio that

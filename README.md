@@ -56,6 +56,9 @@ turn comes, and `rules` gives its terms. Try `sell 1 for 4 good 10` and then `pa
 A reply that begins with `!` is a refusal, which costs nothing. Games are kept in memory, anyone who
 can reach the port can play, and nothing is encrypted.
 
+You have 3 minutes for a turn. Once you've run out of time you get only 30 seconds, and your prompt
+says so, until you send any line. Enter alone will do.
+
 When a game starts, each person is shown a key for `rejoin`. **Don't share your key,** even in the
 transcript of a finished game. It lasts for as long as you stay seated, and whoever has it can take
 your seat.

@@ -107,6 +107,12 @@ pub fn keep_time() {
   }
 }
 
+// This runs for every line, and editing a workshop copies it, so it looks first.
+pub fn Hall.hear_from(edit self, client: ClientId) {
+  name = @clients.at(client).workshop else return
+  if @workshops.at(name).is_missing(client) { @workshops.at_to_edit(name).hear_from(client) }
+}
+
 // The workshop may have closed since it was found to be overdue.
 fn Hall.check_clock(edit self, edit tx: Tx, name: Name) {
   if @workshops.has(name) {
@@ -133,19 +139,13 @@ pub fn Hall.obey(edit self, edit tx: Tx, client: ClientId, order: Command) {
       @leave(edit tx, client, @workshop_of(client))
       @tell(edit tx, client, "You have left the workshop.")
     }
-    :rules => @explain(edit tx, client, wording.rules())
-    :help => @explain(edit tx, client, command.help())
+    :rules => @tell(edit tx, client, wording.rules())
+    :help => @tell(edit tx, client, command.help())
     :quit => {
       if @clients.at(client).workshop is some(name) { @leave(edit tx, client, name) }
       @hang_up(edit tx, client, "Goodbye.")
     }
   }
-}
-
-// A player who asks for the rules or for help is no longer missing.
-fn Hall.explain(edit self, edit tx: Tx, client: ClientId, text: Str) {
-  if @clients.at(client).workshop is some(name) { @workshops.at_to_edit(name).hear_from(client) }
-  @tell(edit tx, client, text)
 }
 
 fn Hall.workshop_of(self, client: ClientId) -> Name {

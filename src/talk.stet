@@ -49,23 +49,27 @@ pub fn handle_connection(edit connection: listener.Connection) {
       () => shared_state.read(Shared, state => state.has_output(client)),
     ) catch :too_long {
       connection.skip_line()
-      keep_pace(edit connection, edit allowance)
+      admit_line(edit connection, edit allowance, client)
       complain(client, "That line is too long.")
       continue
     }
 
     bytes = line else continue
-    keep_pace(edit connection, edit allowance)
+    admit_line(edit connection, edit allowance, client)
     if bytes.trim().is_empty() { continue }
     obey(client, bytes) catch refused { complain(client, refused.reason) }
   }
 }
 
-fn keep_pace(edit connection: listener.Connection, edit allowance: Bucket) {
+// Every line counts toward the pace, and shows that its sender isn't missing. The hall hears that
+// in a change of its own, so that refusing the line doesn't undo it.
+fn admit_line(edit connection: listener.Connection, edit allowance: Bucket, client: ClientId) {
   while allowance.try_take(pace, Clock.monotonic()) is :wait(delay) {
     connection.flush()
     if tasks.sleep(delay) is not :woke { fail listener.EndReason.aborted }
   }
+
+  shared_state.change(Shared, (state, _) => state.hear_from(client))
 }
 
 fn obey(client: ClientId, line: [u8]) {

@@ -18,6 +18,10 @@ const max_players = 6
 const turn_time = 3m
 const missing_turn_time = 30s  // for a player who's cut off or ran out of time, until they're back
 
+const short_turn_warning: Text =
+  "You have only {missing_turn_time.seconds()} seconds for this turn. "
+    + "Press Enter to get {turn_time.seconds() / 60} minutes."
+
 // Most lines are repeated to a whole workshop, so a flood of them could overflow others' outboxes.
 // Each connection is slowed to this pace.
 pub const pace: BucketLimit = BucketLimit { n: 20, per: 1s, burst: 100 }
@@ -270,7 +274,6 @@ pub fn Workshop.obey(edit self, edit mail: List<Letter>, client: ClientId, reque
 
   seat = @seat_of(client)
   @keep_pace(seat)
-  @hear_from(client)
   match request {
     :say(words) => @announce(edit mail, wording.chat(@members[seat].name, words).join("\n"))
     :seat_robot(name) => @seat_robot(edit mail, name)
@@ -405,6 +408,10 @@ fn Workshop.play_for_robot(edit self, edit mail: List<Letter>, seat: Seat) {
 
 // ## The clock
 
+pub fn Workshop.is_missing(self, client: ClientId) -> Bool {
+  @members[@seat_of(client)].missing_since is not none
+}
+
 pub fn Workshop.hear_from(edit self, client: ClientId) {
   seat = @seat_of(client)
   @members[seat].missing_since = none
@@ -449,6 +456,7 @@ fn Workshop.prompt(self, edit mail: List<Letter>, game: Game) {
   for seat in 0..@members.size {
     if seat == game.turn {
       @show(edit mail, game, seat, wording.own_turn)
+      if @members[seat].missing_since is not none { @tell(edit mail, seat, short_turn_warning) }
     } else {
       @tell(edit mail, seat, "It's {@members[game.turn].name}'s turn.")
     }
