@@ -550,6 +550,44 @@ test "a client is disconnected after an hour's silence, and no sooner" with scen
 
 // ## Being cut off
 
+// The player joins the attic, and is told just who's there and how to come back. Returns that line.
+fn sit_down(connection: Str, player: Str, here: Str) -> Text {
+  _ = receive(connection)
+  (news, key) = send(connection, "join attic {player}")
+    .cut_text("If your connection freezes, come back with: rejoin attic ")
+  expect news == "{player} sits down. Here now: {here}.\n"
+  expect key?.size == 33 and key?.ends_with("\n") == true
+  "rejoin attic {(key else "").trim()}"
+}
+
+test "a key is shown on sitting down, and moves the seat before the first game" with scenarios {
+  with_server(() => {
+    rejoin = sit_down("ann", "ann", here: "ann")
+    expect sit_down("bob", "bob", here: "ann, bob") != rejoin
+    expect receive("ann") == "bob sits down. Here now: ann, bob.\n"
+
+    _ = receive("new")
+    expect send("new", rejoin) == "ann is back.\n"
+    expect receive("ann") == "Your seat has moved to a new connection.\n"
+    close("ann")
+    expect receive("bob") == "ann is back.\n"
+
+    opening = send("new", "start")
+    expect opening.starts_with("The workshop opens. The order of play is: ann, bob.\n")
+    expect opening.contains("If you're cut off, come back with: {rejoin}\n")
+  })
+}
+
+test "between games, a connection that closes gives up its seat" with scenarios {
+  with_server(() => {
+    rejoin = sit_down("ann", "ann", here: "ann")
+    _ = sit_down("bob", "bob", here: "ann, bob")
+    close("ann")
+    expect receive("bob") == "ann has left.\n"
+    expect send("new", rejoin).ends_with("! No seat there has that key. Its game may be over.\n")
+  })
+}
+
 // Starts a game, and returns the line that would bring each player back. Nobody is sent another's.
 fn begin_game_with_keys(players: [Str]) -> List<Text> {
   seat("attic", players)
