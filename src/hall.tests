@@ -229,8 +229,14 @@ fn receive(client: ClientId) -> Text {
   shared_state.change(Shared, (hall, _) => hall.take_output(client)).text
 }
 
-// A seat that hasn't been given up. It gets its key when its game starts.
-data ModelSeat { workshop: Text, player: Text, client: ClientId?, key: Text? = none }
+// A seat that hasn't been given up.
+data ModelSeat {
+  workshop: Text,
+  player: Text,
+  client: ClientId?,
+  key: Text,
+  is_playing: Bool = false,
+}
 
 // Nobody takes a turn here, so a game lasts until all of its players have left. A connection stays
 // open after the hall hangs up on it, since its next line may already have been read.
@@ -245,11 +251,14 @@ test "a connection speaks for the seat that it took or has the key of, and for n
     shop = if rng.chance(0.7) { "attic" } else { "cellar" }
     match (rng.below(8), own) {
       (0..=3, none) => {
-        if seats.any(seat => seat.workshop == shop and seat.key is not none) {
+        if seats.any(seat => seat.workshop == shop and seat.is_playing) {
           expect obey(client, "join {shop} p{step}") fails Refusal { .. }
         } else {
           obey(client, "join {shop} p{step}")
-          seats.push(ModelSeat { workshop: shop, player: "p{step}", client })
+          key = text_after(receive(client), "come back with: rejoin {shop} ")
+          expect not keys_ever.has(key)
+          keys_ever.push(key)
+          seats.push(ModelSeat { workshop: shop, player: "p{step}", client, key })
         }
       }
       (_, none) => if rng.choice(keys_ever) is some(key) {
@@ -265,17 +274,20 @@ test "a connection speaks for the seat that it took or has the key of, and for n
       (1..=2, some(at)) => {
         shared_state.change(Shared, (hall, tx) => hall.disconnect(edit tx, client))
         clients[slot] = connect()
-        if seats[at].key is none { _ = seats.remove(at) } else { seats[at].client = none }
+        if seats[at].is_playing { seats[at].client = none } else { _ = seats.remove(at) }
       }
       (_, some(_)) => obey(client, "start") catch _ {}
     }
 
     for listener in clients {
-      if receive(listener).cut_text("come back with: ").1 is some(rest) {
-        key = rest.words().get(2) else panic("a key follows the workshop's name")
-        at = seats.find_where(seat => seat.client == listener) else panic("only players get keys")
-        seats[at].key = Text(key)
-        keys_ever.push(key)
+      news = receive(listener)
+      keys_shown = keys_ever.filter(key => news.contains(key))
+      if news.contains("The workshop opens.") {
+        at = seats.find_where(seat => seat.client == listener) else panic("only players are told")
+        seats[at].is_playing = true
+        expect keys_shown == [seats[at].key]
+      } else {
+        expect keys_shown == []
       }
     }
 
