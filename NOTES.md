@@ -50,8 +50,10 @@ The `rules` command (src/wording.stet) gives the rules of play. These are the re
   counts, and none restarts a turn's clock. The prompt of a shortened turn ends with a warning.
 - A player who leaves or quits can't come back to that game, and passes at once. Their offers,
   guarantees and purse stay in it.
-- Each person is shown their key when a game starts. `rejoin` moves their seat to a new connection
-  and closes any old one. A wrong key ends the connection, but a mistyped command doesn't.
+- Each person is shown their key when they sit down, and again when a game starts. `rejoin` moves
+  their seat to a new connection and closes any old one. A wrong key ends the connection, but a
+  mistyped command doesn't.
+- Between games, a connection that closes gives up its seat.
 - Anyone seated can start a game, and nobody can join one that's under way. Play goes in the order
   of sitting down, and robots and those still connected at the end keep their seats.
 - Purses, hands, offers, sales and symptoms are public. Which valve was tested, and which were in a

@@ -59,9 +59,9 @@ can reach the port can play, and nothing is encrypted.
 You have 3 minutes for a turn. Once you've run out of time you get only 30 seconds, and your prompt
 says so, until you send any line. Enter alone will do.
 
-When a game starts, each person is shown a key for `rejoin`. **Don't share your key,** even in the
-transcript of a finished game. It lasts for as long as you stay seated, and whoever has it can take
-your seat.
+When you sit down, and again when a game starts, you're shown a key for `rejoin`. It works at once,
+in case your connection freezes. **Don't share your key,** even in the transcript of a finished
+game. It lasts for as long as you stay seated, and whoever has it can take your seat.
 
 A game that nobody is connected to is deserted, even if it has robots. Its people can `rejoin` until
 it runs out by the turn clock. But if 1,000 or more games are deserted, each new workshop ends one

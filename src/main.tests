@@ -20,6 +20,16 @@ fn seat(workshop: Str, players: [Str]) {
   for player in players { _ = receive(player) }
 }
 
+// The player joins the attic, and is told just who's there and how to come back. Returns that line.
+fn sit_down(connection: Str, player: Str, here: Str) -> Text {
+  _ = receive(connection)
+  (news, key) = send(connection, "join attic {player}")
+    .cut_text("If your connection freezes, come back with: rejoin attic ")
+  expect news == "{player} sits down. Here now: {here}.\n"
+  expect key?.size == 33 and key?.ends_with("\n") == true
+  "rejoin attic {(key else "").trim()}"
+}
+
 test "talk stays in its workshop" with scenarios {
   with_server(() => {
     seat("attic", ["ann", "bob"])
@@ -37,7 +47,7 @@ test "a mistake is explained, and the connection stays open" with scenarios {
     expect send("a", "say {"x".repeat(5000)}") == "! That line is too long.\n"
     expect send("a", "  ") == ""
     expect send("a", "say hello") == "! Sit down first, with: join WORKSHOP NAME\n"
-    expect send("a", "join attic ann") == "ann sits down. Here now: ann.\n"
+    _ = sit_down("a", "ann", here: "ann")
     expect send("a", "join cellar ann") == "! You already have a seat.\n"
   })
 }
@@ -62,7 +72,7 @@ test "a name is free again once its player has gone" with scenarios {
     }
 
     expect receive("bob") == "ann has left.\n"
-    expect send("new", "join attic ann") == "ann sits down. Here now: bob, ann.\n"
+    _ = sit_down("new", "ann", here: "bob, ann")
   })
 }
 
@@ -225,7 +235,7 @@ test "a game goes on without someone who leaves, and can be played again" with s
     for _ in 1..15 { expect send("bob", "pass").contains("ann passes.") }
 
     expect send("bob", "pass").ends_with("Type `start` to play again.\n")
-    expect send("ann", "join attic ann") == "ann sits down. Here now: bob, ann.\n"
+    _ = sit_down("ann", "ann", here: "bob, ann")
     expect send("ann", "start").ends_with("It's bob's turn.\n")
   })
 }
@@ -254,7 +264,7 @@ test "a workshop closes when everyone has left" with scenarios {
     begin_game(["ann", "bob"])
     _ = send("bob", "leave")
     _ = send("ann", "leave")
-    expect send("ann", "join attic ann") == "ann sits down. Here now: ann.\n"
+    _ = sit_down("ann", "ann", here: "ann")
   })
 }
 
@@ -550,16 +560,6 @@ test "a client is disconnected after an hour's silence, and no sooner" with scen
 
 // ## Being cut off
 
-// The player joins the attic, and is told just who's there and how to come back. Returns that line.
-fn sit_down(connection: Str, player: Str, here: Str) -> Text {
-  _ = receive(connection)
-  (news, key) = send(connection, "join attic {player}")
-    .cut_text("If your connection freezes, come back with: rejoin attic ")
-  expect news == "{player} sits down. Here now: {here}.\n"
-  expect key?.size == 33 and key?.ends_with("\n") == true
-  "rejoin attic {(key else "").trim()}"
-}
-
 test "a key is shown on sitting down, and moves the seat before the first game" with scenarios {
   with_server(() => {
     rejoin = sit_down("ann", "ann", here: "ann")
@@ -718,7 +718,7 @@ test "a deserted game plays itself out, and its workshop closes" with scenarios 
     wait(8m)
     expect send("cy", "join attic cy").ends_with("! A game is under way there.\n")
     wait(8m)
-    expect send("cy", "join attic ann") == "ann sits down. Here now: ann.\n"
+    _ = sit_down("cy", "ann", here: "ann")
   })
 }
 
@@ -846,7 +846,7 @@ test "anyone seated can dismiss a robot between games, and nobody can dismiss a 
     expect send("ann", "dismiss rex") == "rex (robot) has left.\n"
 
     everyone = "ann, r2 (robot), r3 (robot), r4 (robot), r5 (robot), bob"
-    expect send("bob", "join attic bob") == "bob sits down. Here now: {everyone}.\n"
+    _ = sit_down("bob", "bob", here: everyone)
     expect send("ann", "dismiss bob").ends_with("! Only a robot can be dismissed.\n")
     if each(false, true) {
       expect send("bob", "dismiss r2") == "r2 (robot) has left.\n"
@@ -918,7 +918,7 @@ test "robots don't keep a workshop open" with scenarios {
       wait(1m)
     }
 
-    expect send("bob", "join attic bob").ends_with("bob sits down. Here now: bob.\n")
+    _ = sit_down("bob", "bob", here: "bob")
   })
 }
 
@@ -934,6 +934,6 @@ test "a robot in the first seat moves as soon as the keys have been shown" with 
     expect opening.contains("YOUR TURN")
 
     _ = send("bob", "leave")
-    expect send("ann", "join attic ann") == "ann sits down. Here now: ann.\n"
+    _ = sit_down("ann", "ann", here: "ann")
   })
 }

@@ -124,8 +124,11 @@ pub fn Workshop.time_played(self) -> Duration { @last_departure - @game_began }
 
 pub fn Workshop.join(edit self, edit mail: List<Letter>, client: ClientId, name: Name) {
   @check_may_sit(name)
-  @keep_pace(@members.size)
-  @sit_down(edit mail, Member { name, key: codec.hex(Random.bytes(16)), presence: :here(client) })
+  seat = @members.size
+  @keep_pace(seat)
+  key = codec.hex(Random.bytes(16))
+  @sit_down(edit mail, Member { name, key, presence: :here(client) })
+  @tell(edit mail, seat, "If your connection freezes, come back with: rejoin {@name} {key}")
 }
 
 fn Workshop.seat_robot(edit self, edit mail: List<Letter>, name: Name) {

@@ -12,7 +12,7 @@ import ./client { ask, sit_down, start_server }
 fn play_and_desert(port: net.Port, workshop: Str, is_real: Bool) -> Text {
   sockets = List.filled_by(2, _ => net.connect("127.0.0.1", port))
   var ann = sit_down(sockets[0], workshop, "ann"), bob = sit_down(sockets[1], workshop, "bob")
-  opening = ask(edit ann, "start", "come back with: ")
+  opening = ask(edit ann, "start", "If you're cut off")
   if is_real {
     _ = ask(edit ann, "rummage", "ann turns up")
     _ = ask(edit bob, "rummage", "bob turns up")
