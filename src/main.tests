@@ -781,6 +781,26 @@ test "a seat that was flooded works again in a moment, and the others never stop
   })
 }
 
+test "a flooder who leaves doesn't pass their pace on to the next in line" with scenarios {
+  is_playing = each(false, true)
+  with_server(() => {
+    if is_playing {
+      begin_game(["mal", "ann"])
+      for turn in 0..29 {
+        _ = send(if turn % 2 == 0 { "mal" } else { "ann" }, "pass")
+      }
+    } else {
+      seat("attic", ["mal", "ann"])
+    }
+
+    wait(2s)
+    _ = write_bytes("mal", "{"say hi\n".repeat(98)}leave\n", 1ms)
+    heard = send("ann", "{if is_playing { "pass\n" } else { "" }}{"say hi\n".repeat(40)}")
+    expect heard.contains("mal has left.\n") and heard.contains("to play again") == is_playing
+    expect heard.ends_with("<ann> hi\n".repeat(40)) and not heard.contains("\n! ")
+  })
+}
+
 test "a line counts toward a client's pace, even if it's refused" with scenarios {
   line = each("dance", "look", "x".repeat(401))
   with_server(() => {
