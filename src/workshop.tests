@@ -469,6 +469,104 @@ test "robots play whole games as a plain model does, and never keep a person wai
   }
 }
 
+// ## The pace
+
+// Returns whether they got a seat. Each client has a name of its own.
+fn Workshop.try_to_join(edit self, client: Seat) -> Bool {
+  var draft = copy self, mail = List<Letter>()
+  draft.join(edit mail, ClientId(client), Name("p{client}")) catch _ { return false }
+
+  self = draft
+  true
+}
+
+fn Workshop.depart(edit self, edit rng: random.Rng, client: Seat) {
+  var mail = List<Letter>()
+  if rng.chance(0.5) {
+    @leave(edit mail, ClientId(client))
+  } else {
+    @lose_connection(edit mail, ClientId(client))
+  }
+}
+
+// Ends any game by the clock, which takes no command.
+fn Workshop.run_out(edit self) {
+  while @game is not none { _ = @act(0, :keep_quiet) }
+}
+
+// A flood, or a command that changes who sits where.
+fn random_burst(edit rng: random.Rng) -> List<Text> {
+  if rng.chance(0.4) { return List.filled(rng.between(20, 100), "say hi") }
+  name = "r{rng.below(2)}"
+  lines: List<Text> = ["robot {name}", "dismiss {name}", "start"]
+  [lines[rng.below(lines.size)]]
+}
+
+test "once I'm seated, only my own commands use up my pace" (seed: Int) {
+  var rng = random.new(seed), shop = Workshop("attic"), allowances = Map<Seat, Int>()
+  for step in 0..60 {
+    match (rng.below(10), rng.choice(allowances.keys())) {
+      (0..=2, _) | (_, none) => {
+        shop.run_out()
+        if shop.try_to_join(step) { allowances[step] = shop.allowance_of(step) }
+      }
+      (3, _) => {
+        _ = tasks.sleep(1s)
+        for client in allowances.keys() { allowances[client] = min(allowances[client] + 20, 120) }
+      }
+      (4..=5, some(client)) => {
+        shop.depart(edit rng, client)
+        _ = allowances.swap_remove(client)
+      }
+      (_, some(client)) => for line in random_burst(edit rng) {
+        reply = shop.send(client, line)
+        expect reply.starts_with("! Too much") == (allowances[client] == 0)
+        if not reply.starts_with("! ") { allowances[client] -= 1 }
+      }
+    }
+  }
+
+  for client, allowance in allowances { expect shop.allowance_of(client) == allowance }
+}
+
+// They come back each time under a new name, while robots come and go and other people leave.
+test "a flooder is held to one seat's pace, however they come and go" (
+  seed: Int,
+  players: Players,
+) {
+  var rng = random.new(seed), shop = Workshop("attic")
+  var others = List.filled_by(players, client => Seat(client))
+  for client in others { expect shop.try_to_join(client) }
+
+  var flooder: Seat? = others.remove(rng.below(players)), carried_out = 1, seconds = 0
+  for step in players..60 {
+    match (rng.below(10), flooder) {
+      (0, _) => if others.size > 1 { shop.depart(edit rng, others.remove(rng.below(others.size))) }
+      (1, _) => {
+        _ = tasks.sleep(1s)
+        seconds += 1
+      }
+      (2, _) => _ = shop.send(others[0], "{if rng.chance(0.7) { "robot" } else { "dismiss" }} r0")
+      (_, none) => {
+        shop.run_out()
+        if shop.try_to_join(step) {
+          flooder = step
+          carried_out += 1
+        }
+      }
+      (3..=5, some(client)) => {
+        shop.depart(edit rng, client)
+        flooder = none
+      }
+      (_, some(client)) => for line in random_burst(edit rng) {
+        if not shop.send(client, line).starts_with("! ") { carried_out += 1 }
+      }
+    }
+
+    expect carried_out <= 120 + 20 * seconds
+  }
+}
+
 // ## Tracing
 
 const ann: Seat = 0
