@@ -30,6 +30,7 @@
 17. Tracing changes nothing in the game.
 18. While I'm connected, my turn is cut short only if its prompt warned me and I've sent nothing
     since.
+19. Once I'm seated, nobody else's flood uses up my pace.
 
 ## Other rules
 The `rules` command (src/wording.stet) gives the rules of play. These are the rest.
@@ -70,6 +71,8 @@ The `rules` command (src/wording.stet) gives the rules of play. These are the re
   characters. After a burst of 100 lines, a client is slowed to 20 a second.
 - A seat has that pace too, with a burst of 120, however many connections take turns in it. Beyond
   that, a command for it is refused, even `join` or `rejoin`. Leaving is never refused.
+- A person keeps their seat's pace when they move up the table. Whoever joins takes over the most
+  used pace that anyone has left behind there, which is whole again within 6 seconds.
 - Chat is broken at the last space that lets a line fit, and the spaces at the break are dropped. A
   word too long for any line starts a new one, and is cut after the last whole character (Unicode
   code point) that fits. A `say`'s lines arrive together, and it counts once toward the pace.
@@ -90,8 +93,7 @@ The `rules` command (src/wording.stet) gives the rules of play. These are the re
 ### Robots
 - Between games, anyone seated can seat a robot, by the rules and refusals of `join`, or dismiss
   one. Robots count toward the 2 to 6 players.
-- Both commands count toward the sender's pace alone, and those who move up after a dismissal keep
-  what's left of their own. A robot's moves count toward nobody's.
+- Both commands count toward the sender's pace alone. A robot's moves count toward nobody's.
 - ` (robot)` follows its name when it sits down or leaves, and in the lists of who's here and of the
   order of play. Elsewhere its name is plain.
 - A robot has no key, never chats and never counts as someone connected.

@@ -38,7 +38,13 @@ pub data Letter { to: ClientId, text: Text }
 type Presence = here(ClientId) | cut_off | gone | robot
 
 // Whoever shows a member's key can take over their seat. A robot has none.
-type Member { name: Name, key: Text?, presence: Presence, missing_since: MonotonicTime? = none }
+type Member {
+  name: Name,
+  key: Text?,
+  presence: Presence,
+  allowance: Bucket,  // A robot's is never used.
+  missing_since: MonotonicTime? = none,
+}
   claim @presence is not :robot or @key is none
 
 // A person who is seated, or able to rejoin.
@@ -55,8 +61,8 @@ pub type Workshop {
   game: Game? = none,
   game_began: MonotonicTime,
   turn_began: MonotonicTime,
-  last_departure: MonotonicTime,  // when someone last left or was cut off
-  allowances: List<Bucket>,       // for each seat, including the empty ones
+  last_departure: MonotonicTime,        // when someone last left or was cut off
+  spare_allowances: List<Bucket> = [],  // left by people who have gone, for those who join
 }
   // Nothing that anyone does restarts the clock of a turn that's under way.
   claim every pub method {
@@ -96,13 +102,7 @@ spec fn is_later(a: Game, b: Game) -> Bool {
 
 pub fn Workshop.new(name: Name) -> Workshop {
   now = Clock.monotonic()
-  Workshop {
-    name,
-    game_began: now,
-    turn_began: now,
-    last_departure: now,
-    allowances: List.filled(max_players, Bucket.full(seat_pace, now)),
-  }
+  Workshop { name, game_began: now, turn_began: now, last_departure: now }
 }
 
 // Robots don't count.
@@ -125,15 +125,24 @@ pub fn Workshop.time_played(self) -> Duration { @last_departure - @game_began }
 pub fn Workshop.join(edit self, edit mail: List<Letter>, client: ClientId, name: Name) {
   @check_may_sit(name)
   seat = @members.size
-  @keep_pace(seat)
   key = codec.hex(Random.bytes(16))
-  @sit_down(edit mail, Member { name, key, presence: :here(client) })
+  allowance = spend(@take_allowance())
+  @sit_down(edit mail, Member { name, key, presence: :here(client), allowance })
   @tell(edit mail, seat, "If your connection freezes, come back with: rejoin {@name} {key}")
+}
+
+// A newcomer may be a flooder who has just left, so they get the most used of the spare allowances.
+fn Workshop.take_allowance(edit self) -> Bucket {
+  now = Clock.monotonic()
+  most_used = @spare_allowances.find_min_by(allowance => allowance.remaining(seat_pace, now))
+    else return Bucket.full(seat_pace, now)
+  @spare_allowances.remove(most_used)
 }
 
 fn Workshop.seat_robot(edit self, edit mail: List<Letter>, name: Name) {
   @check_may_sit(name)
-  @sit_down(edit mail, Member { name, key: none, presence: :robot })
+  allowance = Bucket.full(seat_pace, Clock.monotonic())
+  @sit_down(edit mail, Member { name, key: none, presence: :robot, allowance })
 }
 
 fn Workshop.check_may_sit(self, name: Name) {
@@ -152,11 +161,16 @@ pub fn Workshop.leave(edit self, edit mail: List<Letter>, client: ClientId) {
   @members[seat].presence = :gone
   @last_departure = Clock.monotonic()
   @announce(edit mail, "{@members[seat].name} has left.")
-  if @game is none {
-    _ = @members.remove(seat)
-  } else if @game?.turn == seat {
-    @begin_turn(edit mail)
+  if @game is none { @free_seats() } else if @game?.turn == seat { @begin_turn(edit mail) }
+}
+
+// Between games, only robots and those who are connected have seats.
+fn Workshop.free_seats(edit self) {
+  for member in @members {
+    if member.presence is :cut_off | :gone { @spare_allowances.push(member.allowance) }
   }
+
+  @members.retain(member => member.presence is :here(_) | :robot)
 }
 
 fn Workshop.dismiss(edit self, edit mail: List<Letter>, name: Name) {
@@ -180,10 +194,6 @@ fn Workshop.dismiss(edit self, edit mail: List<Letter>, name: Name) {
 
   @announce(edit mail, "{@members[seat].title()} has left.")
   _ = @members.remove(seat)
-
-  // Those who move up keep their own allowances, so a flooder can't trade theirs for a neighbor's.
-  vacated = @allowances.remove(seat)
-  @allowances.push(vacated)
 }
 
 // During a game, the seat is kept for `rejoin`.
@@ -359,7 +369,7 @@ fn Workshop.begin_turn(edit self, edit mail: List<Letter>) {
   }
 
   @game = none
-  @members.retain(member => member.presence is :here(_) | :robot)
+  @free_seats()
   @announce(edit mail, "Type `start` to play again.")
 }
 
@@ -450,9 +460,16 @@ pub fn Workshop.check_clock(edit self, edit mail: List<Letter>) {
 // ## Telling
 
 fn Workshop.keep_pace(edit self, seat: Seat) {
-  if @allowances[seat].try_take(seat_pace, Clock.monotonic()) is :wait(_) {
+  @members[seat].allowance = spend(@members[seat].allowance)
+}
+
+// Returns what's left of the allowance after one more command.
+fn spend(take allowance: Bucket) -> Bucket {
+  if allowance.try_take(seat_pace, Clock.monotonic()) is :wait(_) {
     fail refusal("Too much has come from that seat just now. Try again in a moment.")
   }
+
+  allowance
 }
 
 fn Workshop.prompt(self, edit mail: List<Letter>, game: Game) {
