@@ -308,6 +308,35 @@ fn expect_to_be_heard(speaker: ClientId, clients: [ClientId], seats: [ModelSeat]
   }
 }
 
+// ## Endings
+
+// The ending in what a player was told, as `rejoin` would show it.
+fn ending_in(news: Str) -> Text? {
+  rest = try news.cut_text("=== The workshop closes ===").1
+  "Your last game is over.\n\n=== The workshop closes ==={rest.cut_text("Type `start`").0}"
+}
+
+const no_seat = "! No seat there has that key. Its game may be over.\n"
+
+test "only the 1,000 latest endings are kept" {
+  var hall = Hall {}, tx = Tx.for_test(), games = List<(Text, Text?)>()
+  for number in 0..1001 {
+    player = hall.sit_down(edit tx, "shop{number}", Name("p{number}"))
+    for line in ["robot rex", "start"] { hall.obey(edit tx, player, command.parse(line)) }
+
+    for _ in 0..rounds { hall.obey(edit tx, player, :seated(:work(:pass))) }
+
+    news = hall.take_output(player).text
+    games.push((text_after(news, "come back with: "), ending_in(news)))
+    hall.disconnect(edit tx, player)
+  }
+
+  expect hall.workshops.is_empty()
+  for number, (rejoin, ending) in games {
+    expect hall.reply_to(edit tx, rejoin) == if number == 0 { Text(no_seat) } else { ending }
+  }
+}
+
 // ## Limits
 
 // Returns the rest of the line that follows `marker`.

@@ -722,6 +722,110 @@ test "a deserted game plays itself out, and its workshop closes" with scenarios 
   })
 }
 
+// ## Endings
+
+const no_seat = "! No seat there has that key. Its game may be over.\n"
+
+// Bob passes on the last turn. Returns what a key would be shown of the ending that he's told.
+fn end_game() -> Text {
+  ending = send("bob", "pass").trim_prefix("bob passes.\n").cut_text("Type `start`").0
+  expect ending.starts_with("\n=== The workshop closes ===\n")
+  expect ending.ends_with("\nann and bob share the win!\n")
+  "Your last game is over.\n{ending}"
+}
+
+// Ann and bob pass until only his last turn is left. Returns the line that would bring ann back.
+fn play_to_the_last_turn() -> Text {
+  rejoin = begin_game_with_key()
+  for turn in 0..29 {
+    _ = send(if turn % 2 == 0 { "ann" } else { "bob" }, "pass")
+  }
+
+  rejoin
+}
+
+fn expect_to_be_turned_away(connection: Str, rejoin: Str) {
+  _ = receive(connection)
+  reply = write_bytes(connection, "{rejoin}\n", 1s)
+  expect reply.bytes().utf8_lossy() == no_seat and reply.is_closed()
+}
+
+test "a player who's cut off as the game ends is shown its ending, and can sit down again"
+    with scenarios {
+  with_server(() => {
+    rejoin = play_to_the_last_turn()
+    close("ann")
+    for connection in ["bob", "new"] { _ = receive(connection) }
+
+    ending = end_game()
+    for _ in 0..2 { expect send("new", rejoin) == ending }
+
+    expect receive("bob") == ""
+    expect sit_down("new", "ann", here: "bob, ann") != rejoin
+  })
+}
+
+test "an ending is kept for 10 minutes, and holds no workshop" with scenarios {
+  with_server(() => {
+    seat_ann_and(["rex"])
+    rejoin = start_with_key()
+    _ = send("ann", "pass\n".repeat(14))
+    close("ann")
+    ended = checkpoint().at + 30_000
+    wait(32s)
+    _ = sit_down("cy", "cy", here: "cy")
+    expect_to_be_turned_away("thief", "rejoin attic {"0".repeat(32)}")
+    expect_to_be_turned_away("lost", rejoin.replace("attic", "cellar"))
+
+    _ = receive("new")
+    wait(595s - Duration.from_ms(checkpoint().at - ended))
+    ending = send("new", rejoin)
+    expect ending.starts_with("Your last game is over.\n\n=== The workshop closes ===\n")
+    expect ending.count(" mended") == 2 and ending.lines().last()?.contains(" win") == true
+    expect receive("cy") == ""
+
+    wait(10s)
+    expect_to_be_turned_away("late", rejoin)
+  })
+}
+
+test "a seat moves before its ending is shown, until another game begins or it's given up"
+    with scenarios {
+  with_server(() => {
+    rejoin = play_to_the_last_turn()
+    for connection in ["bob", "new"] { _ = receive(connection) }
+
+    ending = end_game()
+    match each("stay", "start", "leave", "quit") {
+      "stay" => {
+        expect send("new", rejoin) == "ann is back.\n{ending}"
+        expect receive("bob") == "ann is back.\n"
+        expect receive("ann").ends_with("Your seat has moved to a new connection.\n")
+      }
+      "start" => {
+        _ = send("bob", "start")
+        _ = receive("ann")
+        view = send("ann", "look")
+        expect view.starts_with("Round 1 of 15") and send("new", rejoin) == "ann is back.\n{view}"
+      }
+      line => {
+        _ = send("ann", line)
+        expect_to_be_turned_away("new", rejoin)
+      }
+    }
+  })
+}
+
+test "a player who comes back just as the game ends sees its ending once" with scenarios {
+  with_server(() => {
+    rejoin = play_to_the_last_turn()
+    close("ann")
+    moves = [("new", rejoin[..]), ("bob", "pass")]
+    replies = simulate(only: [], () => tasks.map(moves, ((player, line)) => send(player, line)))
+    expect (replies[0] + receive("new")).count("\nann and bob share the win!\n") == 1
+  })
+}
+
 // ## Flooding
 
 test "a player can't flood a rival off the server by reconnecting" with scenarios {
