@@ -337,6 +337,114 @@ test "only the 1,000 latest endings are kept" {
   }
 }
 
+// Someone who was once given a key. `ending` is that of their latest game, and when it came.
+data ModelGuest {
+  name: Text,
+  workshop: Text,
+  key: Text,
+  client: ClientId?,
+  is_playing: Bool = false,
+  ending: (Text, MonotonicTime)? = none,
+}
+
+// The host never leaves, so she hears each of the workshop's games begin and end.
+data ModelHost { workshop: Text, client: ClientId, is_playing: Bool = false }
+
+fn ModelHost.listen(edit self, edit guests: List<ModelGuest>) {
+  news = receive(@client)
+  has_begun = news.contains("The workshop opens.")
+  ending = ending_in(news)
+  @is_playing = has_begun or (@is_playing and ending is none)
+  for edit guest in guests {
+    if guest.workshop != @workshop { continue }
+    if has_begun and guest.client is not none {
+      guest.is_playing = true
+      guest.ending = none
+    } else if guest.is_playing and ending is some(text) {
+      guest.is_playing = false
+      guest.ending = (text, Clock.monotonic())
+    }
+  }
+}
+
+// Makes one pass, for someone who's connected or else by the clock.
+fn ModelHost.play_a_turn(self, guests: [ModelGuest]) {
+  here = guests.filter(guest => guest.workshop == @workshop).filter_map(guest => guest.client)
+  for client in [@client] + here {
+    obey(client, "pass") catch _ { continue }
+    return
+  }
+
+  _ = tasks.sleep(30s)
+  shared_state.change(Shared, (hall, tx) => hall.check_clock(edit tx, Name(@workshop)))
+}
+
+// Sends the guest's key from a new connection, which gets just what's due to it.
+fn ModelGuest.come_back(edit self, workshop: Str) {
+  client = connect()
+  obey(client, "rejoin {workshop} {@key}")
+  reply = shared_state.change(Shared, (hall, _) => hall.take_output(client))
+  ending = if @ending is some((text, at)) and Clock.monotonic() - at < 10m { text } else { "" }
+  if workshop != @workshop or (@client is none and not @is_playing and ending == "") {
+    expect reply == Output { text: no_seat, is_last: true }
+  } else if @is_playing {
+    expect reply.text.starts_with("{@name} is back.\nRound ") and not reply.text.contains("===")
+    @client = client
+  } else if @client is not none {
+    expect reply == Output { text: "{@name} is back.\n{ending}", is_last: false }
+    @client = client
+  } else {
+    expect reply == Output { text: ending, is_last: false }
+    expect obey(client, "say hi") fails Refusal { .. }
+  }
+}
+
+test "a key shows the ending of its own player's latest game for 10 minutes, and no other" (
+  seed: Int,
+) with Shared = new(), Random = FakeRandom.new() {
+  var rng = random.new(seed), guests = List<ModelGuest>()
+  var hosts = ["attic", "cellar"].map(workshop => ModelHost { workshop, client: connect() })
+  for host in hosts { obey(host.client, "join {host.workshop} host") }
+
+  obey(hosts[0].client, "robot rex")
+  for step in 0..80 {
+    edit host = hosts[rng.below(2)]
+    recent = if guests.is_empty() {
+      none
+    } else {
+      some(guests.size - 1 - rng.below(min(guests.size, 5)))
+    }
+
+    match (rng.below(14), recent) {
+      (0..=1, _) | (_, none) => {
+        client = connect()
+        obey(client, "join {host.workshop} p{step}") catch _ { continue }
+        key = text_after(receive(client), "rejoin {host.workshop} ")
+        guests.push(ModelGuest { name: "p{step}", workshop: host.workshop, key, client })
+      }
+      (2..=3, _) => obey(host.client, "start") catch _ {}
+      (4..=6, _) => for _ in 0..rng.below(80) {
+        if not host.is_playing { break }
+        host.play_a_turn(guests)
+        host.listen(edit guests)
+      }
+      (7, _) => _ = tasks.sleep(Duration.from_seconds(rng.below(400)))
+      (8, some(at)) => if guests[at].client.take() is some(client) {
+        obey(client, if rng.chance(0.5) { "leave" } else { "quit" })
+        guests[at].is_playing = false
+        guests[at].ending = none
+      }
+      (9, some(at)) => if guests[at].client.take() is some(client) {
+        shared_state.change(Shared, (hall, tx) => hall.disconnect(edit tx, client))
+      }
+      (10, some(at)) => guests[at].come_back(host.workshop)
+      (_, some(at)) => guests[at].come_back(guests[at].workshop)
+    }
+
+    for edit listener in hosts { listener.listen(edit guests) }
+  }
+}
+
 // ## Limits
 
 // Returns the rest of the line that follows `marker`.
