@@ -31,6 +31,7 @@
 18. While I'm connected, my turn is cut short only if its prompt warned me and I've sent nothing
     since.
 19. Once I'm seated, nobody else's flood uses up my pace.
+20. A key shows no ending but that of its own player's latest game, once it's over.
 
 ## Other rules
 The `rules` command (src/wording.stet) gives the rules of play. These are the rest.
@@ -55,6 +56,11 @@ The `rules` command (src/wording.stet) gives the rules of play. These are the re
   their seat to a new connection and closes any old one. A wrong key ends the connection, but a
   mistyped command doesn't.
 - Between games, a connection that closes gives up its seat.
+- A key that's given up by `leave` or `quit` shows no ending, but one whose connection closed does.
+  Nor is an ending shown once its player has begun another game with that key, or for the wrong
+  workshop. A game that's abandoned, or ended to make room, has no ending.
+- An ending counts once toward the 1,000 that are kept, even after all its keys have been given up.
+  It holds no seat, name or workshop.
 - Anyone seated can start a game, and nobody can join one that's under way. Play goes in the order
   of sitting down, and robots and those still connected at the end keep their seats.
 - Purses, hands, offers, sales and symptoms are public. Which valve was tested, and which were in a

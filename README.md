@@ -63,6 +63,10 @@ When you sit down, and again when a game starts, you're shown a key for `rejoin`
 in case your connection freezes. **Don't share your key,** even in the transcript of a finished
 game. It lasts for as long as you stay seated, and whoever has it can take your seat.
 
+If you miss the end of your latest game, `rejoin` shows it to you for 10 minutes afterward, unless
+you gave up your key by `leave` or `quit`. Only the server's 1,000 latest endings are kept. If your
+seat has gone by then, you can `join` again on the same connection.
+
 A game that nobody is connected to is deserted, even if it has robots. Its people can `rejoin` until
 it runs out by the turn clock. But if 1,000 or more games are deserted, each new workshop ends one
 of them: the one that was played for the shortest time, from its start until it was last deserted.
@@ -186,5 +190,6 @@ Each file in src/ uses only those before it here, apart from the small refusal.s
 | secrecy | A part of game that never runs, with the proof that it keeps its secrets |
 | robot | What a robot buys, does and sells, given its seat's view |
 | command, wording | Text in, and text out |
+| endings | The endings of recent games, by their players' keys |
 | workshop | Seats, keys, the turn clock and the pace |
 | hall, talk, main | The shared state, each connection's loop, starting up, and what may call what |

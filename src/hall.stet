@@ -1,8 +1,11 @@
-// The state that all connections share: the workshops, and what each client has yet to be sent. A
-// change runs on a draft, so a command that's refused or panics leaves the state as it was.
+// The state that all connections share: the workshops, recent endings, and what each client has yet
+// to be sent. A change runs on a draft, so a command that's refused or panics leaves the state as
+// it was.
 import shared_state { Queue, SharedState, Table, Tx, Visitor }
 import tasks
 import ./command { Command, Name }
+import ./endings { Endings }
+import ./market { Seat }
 import ./refusal { refusal }
 import ./wording
 import ./workshop { ClientId, Letter, Workshop }
@@ -28,6 +31,7 @@ data Client { outbox: Outbox = Outbox {}, workshop: Name? = none }
 pub type Hall {
   clients: Table<ClientId, Client> = Table(),
   workshops: Table<Name, Workshop> = Table(),
+  endings: Endings = Endings(),
   clients_ever: Int = 0,
 }
 
@@ -36,6 +40,7 @@ pub shared port Shared = SharedState<Hall>
 fn Hall.visit_tables(edit self, edit visitor: Visitor) {
   @clients.visit_with_rows(edit visitor, Client.visit_tables)
   @workshops.visit(edit visitor)
+  @endings.visit_tables(edit visitor)
 }
 
 fn Client.visit_tables(edit self, edit visitor: Visitor) { @outbox.messages.visit(edit visitor) }
@@ -89,10 +94,11 @@ fn Hall.hang_up(edit self, edit tx: Tx, client: ClientId, last_words: Str) {
 
 // ## The clock
 
-// Passes for each player whose time has run out, until the server stops.
+// Drops old endings, and passes for each player whose time has run out, until the server stops.
 pub fn keep_time() {
   while tasks.sleep(1s) is :woke {
     now = Clock.monotonic()
+    shared_state.change(Shared, (hall, _) => hall.endings.drop_expired(now))
     overdue = shared_state.read(
       Shared,
       hall => hall.workshops.keys_where((_, shop) => shop.is_overdue(now)),
@@ -130,11 +136,15 @@ pub fn Hall.obey(edit self, edit tx: Tx, client: ClientId, order: Command) {
   match order {
     :join(name, player) => @join(edit tx, client, name, player)
     :rejoin(name, key) => @rejoin(edit tx, client, name, key)
-    :seated(request) => @in_workshop(
-      edit tx,
-      @workshop_of(client),
-      (shop, mail) => shop.obey(edit mail, client, request),
-    )
+    :seated(request) => {
+      name = @workshop_of(client)
+      @in_workshop(edit tx, name, (shop, mail) => shop.obey(edit mail, client, request))
+
+      // The new game is now its players' latest, even if it never reaches an ending.
+      if request is :start {
+        for key in @workshops.at(name).keys() { @endings.revoke(key) }
+      }
+    }
     :leave => {
       @leave(edit tx, client, @workshop_of(client))
       @tell(edit tx, client, "You have left the workshop.")
@@ -187,8 +197,16 @@ fn Hall.rejoin(edit self, edit tx: Tx, client: ClientId, name: Name, key: Str) {
 
   @check_has_no_seat(client)
   seat = @workshops.get(name)?.seat_with_key(key)
-    else return @hang_up(edit tx, client, "! No seat there has that key. Its game may be over.")
+  if seat is some(own) { @move_seat(edit tx, client, name, own) }
 
+  if @endings.find(name, key, Clock.monotonic()) is some(ending) {
+    @tell(edit tx, client, "Your last game is over.\n{ending.text}")
+  } else if seat is none {
+    @hang_up(edit tx, client, "! No seat there has that key. Its game may be over.")
+  }
+}
+
+fn Hall.move_seat(edit self, edit tx: Tx, client: ClientId, name: Name, seat: Seat) {
   // The old connection may be dead without the server knowing it yet.
   if @workshops.at(name).client_in(seat) is some(earlier) {
     @clients.at_to_edit(earlier).workshop = none
@@ -200,11 +218,12 @@ fn Hall.rejoin(edit self, edit tx: Tx, client: ClientId, name: Name, key: Str) {
 }
 
 fn Hall.leave(edit self, edit tx: Tx, client: ClientId, name: Name) {
+  @endings.revoke(@workshops.at(name).key_of(client))
   @in_workshop(edit tx, name, (shop, mail) => shop.leave(edit mail, client))
   @clients.at_to_edit(client).workshop = none
 }
 
-// Changes a workshop, delivers its letters, and closes it if that leaves it empty.
+// Changes a workshop, delivers its letters, keeps any ending, and closes it if it's left empty.
 fn Hall.in_workshop<E>(
   edit self,
   edit tx: Tx,
@@ -214,5 +233,6 @@ fn Hall.in_workshop<E>(
   var mail = List<Letter>()
   change(edit @workshops.at_to_edit(name), edit mail)
   for letter in take mail { @tell(edit tx, letter.to, letter.text) }
+  if @workshops.at_to_edit(name).take_ending() is some(ending) { @endings.keep(ending) }
   if @workshops.at(name).is_empty() { @workshops.remove(name) }
 }

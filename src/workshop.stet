@@ -6,6 +6,7 @@ import rate_limit { Bucket, BucketLimit }
 import sha256
 import ./command { Name, Request }
 import ./deal
+import ./endings { Ending }
 import ./game { Event, Game, Job, Trade, View }
 import ./market { Seat }
 import ./refusal { Refusal, refusal }
@@ -63,6 +64,7 @@ pub type Workshop {
   turn_began: MonotonicTime,
   last_departure: MonotonicTime,        // when someone last left or was cut off
   spare_allowances: List<Bucket> = [],  // left by people who have gone, for those who join
+  ending: Ending? = none,               // of a game that has just ended, until the hall takes it
 }
   // Nothing that anyone does restarts the clock of a turn that's under way.
   claim every pub method {
@@ -230,6 +232,15 @@ pub fn Workshop.seat_with_key(self, key: Str) -> Seat? {
   )
 }
 
+pub fn Workshop.key_of(self, client: ClientId) -> Text {
+  @members[@seat_of(client)].key else panic("every person has a key")
+}
+
+// The keys that open a seat here.
+pub fn Workshop.keys(self) -> List<Text> {
+  @members.filter(member => member.is_attending()).filter_map(member => member.key)
+}
+
 pub fn Workshop.client_in(self, seat: Seat) -> ClientId? {
   if @members[seat].presence is :here(client) { client } else { none }
 }
@@ -373,6 +384,8 @@ fn Workshop.begin_turn(edit self, edit mail: List<Letter>) {
   @announce(edit mail, "Type `start` to play again.")
 }
 
+pub fn Workshop.take_ending(edit self) -> Ending? { @ending.take() }
+
 fn Workshop.pass_for_player(edit self, edit mail: List<Letter>) {
   claim before Game.work(_, _, job) { job is :pass }
 
@@ -509,11 +522,11 @@ fn Workshop.show_trace(self, edit mail: List<Letter>, game: Game, seat: Seat, id
   @tell(edit mail, seat, wording.story(@names(), game.trace(seat, id)))
 }
 
-fn Workshop.report(self, edit mail: List<Letter>, events: [Event]) {
+fn Workshop.report(edit self, edit mail: List<Letter>, events: [Event]) {
   // An event is only sent to the seats that may see it.
   claim before Workshop.tell(_, _, seat, text) {
     any event in events {
-      event.is_seen_by(seat) and text == wording.event(@names(), event)
+      event.is_seen_by(seat) and text == wording.event((old self).names(), event)
     }
   }
 
@@ -523,6 +536,10 @@ fn Workshop.report(self, edit mail: List<Letter>, events: [Event]) {
     text = wording.event(@names(), event)
     for seat in 0..@members.size {
       if event.is_seen_by(seat) { @tell(edit mail, seat, text) }
+    }
+
+    if event is :ended(_, _) {
+      @ending = Ending { workshop: @name, keys: @keys(), text, at: Clock.monotonic() }
     }
   }
 }
