@@ -5,7 +5,6 @@ import shared_state { Queue, SharedState, Table, Tx, Visitor }
 import tasks
 import ./command { Command, Name }
 import ./endings { Endings }
-import ./market { Seat }
 import ./refusal { refusal }
 import ./wording
 import ./workshop { ClientId, Letter, Workshop }
@@ -196,25 +195,23 @@ fn Hall.rejoin(edit self, edit tx: Tx, client: ClientId, name: Name, key: Str) {
   }
 
   @check_has_no_seat(client)
-  seat = @workshops.get(name)?.seat_with_key(key)
-  if seat is some(own) { @move_seat(edit tx, client, name, own) }
+  opened = @workshops.get(name)?.seat_with_key(key)
+  if opened is some(seat) {
+    // The old connection may be dead without the server knowing it yet.
+    if @workshops.at(name).client_in(seat) is some(earlier) {
+      @clients.at_to_edit(earlier).workshop = none
+      @hang_up(edit tx, earlier, "Your seat has moved to a new connection.")
+    }
+
+    @in_workshop(edit tx, name, (shop, mail) => shop.rejoin(edit mail, client, seat))
+    @clients.at_to_edit(client).workshop = name
+  }
 
   if @endings.find(name, key, Clock.monotonic()) is some(ending) {
     @tell(edit tx, client, "Your last game is over.\n{ending.text}")
-  } else if seat is none {
+  } else if opened is none {
     @hang_up(edit tx, client, "! No seat there has that key. Its game may be over.")
   }
-}
-
-fn Hall.move_seat(edit self, edit tx: Tx, client: ClientId, name: Name, seat: Seat) {
-  // The old connection may be dead without the server knowing it yet.
-  if @workshops.at(name).client_in(seat) is some(earlier) {
-    @clients.at_to_edit(earlier).workshop = none
-    @hang_up(edit tx, earlier, "Your seat has moved to a new connection.")
-  }
-
-  @in_workshop(edit tx, name, (shop, mail) => shop.rejoin(edit mail, client, seat))
-  @clients.at_to_edit(client).workshop = name
 }
 
 fn Hall.leave(edit self, edit tx: Tx, client: ClientId, name: Name) {
