@@ -128,7 +128,10 @@ of a command that panics, or of how long a reply takes.
 - Nothing restarts the clock during a turn, and the turn is overdue once the clock reaches 3
   minutes. That each turn's clock starts from zero is only tested.
 - A turn is overdue sooner only if its player is marked as missing, and nobody begins a new game
-  with that mark. That it's given just for being cut off or running out of time is only tested.
+  with that mark. That it's given just for being cut off or running out of time, and that any line
+  clears it, is only tested.
+- If you're connected and have that mark as your turn begins, a warning is addressed to you. You
+  can't get the mark partway through a turn while you're connected.
 
 **Robots**
 - A robot sees only what a person in its seat may see, so it doesn't know your secrets. The only
@@ -160,7 +163,8 @@ of a command that panics, or of how long a reply takes.
 - That each player who sits down gets a new and private key, and that connections keep the right
   seats as players come and go, against a plain model.
 - Who is marked as missing during a game, and when the server passes for a player who's overdue or
-  has left. Players who act at the same time or stop reading.
+  has left. That only a shortened turn has the warning, at the end of its prompt. Players who act at
+  the same time or stop reading.
 - Which moves a robot chooses, in what order, and that none is refused, against a plain model over
   whole random games.
 - That robots are seated by the rules of `join`, stay for the next game and use up nobody's pace.

@@ -51,6 +51,10 @@ type Member {
 // A person who is seated, or able to rejoin.
 fn Member.is_attending(self) -> Bool { @presence is :here(_) | :cut_off }
 
+spec fn Member.may_be_cut_short(self) -> Bool {
+  @presence is :here(_) and @missing_since is not none
+}
+
 fn Member.title(self) -> Text {
   if @presence is :robot { "{@name} (robot)" } else { @name }
 }
@@ -77,6 +81,15 @@ pub type Workshop {
   claim every pub method {
     if old @game is none and @game is not none {
       every member in @members { member.missing_since is none }
+    }
+  }
+
+  // Nobody who's connected becomes missing in the middle of a turn, when no prompt would warn them.
+  claim every pub method {
+    if old @game is some(before) and @game is some(after) and not is_later(after, before) {
+      every seat, member in @members {
+        if member.may_be_cut_short() { (old @members).get(seat)?.may_be_cut_short() == true }
+      }
     }
   }
 
@@ -360,6 +373,13 @@ fn Workshop.begin_turn(edit self, edit mail: List<Letter>) {
       and old @game is some(before)
       and not is_later(before, after)
       and (is_later(after, before) or (old @members).get(before.turn)?.presence != :gone)
+  }
+
+  // If the player is connected but missing, they've been warned.
+  claim if @game is some(after) and @members.get(after.turn) is some(player) {
+    if player.presence is :here(client) and player.missing_since is not none {
+      mail.has(Letter { to: client, text: short_turn_warning })
+    }
   }
 
   claim keeps_the_connected(old @members, @members)
