@@ -142,6 +142,10 @@ of a command that panics, or of how long a reply takes.
 - The turn is never left with a robot. A robot has no key, and its seat stays its own all game.
 - `dismiss` removes only the robot that it names, between games, and never a person.
 
+**Floods**
+- While you're seated and connected, your seat's pace isn't touched when someone else joins, leaves,
+  is cut off, rejoins, runs out of time or sends a command to the workshop.
+
 **Chat**
 - Each line that a remark is broken into has at most 79 bytes, and begins with its speaker's name.
   A remark that fits in one line is left as it is.
@@ -171,8 +175,8 @@ of a command that panics, or of how long a reply takes.
   That they don't count as connected, or keep a workshop open.
 - Which game is ended to make room, and that it's never one with someone connected, against a plain
   model.
-- That a flood is held to the pace, however many connections it uses, and that a command fits in its
-  connection's memory, however far behind the other players are.
+- That a flood is held to the pace, however its sender comes and goes, and that a command fits in
+  its connection's memory, however far behind the other players are.
 - The longest chain of sales and its trace, through the built server (test/longest_chain.stet), a
   crowd of 3,000 deserted games (test/deserted_games.stet), and 1,000 games with robots
   (test/robot_games.stet).

@@ -138,6 +138,8 @@ pub fn Workshop.time_played(self) -> Duration { @last_departure - @game_began }
 // ## Coming and going
 
 pub fn Workshop.join(edit self, edit mail: List<Letter>, client: ClientId, name: Name) {
+  claim spares_the_others(old @members, @members, client)
+
   @check_may_sit(name)
   seat = @members.size
   key = codec.hex(Random.bytes(16))
@@ -172,6 +174,8 @@ fn Workshop.sit_down(edit self, edit mail: List<Letter>, member: Member) {
 }
 
 pub fn Workshop.leave(edit self, edit mail: List<Letter>, client: ClientId) {
+  claim spares_the_others(old @members, @members, client)
+
   seat = @seat_of(client)
   @members[seat].presence = :gone
   @last_departure = Clock.monotonic()
@@ -213,6 +217,8 @@ fn Workshop.dismiss(edit self, edit mail: List<Letter>, name: Name) {
 
 // During a game, the seat is kept for `rejoin`.
 pub fn Workshop.lose_connection(edit self, edit mail: List<Letter>, client: ClientId) {
+  claim spares_the_others(old @members, @members, client)
+
   if @game is none { return @leave(edit mail, client) }
 
   now = Clock.monotonic()
@@ -308,6 +314,7 @@ pub fn Workshop.obey(edit self, edit mail: List<Letter>, client: ClientId, reque
 
   // No command takes a seat from someone who's connected.
   claim keeps_the_connected(old @members, @members)
+  claim spares_the_others(old @members, @members, client)
 
   seat = @seat_of(client)
   @keep_pace(seat)
@@ -331,6 +338,17 @@ spec fn keeps_the_connected(before: [Member], after: [Member]) -> Bool {
     if person.presence is :here(_) {
       any member in after {
         member.name == person.name and member.presence == person.presence
+      }
+    }
+  }
+}
+
+// Everyone else who's connected has just the allowance that they had, wherever they now sit.
+spec fn spares_the_others(before: [Member], after: [Member], actor: ClientId?) -> Bool {
+  every person in before {
+    if person.presence is :here(client) and client != actor {
+      any member in after {
+        member.presence == person.presence and identical(member.allowance, person.allowance)
       }
     }
   }
@@ -383,6 +401,7 @@ fn Workshop.begin_turn(edit self, edit mail: List<Letter>) {
   }
 
   claim keeps_the_connected(old @members, @members)
+  claim spares_the_others(old @members, @members, none)
 
   while @game is some(game) and not game.is_over() and not @is_empty() {
     turn = game.turn
@@ -480,6 +499,8 @@ pub fn Workshop.is_overdue(self, now: MonotonicTime) -> Bool {
 
 // Passes for the player whose turn it is, if their time has run out.
 pub fn Workshop.check_clock(edit self, edit mail: List<Letter>) {
+  claim spares_the_others(old @members, @members, none)
+
   now = Clock.monotonic()
   turn = @game?.turn else return
   if not @is_overdue(now) { return }
