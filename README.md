@@ -169,6 +169,8 @@ of a command that panics, or of how long a reply takes.
 - Who is marked as missing during a game, and when the server passes for a player who's overdue or
   has left. That only a shortened turn has the warning, at the end of its prompt. Players who act at
   the same time or stop reading.
+- That a key shows just the ending of its own player's latest game, as it was announced, for 10
+  minutes, against a plain model. That only the 1,000 latest are kept.
 - Which moves a robot chooses, in what order, and that none is refused, against a plain model over
   whole random games.
 - That robots are seated by the rules of `join`, stay for the next game and use up nobody's pace.
@@ -177,9 +179,9 @@ of a command that panics, or of how long a reply takes.
   model.
 - That a flood is held to the pace, however its sender comes and goes, and that a command fits in
   its connection's memory, however far behind the other players are.
-- The longest chain of sales and its trace, through the built server (test/longest_chain.stet), a
-  crowd of 3,000 deserted games (test/deserted_games.stet), and 1,000 games with robots
-  (test/robot_games.stet).
+- The longest chain of sales, its trace and its ending, through the built server
+  (test/longest_chain.stet), a crowd of 3,000 deserted games (test/deserted_games.stet), and 1,001
+  games with robots and their endings (test/robot_games.stet).
 
 The market checks at run time that a sale is affordable and its valve is still in play, and indexes
 and sums are checked too. So is each robot's move, which mustn't be refused. If such a check failed,

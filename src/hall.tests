@@ -518,3 +518,18 @@ test "a connection's limits leave room for any command, whatever the others have
     expect tasks.isolated(limits: talk.options.limits, () => receive(other)).size >= backlog - 400
   }
 }
+
+test "a connection's limits leave room to be shown the longest ending" with Shared = new() {
+  (players, rejoin) = begin_with_a_bad_valve()
+  play_the_largest_game(players)
+  obey(players[5], "prove 1")
+  ending = ending_in(receive(players[5])) else panic("that was the last turn")
+
+  returning = connect()
+  reply = tasks.isolated(limits: talk.options.limits, () => {
+    obey(returning, rejoin)
+    receive(returning)
+  })
+
+  expect reply == "repairernumber05 is back.\n{ending}"
+}

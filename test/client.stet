@@ -29,6 +29,21 @@ pub fn ask(edit client: Connection, line: Str, marker: Str) -> Text {
   read_to(edit client, marker).lines().last() else panic("a line was read")
 }
 
+// Reads on to the next key, and returns the line that would bring its player back.
+pub fn read_rejoin(edit client: Connection) -> Text {
+  marker = "come back with: "
+  Text(read_to(edit client, marker).cut_text(marker).1?.trim() else panic("that line was read"))
+}
+
+// Sends `rejoin` once a game has ended, and checks that all of its ending was in `announced`.
+pub fn ask_for_ending(edit client: Connection, rejoin: Str, announced: Str) {
+  _ = ask(edit client, rejoin, "Your last game is over.")
+  ending = read_to(edit client, " win")
+  is_whole = ending.starts_with("\n=== The workshop closes ===\n")
+    and announced.ends_with("{ending}Type `start` to play again.\n")
+  if not is_whole { panic("a key showed the wrong ending") }
+}
+
 pub fn sit_down(socket: net.Conn, workshop: Str, player: Str) -> Connection {
   var client = listener.wrap_outgoing(socket.id(), 30s)
   _ = ask(edit client, "join {workshop} {player}", "{player} sits down")

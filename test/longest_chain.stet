@@ -1,12 +1,13 @@
 // Plays the largest game through the built server, while a crowd plays in other workshops. Five
 // players pass one bad valve around as often as they may, each time with the largest guarantee. A
 // sixth buys it last, and proves it on the last turn, so that the claims, their settlement and the
-// final report all arrive at once. Just before that, they trace it many times at once.
+// final report all arrive at once. Just before that, they trace it many times at once, and
+// afterward they ask many times for the ending.
 import exec
 import net
 import settings
 import server/listener { Connection }
-import ./client { ask, read_to, sit_down, start_server }
+import ./client { ask, ask_for_ending, read_rejoin, read_to, sit_down, start_server }
 
 const rounds = 15
 const sales_per_round = 50
@@ -20,8 +21,9 @@ fn sell(edit players: List<Connection>, valve: Int, seller: Int, buyer: Int) {
   _ = ask(edit players[buyer], "buy {code}", "{name(buyer)} buys")
 }
 
-// Everyone tests and rummages until a bad valve turns up, and then they pass it around.
-fn play(edit players: List<Connection>) {
+// Everyone tests and rummages until a bad valve turns up, and then they pass it around. Returns the
+// final report.
+fn play(edit players: List<Connection>) -> Text {
   var untested = List.filled_by(6, seat => List.filled_by(3, i => 3 * seat + i + 1))
   var valves_found = 18, bad_valve: Int? = none, finder = 0, holder = 0, sales = 0
   _ = ask(edit players[0], "start", "YOUR TURN")
@@ -71,7 +73,13 @@ fn trace_in_a_burst(edit player: Connection, valve: Int, sales: Int) {
   Console.print("{sales} sales were traced 50 times in {Clock.monotonic() - began}")
 }
 
-fn finish(edit players: List<Connection>, valve: Int, finder: Int, holder: Int, sales: Int) {
+fn finish(
+  edit players: List<Connection>,
+  valve: Int,
+  finder: Int,
+  holder: Int,
+  sales: Int,
+) -> Text {
   // If the last buyer found the valve too, the debts run in a circle and cancel out.
   everyone = List.filled_by(6, seat => name(seat)).join(" and ")
   outcome = if finder == 5 { "{everyone} share the win!" } else { "{name(5)} wins!" }
@@ -82,6 +90,7 @@ fn finish(edit players: List<Connection>, valve: Int, finder: Int, holder: Int, 
   began = Clock.monotonic()
   players[5].send("prove {valve}\n")
   players[5].flush()
+  var report = ""
   for edit player in players {
     report = read_to(edit player, "to play again")
     if report.count(" claims 99\n") != sales { panic("a guarantee wasn't claimed on") }
@@ -90,6 +99,7 @@ fn finish(edit players: List<Connection>, valve: Int, finder: Int, holder: Int, 
   }
 
   Console.print("{sales} claims were settled and reported in {Clock.monotonic() - began}")
+  report
 }
 
 fn main() {
@@ -104,7 +114,23 @@ fn main() {
 
   sockets = List.filled_by(6, _ => net.connect("127.0.0.1", port))
   var players = List.filled_by(6, seat => sit_down(sockets[seat], "attic", name(seat)))
-  play(edit players)
+  rejoin = read_rejoin(edit players[5])
+  report = play(edit players)
+
+  // The seat moves to this connection, which gives it up by closing.
+  {
+    socket = net.connect("127.0.0.1", port)
+    var returning = listener.wrap_outgoing(socket.id(), 30s)
+    ask_for_ending(edit returning, rejoin, report)
+  }
+
+  _ = read_to(edit players[0], "{name(5)} has left.")
+  socket = net.connect("127.0.0.1", port)
+  var unseated = listener.wrap_outgoing(socket.id(), 30s)
+  began = Clock.monotonic()
+  for _ in 0..50 { ask_for_ending(edit unseated, rejoin, report) }
+
+  Console.print("its ending was shown 50 times in {Clock.monotonic() - began}")
 
   if exec.stop(server, :term, 10s) is not :exited(0) { panic("the server didn't stop cleanly") }
 }

@@ -1,30 +1,49 @@
-// Plays robots through the built server at both extremes: 1,000 games of one person with five
-// robots, and a game in which the robot's view has as many sales as five people can make.
+// Plays robots through the built server at both extremes: 1,001 games of one person with five
+// robots, whose keys then show the last 1,000 endings, and a game in which the robot's view has as
+// many sales as five people can make.
 import exec
 import net
 import settings
 import server/listener { Connection }
-import ./client { ask, read_to, sit_down, start_server }
+import ./client { ask, ask_for_ending, read_rejoin, read_to, sit_down, start_server }
 
 const rounds = 15
 
 fn name(seat: Int) -> Text { "repairernumber0{seat}" }
 
-fn expect_six_scores(edit player: Connection) {
-  _ = read_to(edit player, "Final scores:")
-  if read_to(edit player, "to play again").count(" mended") != 6 { panic("a score is missing") }
+// Returns all that was read.
+fn expect_six_scores(edit player: Connection) -> Text {
+  news = read_to(edit player, "Final scores:")
+  scores = read_to(edit player, "to play again")
+  if scores.count(" mended") != 6 { panic("a score is missing") }
+  news + scores
 }
 
-fn play_alone(port: net.Port, workshop: Str) {
+data Played { rejoin: Text, last_news: Text }
+
+fn play_alone(port: net.Port, workshop: Str) -> Played {
   socket = net.connect("127.0.0.1", port)
   var player = sit_down(socket, workshop, name(0))
+  rejoin = read_rejoin(edit player)
   for seat in 1..6 { _ = ask(edit player, "robot {name(seat)}", "sits down") }
 
   _ = ask(edit player, "start", "YOUR TURN")
   for _ in 1..rounds { _ = ask(edit player, "pass", "YOUR TURN") }
 
   player.send("pass\n")
-  expect_six_scores(edit player)
+  Played { rejoin, last_news: expect_six_scores(edit player) }
+}
+
+fn come_back(port: net.Port, game: Played, is_kept: Bool) {
+  socket = net.connect("127.0.0.1", port)
+  var player = listener.wrap_outgoing(socket.id(), 30s)
+  if is_kept {
+    return ask_for_ending(edit player, game.rejoin, game.last_news)
+  }
+
+  _ = read_to(edit player, "for the commands.")
+  player.send("{game.rejoin}\n")
+  if not player.read_line(1000).starts_with("! No seat") { panic("too many endings were kept") }
 }
 
 // The people pass #1 around as often as they may, and rummage on every turn.
@@ -46,7 +65,7 @@ fn play_with_the_most_sales(port: net.Port) {
     }
   }
 
-  for edit player in players { expect_six_scores(edit player) }
+  for edit player in players { _ = expect_six_scores(edit player) }
 }
 
 fn main() {
@@ -54,9 +73,10 @@ fn main() {
   server = start_server(port)
 
   began = Clock.monotonic()
-  for number in 0..1000 { play_alone(port, "shop{number}") }
+  games = List.filled_by(1001, number => play_alone(port, "shop{number}"))
+  Console.print("1,001 games with five robots each were played in {Clock.monotonic() - began}")
+  for number, game in games { come_back(port, game, is_kept: number > 0) }
 
-  Console.print("1,000 games with five robots each were played in {Clock.monotonic() - began}")
   play_with_the_most_sales(port)
 
   if exec.stop(server, :term, 10s) is not :exited(0) { panic("the server didn't stop cleanly") }
