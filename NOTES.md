@@ -1,10 +1,9 @@
 # Notes
 
 ## Open questions
-- Is it right that `trace` leaves out a condition that the sender doesn't know? Its ticket asks for
-  the inspector's heading, which names the condition, on any valve. That would be a free test of
-  anybody's valve, against rule 6, and the ticket's cases only trace valves whose condition is
-  public. So a secret one is left out, as in "#1, a rectifier: found by ann, held by ann."
+- Should someone who joins just after a flooder has left get a whole pace of their own? The server
+  can't tell them from the flooder on a new connection, who has to be held to the pace. So rule 19
+  is read as starting when I sit down, and a newcomer may begin with a pace that's partly used.
 
 ## Rules that must always hold
 1. A valve's condition never changes, however often it's sold.
@@ -17,7 +16,9 @@
 7. Nobody can act for me, or hold up my game by leaving or going quiet.
 8. A valve's travels are unbroken, from its finder through each sale to its holder.
 9. A valve or a coin leaves me only by my own offer or purchase, my own job or a settlement.
-10. On a terminal of 80 columns or more, every row of another player's chat begins with their name.
+10. On a terminal of 80 columns or more, a line of chat that starts at the left edge takes one row,
+    which begins with its speaker's name. One that lands after my half-typed text may wrap, and
+    `look` shows the real offers.
 11. A game never ends early while someone is connected to it, nor to make room while a deserted one
     that was played for less time is kept.
 12. Nothing that happened in an earlier game shortens my turn in this one. The hour's silence isn't

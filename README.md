@@ -54,7 +54,8 @@ Robots mend radios and deal in valves, knowing no more than you would. Each move
 turn comes, and `rules` gives its terms. Try `sell 1 for 4 good 10` and then `pass`.
 
 A reply that begins with `!` is a refusal, which costs nothing. Games are kept in memory, anyone who
-can reach the port can play, and nothing is encrypted.
+can reach the port can play, and nothing is encrypted. Anyone who knows a workshop's name can sit
+down there and start its game. A full server keeps no room for `rejoin`.
 
 You have 3 minutes for a turn. Once you've run out of time you get only 30 seconds, and your prompt
 says so, until you send any line. Enter alone will do.
@@ -72,8 +73,9 @@ it runs out by the turn clock. But if 1,000 or more games are deserted, each new
 of them: the one that was played for the shortest time, from its start until it was last deserted.
 
 Players may bluff, but not in the server's voice. Chat comes in lines of at most 79 bytes, each
-beginning with `<name> `. That protects terminals of 80 columns or more. A narrower one may wrap a
-line so that it looks like an offer, and `look` shows the real ones.
+beginning with `<name> `. That only protects a line that starts at the left edge of a terminal of 80
+columns or more. One that arrives after text that you're still typing, or on a narrower terminal,
+may wrap so that a row looks like an offer. `look` shows the real offers.
 
 ## What's proved
 These rules are about what the game does with a command that reaches it. It's only tested that your

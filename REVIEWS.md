@@ -90,3 +90,7 @@ Each was seen. The seven above still stand.
     from one local address took every connection. Ann's `rejoin` got "The server is full.", so she
     couldn't get back to her game. The listener's documentation says that an Internet address gets
     only half. Should local ones be limited too?
+
+## 2027-01-09, the owner's decisions
+Items 3, 9 and 10 were fixed, and so was the first half of 12. For 8, README.md and NOTES.md now
+promise less. The rest stay as built.
