@@ -1,10 +1,5 @@
 # Notes
 
-## Open questions
-- Should someone who joins just after a flooder has left get a whole pace of their own? The server
-  can't tell them from the flooder on a new connection, who has to be held to the pace. So rule 19
-  is read as starting when I sit down, and a newcomer may begin with a pace that's partly used.
-
 ## Rules that must always hold
 1. A valve's condition never changes, however often it's sold.
 2. A guarantee pays at most once, only for a fault that it covered, and never above its limit.
@@ -79,7 +74,8 @@ The `rules` command (src/wording.stet) gives the rules of play. These are the re
 - A seat has that pace too, with a burst of 120, however many connections take turns in it. Beyond
   that, a command for it is refused, even `join` or `rejoin`. Leaving is never refused.
 - A person keeps their seat's pace when they move up the table. Whoever joins takes over the most
-  used pace that anyone has left behind there, which is whole again within 6 seconds.
+  used pace that anyone has left behind there, since they may be a flooder on a new connection. It's
+  whole again within 6 seconds.
 - Chat is broken at the last space that lets a line fit, and the spaces at the break are dropped. A
   word too long for any line starts a new one, and is cut after the last whole character (Unicode
   code point) that fits. A `say`'s lines arrive together, and it counts once toward the pace.
