@@ -76,6 +76,18 @@ test "a name is free again once its player has gone" with scenarios {
   })
 }
 
+test "a newcomer is told first of a game under way, then of a taken name, then of a full workshop"
+    with scenarios {
+  with_server(() => {
+    seat("attic", ["ann", "bob", "cy", "di", "ed", "flo"])
+    _ = receive("new")
+    expect send("new", "join attic ann") == "! That name is taken there.\n"
+    expect send("new", "join attic gus") == "! That workshop is full.\n"
+    _ = send("ann", "start")
+    expect send("new", "join attic ann") == "! A game is under way there.\n"
+  })
+}
+
 test "of eight who join at once, six get a seat" with scenarios {
   with_server(() => {
     replies = simulate(only: [], () => tasks.map_index(8, i => send("p{i}", "join attic p{i}")))
@@ -142,6 +154,16 @@ test "long chat is broken at the last space that fits" with scenarios {
 }
 
 test "chat that fits keeps its spaces" with scenarios { expect_chat("a  b", ["<bob> a  b"]) }
+
+test "a line may have 400 bytes, counting the spaces that are dropped" with scenarios {
+  with_server(() => {
+    seat("attic", ["ann", "bob"])
+    expect send("ann", "say{" ".repeat(395)}hi") == "<ann> hi\n"
+    expect receive("bob") == "<ann> hi\n"
+    expect send("ann", "say{" ".repeat(396)}hi") == "! That line is too long.\n"
+    expect receive("bob") == ""
+  })
+}
 
 const long_say = "say {"x".repeat(390)}\n"
 
@@ -237,6 +259,22 @@ test "a game goes on without someone who leaves, and can be played again" with s
     expect send("bob", "pass").ends_with("Type `start` to play again.\n")
     _ = sit_down("ann", "ann", here: "bob, ann")
     expect send("ann", "start").ends_with("It's bob's turn.\n")
+  })
+}
+
+test "someone who leaves can still sell a valve, and win" with scenarios {
+  with_server(() => {
+    begin_game(["ann", "bob"])
+    _ = send("bob", "sell 4 for 6 alive 9\nleave")
+    _ = receive("ann")
+    expect send("ann", "buy A") == "ann buys bob's mixer #4 for 6, guaranteed alive up to 9.\n"
+    expect send("ann", "pass\n".repeat(15)).ends_with("""
+      Final scores:
+        bob  21  0 radios mended
+        ann  9   0 radios mended
+      bob wins!
+      Type `start` to play again.\n
+      """)
   })
 }
 
@@ -699,6 +737,18 @@ test "a wrong key, or the key of a seat that was given up, ends the connection" 
   })
 }
 
+test "someone who has a seat can't rejoin by any key, and keeps their connection" with scenarios {
+  with_server(() => {
+    rejoins = begin_game_with_keys(["ann", "bob"])
+    for line in [rejoins[0], rejoins[1], "rejoin attic 0"] {
+      expect send("ann", line) == "! You already have a seat.\n"
+    }
+
+    expect receive("bob") == ""
+    expect send("ann", "say hi") == "<ann> hi\n"
+  })
+}
+
 test "when several connections show one key at once, just one keeps the seat" with scenarios {
   with_server(() => {
     rejoin = begin_game_with_key()
@@ -813,6 +863,47 @@ test "a seat moves before its ending is shown, until another game begins or it's
         expect_to_be_turned_away("new", rejoin)
       }
     }
+  })
+}
+
+test "a key can be typed in capitals" with scenarios {
+  with_server(() => {
+    rejoin = play_to_the_last_turn()
+    for connection in ["bob", "new"] { _ = receive(connection) }
+
+    ending = end_game()
+    expect send("new", rejoin.upper_ascii()) == "ann is back.\n{ending}"
+  })
+}
+
+test "a `start` that's refused leaves the last ending to be shown" with scenarios {
+  with_server(() => {
+    rejoin = play_to_the_last_turn()
+    for connection in ["bob", "new"] { _ = receive(connection) }
+
+    ending = end_game()
+    _ = send("bob", "leave")
+    _ = receive("ann")
+    expect send("ann", "start") == "! It takes at least 2 to trade. Seat a robot with: robot NAME\n"
+    expect send("new", rejoin) == "ann is back.\n{ending}"
+  })
+}
+
+test "leaving on the last turn ends the game, for all but the one who left" with scenarios {
+  with_server(() => {
+    rejoins = begin_game_with_keys(["ann", "bob"])
+    for turn in 0..29 {
+      _ = send(if turn % 2 == 0 { "ann" } else { "bob" }, "pass")
+    }
+
+    close("ann")
+    for connection in ["bob", "new"] { _ = receive(connection) }
+
+    expect send("bob", "leave") == "You have left the workshop.\n"
+    ending = send("new", rejoins[0])
+    expect ending.starts_with("Your last game is over.\n\n=== The workshop closes ===\n")
+    expect ending.ends_with("\nann and bob share the win!\n")
+    expect_to_be_turned_away("late", rejoins[1])
   })
 }
 
