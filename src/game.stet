@@ -27,8 +27,17 @@ pub data Offer {
   guarantee: Guarantee,
 }
 
-// A bad valve's story, with its sales from first to last.
-pub data Travels { id: ValveId, valve: Valve, sales: List<Sale> }
+// A valve's history so far, with its sales from first to last. It has the valve's condition only if
+// whoever it's made for may know that.
+pub data Travels {
+  id: ValveId,
+  kind: Kind,
+  condition: Condition?,
+  finder: Seat,
+  holder: Seat,
+  fate: Fate,
+  sales: List<Sale>,
+}
 
 pub data Standing { seat: Seat, coins: Int, unpaid: Int, radios_mended: Int }
 
@@ -41,7 +50,7 @@ pub type Event =
   | read_meter(seat: Seat, valve: ValveId, condition: Condition)
   | switched_on(seat: Seat, model: Model, symptom: Symptom)
   | proved_good(seat: Seat, valve: ValveId)
-  | proved_faulty(Travels)
+  | proved_faulty(fault: Condition, travels: Travels)
   | settled(claims: List<Sale>, purses: List<Int>)
   | passed(seat: Seat)
   | offered(Offer)
@@ -75,17 +84,6 @@ pub data View {
   benches: List<Bench>,
   trials: List<Trial>,
   offers: List<Offer>,
-}
-
-// Any valve's story so far, as one viewer knows it, with its sales from first to last.
-pub data Trace {
-  id: ValveId,
-  kind: Kind,
-  condition: Condition?,
-  finder: Seat,
-  holder: Seat,
-  fate: Fate,
-  sales: List<Sale>,
 }
 
 data Repairer {
@@ -272,7 +270,9 @@ fn Game.end_round(edit self) -> List<Event> {
 
 // With the game over, every bad valve is revealed. The standings have the best first.
 fn Game.reckoning(self) -> Event {
-  all_travels = List.filled_by(@market.valves.size, id => @travels(id))
+  bad_valves = List
+    .filled_by(@market.valves.size, id => ValveId(id))
+    .filter(id => @market.valves[id].condition is not :good)
   standings = List.filled_by(@repairers.size, seat => Standing {
     seat,
     coins: @market.purses[seat],
@@ -281,7 +281,7 @@ fn Game.reckoning(self) -> Event {
   })
 
   :ended(
-    all_travels.filter(travels => travels.valve.condition is not :good),
+    bad_valves.map(id => @travels(id, @market.valves[id].condition)),
     standings.sorted_by(standing => -standing.score()),
   )
 }
@@ -299,10 +299,12 @@ fn Game.rummage(edit self, seat: Seat) -> Event {
   :rummaged(seat, kind, conditions.map(condition => @market.add_valve(seat, kind, condition)))
 }
 
-// What a repairer has seen for certain of a valve's condition.
+// What a repairer has seen for certain of a valve's condition. A valve only leaves the game, fitted
+// or scrapped, in a way that shows it to everyone.
 fn Game.known_condition(self, seat: Seat, id: ValveId) -> Condition? {
-  is_known = @proved_good.has(id) or @repairers[seat].tested.has(id)
-  if is_known { @market.valves[id].condition } else { none }
+  Valve { condition, fate, .. } = @market.valves[id]
+  is_known = fate is not :in_hand or @proved_good.has(id) or @repairers[seat].tested.has(id)
+  if is_known { condition } else { none }
 }
 
 fn Game.test(edit self, seat: Seat, id: ValveId) -> List<Event> {
@@ -360,18 +362,15 @@ fn Game.prove(edit self, seat: Seat, id: ValveId) -> Event {
   }
 
   @check_holds(seat, id)
-  if @market.valves[id].condition is not :good {
+  condition = @market.valves[id].condition
+  if condition is not :good {
     @market.condemn(id)
     drop_offers(edit @offers, [id])
-    return :proved_faulty(@travels(id))
+    return :proved_faulty(condition, @travels(id, condition))
   }
 
   if not @proved_good.add(id) { fail refusal("{tag(id)} has already been proved good.") }
   :proved_good(seat, id)
-}
-
-fn Game.travels(self, id: ValveId) -> Travels {
-  Travels { id, valve: @market.valves[id], sales: @market.sales.filter(sale => sale.valve == id) }
 }
 
 // ## Trading
@@ -508,6 +507,8 @@ fn Game.bench(self, viewer: Seat, seat: Seat) -> Bench {
 fn Game.label(self, viewer: Seat, id: ValveId) -> Label {
   require viewer < @repairers.size
 
+  proved require @market.valves.get(id)?.fate == :in_hand
+
   // A condition is shown only to someone who tested the valve, unless it was proved in public.
   claim (result.condition is not none)
     == (@repairers[viewer].tested.has(id) or @proved_good.has(id))
@@ -524,7 +525,7 @@ fn Game.label(self, viewer: Seat, id: ValveId) -> Label {
   }
 }
 
-pub fn Game.trace(self, viewer: Seat, id: ValveId) -> Trace {
+pub fn Game.trace(self, viewer: Seat, id: ValveId) -> Travels {
   require viewer < @repairers.size
 
   // Any valve that has been found can be traced, and all its sales are shown, in order.
@@ -553,9 +554,12 @@ pub fn Game.trace(self, viewer: Seat, id: ValveId) -> Trace {
   }
 
   if id >= @market.valves.size { fail refusal("There's no valve {tag(id)}.") }
-  Travels { valve: Valve { kind, condition, finder, holder, fate }, sales, .. } = @travels(id)
+  @travels(id, @known_condition(viewer, id))
+}
 
-  // A valve only leaves the game in a way that shows everyone its condition.
-  known = if fate is :in_hand { @known_condition(viewer, id) } else { condition }
-  Trace { id, kind, condition: known, finder, holder, fate, sales }
+// The caller says what may be shown of the condition, since the valve's own is a secret.
+fn Game.travels(self, id: ValveId, condition: Condition?) -> Travels {
+  Valve { kind, finder, holder, fate, .. } = @market.valves[id]
+  sales = @market.sales.filter(sale => sale.valve == id)
+  Travels { id, kind, condition, finder, holder, fate, sales }
 }

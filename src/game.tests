@@ -314,10 +314,10 @@ test "an onlooker's own books agree with the game's" (seed: Int, players: Player
           sales.push((offer, buyer))
         }
         :switched_on(seat, model, :plays) => purses[seat] += model.fee
-        :proved_faulty(travels) => {
-          expect_whole_story(travels, sales)
+        :proved_faulty(_, travels) => {
+          expect_every_sale(travels, sales)
           fault = luck.conditions[travels.id]
-          var amount = 99, claimant = travels.valve.holder
+          var amount = 99, claimant = travels.holder
           for (offer, buyer) in reverse sales.filter(sale => sale.0.valve == travels.id) {
             promise = offer.guarantee.promise
             amount = min(amount, Int(offer.guarantee.limit))
@@ -344,11 +344,11 @@ test "an onlooker's own books agree with the game's" (seed: Int, players: Player
           expect due.is_empty()
           expect standings.all(each => each.score() == purses[each.seat] - bad_debts[each.seat])
           expect standings.map(each => -each.score()).is_sorted()
-          for travels in bad_valves { expect_whole_story(travels, sales) }
+          for travels in bad_valves { expect_every_sale(travels, sales) }
 
           found = luck.conditions[..game.market.valves.size]
-          expect bad_valves.map(travels => travels.valve.condition)
-            == found.filter(condition => condition is not :good)
+          expect bad_valves.map(travels => travels.condition)
+            == found.filter(condition => condition is not :good).map(condition => some(condition))
         }
         else => {}
       }
@@ -367,7 +367,7 @@ test "an onlooker's own books agree with the game's" (seed: Int, players: Player
 }
 
 // Its travels list every sale of the valve that was announced, in order.
-fn expect_whole_story(travels: Travels, announced: [(Offer, Seat)]) {
+fn expect_every_sale(travels: Travels, announced: [(Offer, Seat)]) {
   expect travels.sales.map(sale => (sale.seller, sale.buyer, sale.price, sale.guarantee))
     == announced
       .filter(sale => sale.0.valve == travels.id)
@@ -375,11 +375,11 @@ fn expect_whole_story(travels: Travels, announced: [(Offer, Seat)]) {
 }
 
 // Brings an onlooker's own traces up to date with one of a move's events.
-fn take_notes(edit notes: List<Trace>, move: Move, what: Event) {
+fn take_notes(edit notes: List<Travels>, move: Move, what: Event) {
   match what {
     :rummaged(seat, kind, ids) => {
       for id in ids {
-        notes.push(Trace {
+        notes.push(Travels {
           id,
           kind,
           condition: none,
@@ -399,11 +399,12 @@ fn take_notes(edit notes: List<Trace>, move: Move, what: Event) {
     :switched_on(_, _, :plays) => {
       :job(:switch_on(ids)) = move else panic("only switching on plays a radio")
       for id in ids {
-        notes[id] = Trace { ..notes[id], condition: :good, fate: :fitted }
+        notes[id] = Travels { ..notes[id], condition: :good, fate: :fitted }
       }
     }
-    :proved_faulty(Travels { id, valve, sales }) => {
-      notes[id] = Trace { ..notes[id], condition: valve.condition, fate: :condemned }
+    :proved_faulty(fault, Travels { id, condition, sales, .. }) => {
+      expect condition == fault
+      notes[id] = Travels { ..notes[id], condition: fault, fate: :condemned }
       for i, edit sale in notes[id].sales {
         sale = Sale { ..sale, stage: sales[i].stage, claimed: sales[i].claimed }
       }
@@ -426,7 +427,7 @@ test "a trace has all that its viewer was told of the valve, and no more" (
   var rng = random.new(seed)
   luck = deal.draw(edit rng, players)
   viewer = Seat(rng.below(players))
-  var game = Game(luck), notes = List<Trace>()
+  var game = Game(luck), notes = List<Travels>()
   for seat in 0..players {
     ids = List.filled_by(box_size, i => ValveId(seat * box_size + i))
     take_notes(edit notes, :job(:rummage), :rummaged(seat, luck.boxes[seat], ids))
@@ -452,8 +453,8 @@ fn finding(event: Event) -> Text {
     :read_meter(_, _, condition) => condition.name
     :switched_on(_, _, symptom) => symptom.name
     :proved_good(_, _) => "good"
-    :proved_faulty(travels) => travels.valve.condition.name
-    :ended(bad_valves, _) => "{bad_valves.map(travels => (travels.id, travels.valve.condition))}"
+    :proved_faulty(fault, _) => fault.name
+    :ended(bad_valves, _) => "{bad_valves.map(travels => (travels.id, travels.condition))}"
     else => ""
   }
 }

@@ -2,11 +2,11 @@
 import unicode
 import ./command { Name }
 import ./deal { box_size, rounds }
-import ./game { Bench, Event, Label, Offer, Standing, Trace, Travels, View }
+import ./game { Bench, Event, Label, Offer, Standing, Travels, View }
 import ./market { Sale, starting_coins }
 import ./radio { Model }
 import ./robot
-import ./valve { Guarantee, ValveId, list_kinds, tag }
+import ./valve { Condition, Guarantee, ValveId, list_kinds, tag }
 
 fn tags(ids: [ValveId]) -> Text { ids.map(id => tag(id)).join(" ") }
 
@@ -108,7 +108,7 @@ pub fn event(names: [Name], what: Event) -> Text {
       "{names[seat]} switches on the {model.title}... {sound}"
     }
     :proved_good(seat, id) => "{names[seat]} hands {tag(id)} to the inspector... it's GOOD."
-    :proved_faulty(travels) => verdict(names, travels)
+    :proved_faulty(fault, travels) => verdict(names, fault, travels)
     :settled(claims, purses) => settlement(names, claims, purses)
     :passed(seat) => "{names[seat]} passes."
     :offered(offer) => "Offer {offer.code}: {names[offer.seller]}'s {goods(offer)}."
@@ -120,10 +120,9 @@ pub fn event(names: [Name], what: Event) -> Text {
   }
 }
 
-fn verdict(names: [Name], travels: Travels) -> Text {
-  valve = travels.valve
-  fault = valve.condition.name.upper_ascii()
-  finding = "{names[valve.holder]} hands {tag(travels.id)} to the inspector... it's {fault}!"
+fn verdict(names: [Name], fault: Condition, travels: Travels) -> Text {
+  finding = "{names[travels.holder]} hands {tag(travels.id)} to the inspector... "
+    + "it's {fault.name.upper_ascii()}!"
   has_claims = travels.sales.any(sale => sale.stage is :due)
   outcome = if has_claims {
     "Claims are settled when the round ends."
@@ -132,42 +131,6 @@ fn verdict(names: [Name], travels: Travels) -> Text {
   }
 
   ([finding] + travel_lines(names, travels) + [outcome]).join("\n")
-}
-
-fn travel_lines(names: [Name], travels: Travels) -> List<Text> {
-  valve = travels.valve
-  fate = match valve.fate {
-    :condemned => "proved by {names[valve.holder]}"
-    :in_hand => "left with {names[valve.holder]}"
-    :fitted => panic("a radio with a bad valve is never delivered")
-  }
-
-  heading =
-    "{tag(travels.id)}, a {valve.condition} {valve.kind}: found by {names[valve.finder]}, {fate}."
-  [heading] + sale_lines(names, travels.sales)
-}
-
-fn sale_lines(names: [Name], sales: [Sale]) -> List<Text> {
-  columns(sales.map(sale => sale_row(names, sale)))
-}
-
-fn sale_row(names: [Name], sale: Sale) -> List<Text> {
-  outcome = match sale.stage {
-    :unclaimed => ""
-    :due => "{names[sale.buyer]} claims {sale.claimed}"
-    :settled => "{names[sale.seller]} paid {payment(sale)}"
-  }
-
-  [
-    "{names[sale.seller]} -> {names[sale.buyer]}",
-    "for {sale.price}",
-    terms(sale.guarantee),
-    outcome,
-  ]
-}
-
-fn payment(sale: Sale) -> Text {
-  if sale.paid == sale.claimed { "{sale.paid}" } else { "only {sale.paid} of {sale.claimed}" }
 }
 
 fn settlement(names: [Name], claims: [Sale], purses: [Int]) -> Text {
@@ -187,7 +150,7 @@ fn revelations(names: [Name], bad_valves: [Travels]) -> List<Text> {
   if bad_valves.is_empty() { return ["Every valve was good after all."] }
   in_order = bad_valves.sorted_by(travels => travels.sales.size)
   ["The bad valves, and where they went:"]
-    + in_order.flat_map(travels => travel_lines(names, travels))
+    + in_order.flat_map(travels => travel_lines(names, travels, in_hand: "left with"))
 }
 
 fn results(names: [Name], standings: [Standing]) -> List<Text> {
@@ -260,21 +223,43 @@ fn label_row(names: [Name], label: Label) -> List<Text> {
   [tag(label.id), label.kind.name, known, source else ""]
 }
 
-// ## Traces
+// ## Travels
 
-pub fn story(names: [Name], traced: Trace) -> Text {
-  Trace { id, kind, condition, finder, holder, fate, sales } = traced
+pub fn trace(names: [Name], travels: Travels) -> Text { travel_lines(names, travels).join("\n") }
+
+// `in_hand` comes before the holder's name, if the valve has been neither fitted nor scrapped.
+fn travel_lines(names: [Name], travels: Travels, in_hand: Str = "held by") -> List<Text> {
+  Travels { id, kind, condition, finder, holder, fate, sales } = travels
   what = match condition {
     some(known) => "a {known} {kind}"
     none => if kind is :output { "an {kind}" } else { "a {kind}" }
   }
 
   how = match fate {
-    :in_hand => "held"
-    :fitted => "fitted"
-    :condemned => "proved"
+    :in_hand => in_hand
+    :fitted => "fitted by"
+    :condemned => "proved by"
   }
 
-  heading = "{tag(id)}, {what}: found by {names[finder]}, {how} by {names[holder]}."
-  ([heading] + sale_lines(names, sales)).join("\n")
+  heading = "{tag(id)}, {what}: found by {names[finder]}, {how} {names[holder]}."
+  [heading] + columns(sales.map(sale => sale_row(names, sale)))
+}
+
+fn sale_row(names: [Name], sale: Sale) -> List<Text> {
+  outcome = match sale.stage {
+    :unclaimed => ""
+    :due => "{names[sale.buyer]} claims {sale.claimed}"
+    :settled => "{names[sale.seller]} paid {payment(sale)}"
+  }
+
+  [
+    "{names[sale.seller]} -> {names[sale.buyer]}",
+    "for {sale.price}",
+    terms(sale.guarantee),
+    outcome,
+  ]
+}
+
+fn payment(sale: Sale) -> Text {
+  if sale.paid == sale.claimed { "{sale.paid}" } else { "only {sale.paid} of {sale.claimed}" }
 }

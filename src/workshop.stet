@@ -560,7 +560,7 @@ fn Workshop.show_trace(self, edit mail: List<Letter>, game: Game, seat: Seat, id
     (old mail).get(i) == letter or @members[seat].presence == :here(letter.to)
   }
 
-  @tell(edit mail, seat, wording.story(@names(), game.trace(seat, id)))
+  @tell(edit mail, seat, wording.trace(@names(), game.trace(seat, id)))
 }
 
 fn Workshop.report(edit self, edit mail: List<Letter>, events: [Event]) {
