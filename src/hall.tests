@@ -1,6 +1,7 @@
 import clock { FakeRandom }
 import random
 import ./deal { rounds }
+import ./pace
 import ./refusal { Refusal }
 import ./talk
 
@@ -218,7 +219,7 @@ test "a new workshop ends just the least played of 1,000 or more deserted games"
 
 // This keeps to the pace, as a connection does.
 fn obey(client: ClientId, line: Str) {
-  _ = tasks.sleep(workshop.pace.per / workshop.pace.n)
+  _ = tasks.sleep(pace.per_connection.per / pace.per_connection.n)
   order = command.parse(line)
   shared_state.change(Shared, (hall, tx) => hall.obey(edit tx, client, order))
 }

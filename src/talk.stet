@@ -6,7 +6,8 @@ import tasks
 import server/listener
 import ./command
 import ./hall { Shared }
-import ./workshop { ClientId, pace }
+import ./pace
+import ./workshop { ClientId }
 
 const max_line_size = 400
 
@@ -36,7 +37,7 @@ pub fn handle_connection(edit connection: listener.Connection) {
   session = Session { client: shared_state.change(Shared, (state, _) => state.connect()) }
   client = session.client
   connection.send("{welcome}\n")
-  var allowance = Bucket.full(pace, Clock.monotonic())
+  var allowance = Bucket.full(pace.per_connection, Clock.monotonic())
   loop {
     output = shared_state.change(Shared, (state, _) => state.take_output(client))
     connection.send(output.text)
@@ -64,7 +65,7 @@ pub fn handle_connection(edit connection: listener.Connection) {
 // Every line counts toward the pace, and shows that its sender isn't missing. The hall hears that
 // in a change of its own, so that refusing the line doesn't undo it.
 fn admit_line(edit connection: listener.Connection, edit allowance: Bucket, client: ClientId) {
-  while allowance.try_take(pace, Clock.monotonic()) is :wait(delay) {
+  while allowance.try_take(pace.per_connection, Clock.monotonic()) is :wait(delay) {
     connection.flush()
     if tasks.sleep(delay) is not :woke { fail listener.EndReason.aborted }
   }

@@ -2,13 +2,13 @@
 // connection: each method adds what the players should be told to a list of letters.
 import codec
 import random
-import rate_limit { Bucket, BucketLimit }
 import sha256
 import ./command { Name, Request }
 import ./deal
 import ./endings { Ending }
 import ./game { Event, Game, Job, Trade, View }
 import ./market { Seat }
+import ./pace { Allowance, SpareAllowances }
 import ./refusal { Refusal, refusal }
 import ./robot
 import ./valve { ValveId }
@@ -23,14 +23,6 @@ const short_turn_warning: Text =
   "You have only {missing_turn_time.seconds()} seconds for this turn. "
     + "Press Enter to get {turn_time.seconds() / 60} minutes."
 
-// Most lines are repeated to a whole workshop, so a flood of them could overflow others' outboxes.
-// Each connection is slowed to this pace.
-pub const pace: BucketLimit = BucketLimit { n: 20, per: 1s, burst: 100 }
-
-// A new connection has a new burst, so each seat is held to the pace too, whoever sits in it. The
-// extra second's worth keeps it from refusing a line that one connection was allowed.
-const seat_pace: BucketLimit = BucketLimit { ..pace, burst: pace.burst + pace.n }
-
 // Stands for one connection, and is never used again.
 pub type ClientId = distinct Int
 
@@ -43,7 +35,7 @@ type Member {
   name: Name,
   key: Text?,
   presence: Presence,
-  allowance: Bucket,  // A robot's is never used.
+  allowance: Allowance,  // A robot's is never used.
   missing_since: MonotonicTime? = none,
 }
   claim @presence is not :robot or @key is none
@@ -66,9 +58,9 @@ pub type Workshop {
   game: Game? = none,
   game_began: MonotonicTime,
   turn_began: MonotonicTime,
-  last_departure: MonotonicTime,        // when someone last left or was cut off
-  spare_allowances: List<Bucket> = [],  // left by people who have gone, for those who join
-  ending: Ending? = none,               // of a game that has just ended, until the hall takes it
+  last_departure: MonotonicTime,  // when someone last left or was cut off
+  spare_allowances: SpareAllowances = SpareAllowances(),
+  ending: Ending? = none,  // of a game that has just ended, until the hall takes it
 }
   // Nothing that anyone does restarts the clock of a turn that's under way.
   claim every pub method {
@@ -143,22 +135,14 @@ pub fn Workshop.join(edit self, edit mail: List<Letter>, client: ClientId, name:
   @check_may_sit(name)
   seat = @members.size
   key = codec.hex(Random.bytes(16))
-  allowance = spend(@take_allowance())
+  allowance = @spare_allowances.take_for_newcomer().after_command()
   @sit_down(edit mail, Member { name, key, presence: :here(client), allowance })
   @tell(edit mail, seat, "If your connection freezes, come back with: rejoin {@name} {key}")
 }
 
-// A newcomer may be a flooder who has just left, so they get the most used of the spare allowances.
-fn Workshop.take_allowance(edit self) -> Bucket {
-  now = Clock.monotonic()
-  most_used = @spare_allowances.find_min_by(allowance => allowance.remaining(seat_pace, now))
-    else return Bucket.full(seat_pace, now)
-  @spare_allowances.remove(most_used)
-}
-
 fn Workshop.seat_robot(edit self, edit mail: List<Letter>, name: Name) {
   @check_may_sit(name)
-  allowance = Bucket.full(seat_pace, Clock.monotonic())
+  allowance = Allowance.whole()
   @sit_down(edit mail, Member { name, key: none, presence: :robot, allowance })
 }
 
@@ -186,7 +170,7 @@ pub fn Workshop.leave(edit self, edit mail: List<Letter>, client: ClientId) {
 // Between games, only robots and those who are connected have seats.
 fn Workshop.free_seats(edit self) {
   for member in @members {
-    if member.presence is :cut_off | :gone { @spare_allowances.push(member.allowance) }
+    if member.presence is :cut_off | :gone { @spare_allowances.keep(member.allowance) }
   }
 
   @members.retain(member => member.presence is :here(_) | :robot)
@@ -282,6 +266,10 @@ pub fn Workshop.rejoin(edit self, edit mail: List<Letter>, client: ClientId, sea
 fn Workshop.seat_of(self, client: ClientId) -> Seat {
   @members.find_where(member => member.presence == :here(client))
     else panic("the hall only passes on the commands of a workshop's own members")
+}
+
+fn Workshop.keep_pace(edit self, seat: Seat) {
+  @members[seat].allowance = @members[seat].allowance.after_command()
 }
 
 fn Workshop.names(self) -> List<Name> { @members.map(member => member.name) }
@@ -512,19 +500,6 @@ pub fn Workshop.check_clock(edit self, edit mail: List<Letter>) {
 }
 
 // ## Telling
-
-fn Workshop.keep_pace(edit self, seat: Seat) {
-  @members[seat].allowance = spend(@members[seat].allowance)
-}
-
-// Returns what's left of the allowance after one more command.
-fn spend(take allowance: Bucket) -> Bucket {
-  if allowance.try_take(seat_pace, Clock.monotonic()) is :wait(_) {
-    fail refusal("Too much has come from that seat just now. Try again in a moment.")
-  }
-
-  allowance
-}
 
 fn Workshop.prompt(self, edit mail: List<Letter>, game: Game) {
   for seat in 0..@members.size {

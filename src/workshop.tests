@@ -122,7 +122,7 @@ test "all that a player is sent is the same, whatever is being kept from them" (
 
   // The last round is left out, because its end reveals every bad valve.
   while shops[0].game is some(game) and game.round < rounds {
-    _ = tasks.sleep(pace.per / pace.n)  // as a connection would
+    _ = tasks.sleep(pace.per_connection.per / pace.per_connection.n)  // as a connection would
     seat = if rng.chance(0.5) { game.turn } else { Seat(rng.below(players)) }
     twin = random_twin(edit rng, game.view(seat), seat != viewer and rng.chance(0.5))
     var next = copy shops
@@ -137,7 +137,7 @@ test "all that a player is sent is the same, whatever is being kept from them" (
     expect seen[0] == seen[1]
 
     // Nor does a trace tell them apart. It's of a valve that the move named, if there is one.
-    _ = tasks.sleep(pace.per / pace.n)
+    _ = tasks.sleep(pace.per_connection.per / pace.per_connection.n)
     tracing = Act.send("trace {(rng.choice(twin.valves[0]) else rng.below(40)) + 1}")
     expect next[0].act(viewer, tracing) == next[1].act(viewer, tracing)
     shops = next
@@ -448,7 +448,7 @@ test "robots play whole games as a plain model does, and never keep a person wai
   var game = Game(luck)
   shop.game = game
   while not game.is_over() {
-    _ = tasks.sleep(pace.per / pace.n)  // as a connection would
+    _ = tasks.sleep(pace.per_connection.per / pace.per_connection.n)  // as a connection would
     seat = if rng.chance(0.7) { game.turn } else { people[rng.below(people.size)] }
     line = random_line(edit rng, game.view(seat))
     told = shop.send(seat, line)
