@@ -17,10 +17,6 @@ const per_person: BucketLimit = BucketLimit {
 // What's left of one person's pace.
 pub type Allowance { bucket: Bucket }
 
-pub fn Allowance.whole() -> Allowance {
-  Allowance { bucket: Bucket.full(per_person, Clock.monotonic()) }
-}
-
 // Returns what's left after one more command, or refuses that command.
 pub fn Allowance.after_command(self) -> Allowance {
   var bucket = @bucket
@@ -42,6 +38,6 @@ pub fn SpareAllowances.keep(edit self, take allowance: Allowance) { @left_behind
 pub fn SpareAllowances.take_for_newcomer(edit self) -> Allowance {
   now = Clock.monotonic()
   most_used = @left_behind.find_min_by(allowance => allowance.bucket.remaining(per_person, now))
-    else return Allowance.whole()
+    else return Allowance { bucket: Bucket.full(per_person, now) }
   @left_behind.remove(most_used)
 }

@@ -28,27 +28,40 @@ pub type ClientId = distinct Int
 
 pub data Letter { to: ClientId, text: Text }
 
-type Presence = here(ClientId) | cut_off | gone | robot
+type Presence = here(ClientId) | cut_off | gone
 
-// Whoever shows a member's key can take over their seat. A robot has none.
-type Member {
-  name: Name,
-  key: Text?,
+type Person {
+  key: Text,  // Whoever shows it can take over their seat.
   presence: Presence,
-  allowance: Allowance,  // A robot's is never used.
+  allowance: Allowance,
   missing_since: MonotonicTime? = none,
 }
-  claim @presence is not :robot or @key is none
 
-// A person who is seated, or able to rejoin.
-fn Member.is_attending(self) -> Bool { @presence is :here(_) | :cut_off }
+// They're seated, or able to rejoin.
+fn Person.is_attending(self) -> Bool { @presence is :here(_) | :cut_off }
 
-spec fn Member.may_be_cut_short(self) -> Bool {
-  @presence is :here(_) and @missing_since is not none
-}
+// A member with no `person` is a robot.
+type Member { name: Name, person: Person? }
 
 fn Member.title(self) -> Text {
-  if @presence is :robot { "{@name} (robot)" } else { @name }
+  if @person is none { "{@name} (robot)" } else { @name }
+}
+
+spec fn Member.may_be_cut_short(self) -> Bool {
+  @person is some(person) and person.presence is :here(_) and person.missing_since is not none
+}
+
+spec fn has_robot(members: [Member], seat: Int) -> Bool {
+  members.get(seat) is some(member) and member.person is none
+}
+
+spec fn has_person(members: [Member], seat: Int) -> Bool {
+  members.get(seat) is some(member) and member.person is not none
+}
+
+// It's none unless a person has that seat.
+spec fn presence_in(members: [Member], seat: Int) -> Presence? {
+  members.get(seat)?.person?.presence
 }
 
 // During a game, a member's position is their seat, so one who leaves stays listed until it ends.
@@ -72,7 +85,7 @@ pub type Workshop {
   // Whatever happened in an earlier game, nobody begins a new one as missing.
   claim every pub method {
     if old @game is none and @game is not none {
-      every member in @members { member.missing_since is none }
+      every member in @members { member.person?.missing_since is none }
     }
   }
 
@@ -89,7 +102,7 @@ pub type Workshop {
   claim every pub method {
     if old @game is not none and @game is not none {
       @members.size == (old @members).size and every seat, member in old @members {
-        (@members[seat].presence is :robot) == (member.presence is :robot)
+        (@members[seat].person is none) == (member.person is none)
       }
     }
   }
@@ -100,7 +113,7 @@ pub type Workshop {
   }
 
 spec fn waits_for_robot(shop: Workshop) -> Bool {
-  shop.game is some(game) and shop.members.get(game.turn)?.presence == :robot
+  shop.game is some(game) and has_robot(shop.members, game.turn)
 }
 
 spec fn is_later(a: Game, b: Game) -> Bool {
@@ -114,14 +127,14 @@ pub fn Workshop.new(name: Name) -> Workshop {
 
 // Robots don't count.
 pub fn Workshop.is_empty(self) -> Bool {
-  claim result == every member in @members { member.presence is :robot | :gone }
+  claim result == every member in @members { member.person?.presence is none | some(:gone) }
 
-  not @members.any(member => member.is_attending())
+  not @members.any(member => member.person is some(person) and person.is_attending())
 }
 
 // Nobody is connected, though someone may yet come back.
 pub fn Workshop.is_deserted(self) -> Bool {
-  @members.all(member => member.presence is not :here(_))
+  @members.all(member => member.person?.presence is not some(:here(_)))
 }
 
 // How long a deserted game was played, from its start until it was last deserted.
@@ -136,14 +149,13 @@ pub fn Workshop.join(edit self, edit mail: List<Letter>, client: ClientId, name:
   seat = @members.size
   key = codec.hex(Random.bytes(16))
   allowance = @spare_allowances.take_for_newcomer().after_command()
-  @sit_down(edit mail, Member { name, key, presence: :here(client), allowance })
+  @sit_down(edit mail, Member { name, person: Person { key, presence: :here(client), allowance } })
   @tell(edit mail, seat, "If your connection freezes, come back with: rejoin {@name} {key}")
 }
 
 fn Workshop.seat_robot(edit self, edit mail: List<Letter>, name: Name) {
   @check_may_sit(name)
-  allowance = Allowance.whole()
-  @sit_down(edit mail, Member { name, key: none, presence: :robot, allowance })
+  @sit_down(edit mail, Member { name, person: none })
 }
 
 fn Workshop.check_may_sit(self, name: Name) {
@@ -161,7 +173,7 @@ pub fn Workshop.leave(edit self, edit mail: List<Letter>, client: ClientId) {
   claim spares_the_others(old @members, @members, client)
 
   seat = @seat_of(client)
-  @members[seat].presence = :gone
+  @person_in(seat).presence = :gone
   @last_departure = Clock.monotonic()
   @announce(edit mail, "{@members[seat].name} has left.")
   if @game is none { @free_seats() } else if @game?.turn == seat { @begin_turn(edit mail) }
@@ -170,10 +182,11 @@ pub fn Workshop.leave(edit self, edit mail: List<Letter>, client: ClientId) {
 // Between games, only robots and those who are connected have seats.
 fn Workshop.free_seats(edit self) {
   for member in @members {
-    if member.presence is :cut_off | :gone { @spare_allowances.keep(member.allowance) }
+    person = member.person else continue
+    if person.presence is not :here(_) { @spare_allowances.keep(person.allowance) }
   }
 
-  @members.retain(member => member.presence is :here(_) | :robot)
+  @members.retain(member => member.person?.presence is none | some(:here(_)))
 }
 
 fn Workshop.dismiss(edit self, edit mail: List<Letter>, name: Name) {
@@ -181,7 +194,7 @@ fn Workshop.dismiss(edit self, edit mail: List<Letter>, name: Name) {
   claim if succeeds {
     old @game is none and any seat, member in old @members {
       member.name == name
-        and member.presence is :robot
+        and member.person is none
         and @members == (old @members)[..seat] + (old @members)[seat + 1..]
     }
   } else {
@@ -193,7 +206,7 @@ fn Workshop.dismiss(edit self, edit mail: List<Letter>, name: Name) {
   if @game is not none { fail refusal("Nobody can be dismissed during a game.") }
   seat = @members.find_where(member => member.name == name)
     else fail refusal("Nobody here is called {name}.")
-  if @members[seat].presence is not :robot { fail refusal("Only a robot can be dismissed.") }
+  if @members[seat].person is not none { fail refusal("Only a robot can be dismissed.") }
 
   @announce(edit mail, "{@members[seat].title()} has left.")
   _ = @members.remove(seat)
@@ -207,18 +220,18 @@ pub fn Workshop.lose_connection(edit self, edit mail: List<Letter>, client: Clie
 
   now = Clock.monotonic()
   @last_departure = now
-  edit member = @members[@seat_of(client)]
-  member.presence = :cut_off
-  member.missing_since = member.missing_since else now
-  name = member.name
-  @announce(edit mail, "{name} has been cut off.")
+  seat = @seat_of(client)
+  edit person = @person_in(seat)
+  person.presence = :cut_off
+  person.missing_since = person.missing_since else now
+  @announce(edit mail, "{@members[seat].name} has been cut off.")
 }
 
 // A key opens the person's seat that it was made for, unless that has been given up.
 pub spec fn Workshop.opens(self, key: Str, seat: Int) -> Bool {
-  @members.get(seat) is some(member)
-    and member.key == key
-    and member.presence is :here(_) | :cut_off
+  @members.get(seat)?.person is some(person)
+    and person.key == key
+    and person.presence is :here(_) | :cut_off
 }
 
 pub fn Workshop.seat_with_key(self, key: Str) -> Seat? {
@@ -229,47 +242,59 @@ pub fn Workshop.seat_with_key(self, key: Str) -> Seat? {
   }
 
   @members.find_where(
-    member => member.is_attending()
-      and member.key is some(own)
-      and sha256.constant_time_eq(own, key)
+    member => member.person is some(person)
+      and person.is_attending()
+      and sha256.constant_time_eq(person.key, key)
   )
 }
 
-pub fn Workshop.key_of(self, client: ClientId) -> Text {
-  @members[@seat_of(client)].key else panic("every person has a key")
-}
+pub fn Workshop.key_of(self, client: ClientId) -> Text { @person_in(@seat_of(client)).key }
 
 // The keys that open a seat here.
 pub fn Workshop.keys(self) -> List<Text> {
-  @members.filter(member => member.is_attending()).filter_map(member => member.key)
+  @members
+    .filter_map(member => member.person)
+    .filter(person => person.is_attending())
+    .map(person => person.key)
 }
 
 pub fn Workshop.client_in(self, seat: Seat) -> ClientId? {
-  if @members[seat].presence is :here(client) { client } else { none }
+  if @members[seat].person?.presence is some(:here(client)) { client } else { none }
 }
 
 pub fn Workshop.rejoin(edit self, edit mail: List<Letter>, client: ClientId, seat: Seat) {
-  proved require @members.get(seat)?.presence != :robot
+  proved require has_person(@members, seat)
 
   // The client gets that seat, and nobody else's changes.
   claim @members.size == (old @members).size
-  claim if succeeds { @members[seat].presence == :here(client) } else { @members == old @members }
+  claim if succeeds {
+    presence_in(@members, seat) == :here(client)
+  } else {
+    @members == old @members
+  }
+
   claim every other, member in old @members { other == seat or @members[other] == member }
 
   @keep_pace(seat)
-  @members[seat].presence = :here(client)
-  @members[seat].missing_since = none
+  edit person = @person_in(seat)
+  person.presence = :here(client)
+  person.missing_since = none
   @announce(edit mail, "{@members[seat].name} is back.")
   if @game is some(game) { @show(edit mail, game, seat, wording.whole_view) }
 }
 
 fn Workshop.seat_of(self, client: ClientId) -> Seat {
-  @members.find_where(member => member.presence == :here(client))
+  @members.find_where(member => member.person?.presence == :here(client))
     else panic("the hall only passes on the commands of a workshop's own members")
 }
 
+fn Workshop.person_in(self, seat: Seat) -> edit Person {
+  @members[seat].person else panic("a seat that's found by a connection or a key is a person's")
+}
+
 fn Workshop.keep_pace(edit self, seat: Seat) {
-  @members[seat].allowance = @members[seat].allowance.after_command()
+  edit person = @person_in(seat)
+  person.allowance = person.allowance.after_command()
 }
 
 fn Workshop.names(self) -> List<Name> { @members.map(member => member.name) }
@@ -281,16 +306,16 @@ fn Workshop.roll_call(self) -> Text { @members.map(member => member.title()).joi
 // The seat comes from the connection, and never from the request, so nobody can act for another.
 pub fn Workshop.obey(edit self, edit mail: List<Letter>, client: ClientId, request: Request) {
   claim before Game.trade(_, seat, trade) {
-    spec presence = (old @members).get(seat)?.presence
+    spec presence = presence_in(old @members, seat)
     (request == :trade(trade) and presence == :here(client))
-      or (presence == :robot and is_robots_trade(seat, trade))
+      or (has_robot(old @members, seat) and is_robots_trade(seat, trade))
   }
 
   claim before Game.work(_, seat, job) {
-    spec presence = (old @members).get(seat)?.presence
+    spec presence = presence_in(old @members, seat)
     (request == :work(job) and presence == :here(client))
       or (job is :pass and presence == :gone)
-      or (presence == :robot and is_robots_job(seat, job))
+      or (has_robot(old @members, seat) and is_robots_job(seat, job))
   }
 
   // Tracing changes nothing in the game or its clock, and nobody else is told of it.
@@ -322,10 +347,10 @@ pub fn Workshop.obey(edit self, edit mail: List<Letter>, client: ClientId, reque
 }
 
 spec fn keeps_the_connected(before: [Member], after: [Member]) -> Bool {
-  every person in before {
-    if person.presence is :here(_) {
+  every earlier in before {
+    if earlier.person is some(person) and person.presence is :here(_) {
       any member in after {
-        member.name == person.name and member.presence == person.presence
+        member.name == earlier.name and member.person?.presence == person.presence
       }
     }
   }
@@ -333,10 +358,12 @@ spec fn keeps_the_connected(before: [Member], after: [Member]) -> Bool {
 
 // Everyone else who's connected has just the allowance that they had, wherever they now sit.
 spec fn spares_the_others(before: [Member], after: [Member], actor: ClientId?) -> Bool {
-  every person in before {
-    if person.presence is :here(client) and client != actor {
+  every earlier in before {
+    if earlier.person is some(person) and person.presence is :here(client) and client != actor {
       any member in after {
-        member.presence == person.presence and identical(member.allowance, person.allowance)
+        member.person is some(same)
+          and same.presence == person.presence
+          and identical(same.allowance, person.allowance)
       }
     }
   }
@@ -355,13 +382,15 @@ fn Workshop.start(edit self, edit mail: List<Letter>) {
   var rng = random.new(Random.below(Int.max_value()))
   @game = Game(deal.draw(edit rng, @members.size))
   @game_began = Clock.monotonic()
-  for edit member in @members { member.missing_since = none }
+  for edit member in @members {
+    if edit member.person is some(person) { person.missing_since = none }
+  }
 
   @announce(edit mail, "The workshop opens. The order of play is: {@roll_call()}.")
   @announce(edit mail, "You have {turn_time.seconds() / 60} minutes for a turn.")
   @announce(edit mail, "Type `look` to see what everyone has and needs.")
   for seat, member in @members {
-    key = member.key else continue
+    key = member.person?.key else continue
     @tell(edit mail, seat, "If you're cut off, come back with: rejoin {@name} {key}")
   }
 
@@ -374,15 +403,15 @@ fn Workshop.begin_turn(edit self, edit mail: List<Letter>) {
   // No turn waits for a robot, or for someone who has gone.
   claim if @game is some(after) {
     not after.is_over()
-      and @members.get(after.turn)?.presence != :gone
-      and @members.get(after.turn)?.presence != :robot
+      and presence_in(@members, after.turn) != :gone
+      and not has_robot(@members, after.turn)
       and old @game is some(before)
       and not is_later(before, after)
-      and (is_later(after, before) or (old @members).get(before.turn)?.presence != :gone)
+      and (is_later(after, before) or presence_in(old @members, before.turn) != :gone)
   }
 
   // If the player is connected but missing, they've been warned.
-  claim if @game is some(after) and @members.get(after.turn) is some(player) {
+  claim if @game is some(after) and @members.get(after.turn)?.person is some(player) {
     if player.presence is :here(client) and player.missing_since is not none {
       mail.has(Letter { to: client, text: short_turn_warning })
     }
@@ -394,10 +423,10 @@ fn Workshop.begin_turn(edit self, edit mail: List<Letter>) {
   while @game is some(game) and not game.is_over() and not @is_empty() {
     turn = game.turn
     @turn_began = Clock.monotonic()
-    match @members[turn].presence {
-      :here(_) | :cut_off => return @prompt(edit mail, game)
-      :gone => @pass_for_player(edit mail)
-      :robot => {
+    match @members[turn].person?.presence {
+      some(:here(_) | :cut_off) => return @prompt(edit mail, game)
+      some(:gone) => @pass_for_player(edit mail)
+      none => {
         @prompt(edit mail, game)
         @play_for_robot(edit mail, turn) catch refused {
           panic("a robot's move was refused: {refused.reason}")
@@ -436,7 +465,7 @@ spec fn is_robots_trade(seat: Seat, trade: Trade) -> Bool {
 }
 
 fn Workshop.play_for_robot(edit self, edit mail: List<Letter>, seat: Seat) {
-  proved require @members.get(seat)?.presence == :robot
+  proved require has_robot(@members, seat)
 
   // It sees only its own seat's view, and the only moves that are made are those that it chooses.
   claim before Game.view(_, viewer) { viewer == seat }
@@ -462,12 +491,12 @@ fn Workshop.play_for_robot(edit self, edit mail: List<Letter>, seat: Seat) {
 // ## The clock
 
 pub fn Workshop.is_missing(self, client: ClientId) -> Bool {
-  @members[@seat_of(client)].missing_since is not none
+  @person_in(@seat_of(client)).missing_since is not none
 }
 
 pub fn Workshop.hear_from(edit self, client: ClientId) {
   seat = @seat_of(client)
-  @members[seat].missing_since = none
+  @person_in(seat).missing_since = none
 }
 
 pub fn Workshop.is_overdue(self, now: MonotonicTime) -> Bool {
@@ -475,13 +504,13 @@ pub fn Workshop.is_overdue(self, now: MonotonicTime) -> Bool {
   claim if now - @turn_began < 30s { not result }
 
   // A player who isn't missing has the full time.
-  claim if @game is some(game) and @members.get(game.turn)?.missing_since is none {
+  claim if @game is some(game) and @members.get(game.turn)?.person?.missing_since is none {
     result == (now - @turn_began >= 3m)
   }
 
   game = @game else return false
   if now - @turn_began >= turn_time { return true }
-  @members[game.turn].missing_since is some(since)
+  @members[game.turn].person?.missing_since is some(since)
     and now - max(since, @turn_began) >= missing_turn_time
 }
 
@@ -493,7 +522,7 @@ pub fn Workshop.check_clock(edit self, edit mail: List<Letter>) {
   turn = @game?.turn else return
   if not @is_overdue(now) { return }
 
-  @members[turn].missing_since = now
+  if edit @members[turn].person is some(person) { person.missing_since = now }
   @announce(edit mail, "{@members[turn].name} is out of time.")
   @pass_for_player(edit mail)
   @begin_turn(edit mail)
@@ -505,7 +534,9 @@ fn Workshop.prompt(self, edit mail: List<Letter>, game: Game) {
   for seat in 0..@members.size {
     if seat == game.turn {
       @show(edit mail, game, seat, wording.own_turn)
-      if @members[seat].missing_since is not none { @tell(edit mail, seat, short_turn_warning) }
+      if @members[seat].person?.missing_since is not none {
+        @tell(edit mail, seat, short_turn_warning)
+      }
     } else {
       @tell(edit mail, seat, "It's {@members[game.turn].name}'s turn.")
     }
@@ -522,7 +553,7 @@ fn Workshop.show(
   // A view is only sent to the seat that it was made for.
   claim before Game.view(_, viewer) { viewer == seat }
   claim mail.size >= (old mail).size and every i, letter in mail {
-    (old mail).get(i) == letter or @members[seat].presence == :here(letter.to)
+    (old mail).get(i) == letter or presence_in(@members, seat) == :here(letter.to)
   }
 
   @tell(edit mail, seat, layout(@names(), game.view(seat)))
@@ -532,7 +563,7 @@ fn Workshop.show_trace(self, edit mail: List<Letter>, game: Game, seat: Seat, id
   // A trace is only sent to the seat that it was made for.
   claim before Game.trace(_, viewer, traced) { viewer == seat and traced == id }
   claim mail.size >= (old mail).size and every i, letter in mail {
-    (old mail).get(i) == letter or @members[seat].presence == :here(letter.to)
+    (old mail).get(i) == letter or presence_in(@members, seat) == :here(letter.to)
   }
 
   @tell(edit mail, seat, wording.trace(@names(), game.trace(seat, id)))
@@ -565,7 +596,7 @@ fn Workshop.announce(self, edit mail: List<Letter>, text: Str) {
 }
 
 fn Workshop.tell(self, edit mail: List<Letter>, seat: Seat, text: Str) {
-  claim if @members[seat].presence is :here(client) {
+  claim if presence_in(@members, seat) is some(:here(client)) {
     mail == old mail + [Letter { to: client, text }]
   } else {
     mail == old mail
