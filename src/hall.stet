@@ -5,9 +5,10 @@ import shared_state { Queue, SharedState, Table, Tx, Visitor }
 import tasks
 import ./command { Command, Name }
 import ./endings { Endings }
+import ./mail { ClientId, Letter }
 import ./refusal { refusal }
 import ./wording
-import ./workshop { ClientId, Letter, Workshop }
+import ./workshop { Workshop }
 
 const deserted_game_limit = 1000
 
@@ -141,7 +142,7 @@ pub fn Hall.obey(edit self, edit tx: Tx, client: ClientId, order: Command) {
 
       // The new game is now its players' latest, even if it never reaches an ending.
       if request is :start {
-        for key in @workshops.at(name).keys() { @endings.revoke(key) }
+        for key in @workshops.at(name).seats.keys() { @endings.revoke(key) }
       }
     }
     :leave => {
@@ -183,7 +184,7 @@ fn Hall.open_workshop(edit self, name: Name) {
 fn Hall.game_to_end(self) -> Name? {
   if @workshops.size() < deserted_game_limit { return none }  // This only saves the search.
 
-  deserted = @workshops.keys_where((_, shop) => shop.is_deserted())
+  deserted = @workshops.keys_where((_, shop) => shop.seats.is_deserted())
   if deserted.size < deserted_game_limit { return none }
   deserted.min_by(name => @workshops.at(name).time_played())
 }
@@ -191,14 +192,14 @@ fn Hall.game_to_end(self) -> Name? {
 fn Hall.rejoin(edit self, edit tx: Tx, client: ClientId, name: Name, key: Str) {
   // Only a seat's own key opens it.
   claim before Workshop.rejoin(shop, _, returning, seat) {
-    returning == client and shop.opens(key, seat)
+    returning == client and shop.seats.opens(key, seat)
   }
 
   @check_has_no_seat(client)
-  opened = @workshops.get(name)?.seat_with_key(key)
+  opened = @workshops.get(name)?.seats.seat_with_key(key)
   if opened is some(seat) {
     // The old connection may be dead without the server knowing it yet.
-    if @workshops.at(name).client_in(seat) is some(earlier) {
+    if @workshops.at(name).seats.client_in(seat) is some(earlier) {
       @clients.at_to_edit(earlier).workshop = none
       @hang_up(edit tx, earlier, "Your seat has moved to a new connection.")
     }
@@ -215,7 +216,7 @@ fn Hall.rejoin(edit self, edit tx: Tx, client: ClientId, name: Name, key: Str) {
 }
 
 fn Hall.leave(edit self, edit tx: Tx, client: ClientId, name: Name) {
-  @endings.revoke(@workshops.at(name).key_of(client))
+  @endings.revoke(@workshops.at(name).seats.key_of(client))
   @in_workshop(edit tx, name, (shop, mail) => shop.leave(edit mail, client))
   @clients.at_to_edit(client).workshop = none
 }
@@ -231,5 +232,5 @@ fn Hall.in_workshop<E>(
   change(edit @workshops.at_to_edit(name), edit mail)
   for letter in take mail { @tell(edit tx, letter.to, letter.text) }
   if @workshops.at_to_edit(name).take_ending() is some(ending) { @endings.keep(ending) }
-  if @workshops.at(name).is_empty() { @workshops.remove(name) }
+  if @workshops.at(name).seats.is_empty() { @workshops.remove(name) }
 }

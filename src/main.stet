@@ -8,6 +8,7 @@ import server/listener
 import ./game { Game }
 import ./hall { Hall, Shared }
 import ./market { Market }
+import ./seats { Seats }
 import ./talk
 import ./wording
 import ./workshop { Workshop }
@@ -23,6 +24,7 @@ claim never uses Game.trade except [Workshop.obey, Workshop.play_for_robot]
 claim never uses Game.work except [Workshop.obey, Workshop.pass_for_player, Workshop.play_for_robot]
 claim never uses Workshop.obey except [Hall.obey]
 claim never uses Workshop.rejoin except [Hall.rejoin]
+claim never uses Seats.reconnect except [Workshop.rejoin]
 
 // Valves and coins only move in a trade or a job, whose claims say whose they may be.
 claim never uses Market.sell except [Game.trade]

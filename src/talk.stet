@@ -6,8 +6,8 @@ import tasks
 import server/listener
 import ./command
 import ./hall { Shared }
+import ./mail { ClientId }
 import ./pace
-import ./workshop { ClientId }
 
 const max_line_size = 400
 

@@ -1,21 +1,19 @@
 // One workshop, where a group of players sits and plays. Nothing here waits or touches a
 // connection: each method adds what the players should be told to a list of letters.
-import codec
 import random
-import sha256
 import ./command { Name, Request }
 import ./deal
 import ./endings { Ending }
 import ./game { Event, Game, Job, Trade, View }
+import ./mail { ClientId, Letter }
 import ./market { Seat }
-import ./pace { Allowance, SpareAllowances }
 import ./refusal { Refusal, refusal }
 import ./robot
+import ./seats { Seats, keeps_the_connected, spares_the_others }
 import ./valve { ValveId }
 import ./wording
 
 const min_players = 2
-const max_players = 6
 const turn_time = 3m
 const missing_turn_time = 30s  // for a player who's cut off or ran out of time, until they're back
 
@@ -23,57 +21,14 @@ const short_turn_warning: Text =
   "You have only {missing_turn_time.seconds()} seconds for this turn. "
     + "Press Enter to get {turn_time.seconds() / 60} minutes."
 
-// Stands for one connection, and is never used again.
-pub type ClientId = distinct Int
-
-pub data Letter { to: ClientId, text: Text }
-
-type Presence = here(ClientId) | cut_off | gone
-
-type Person {
-  key: Text,  // Whoever shows it can take over their seat.
-  presence: Presence,
-  allowance: Allowance,
-  missing_since: MonotonicTime? = none,
-}
-
-// They're seated, or able to rejoin.
-fn Person.is_attending(self) -> Bool { @presence is :here(_) | :cut_off }
-
-// A member with no `person` is a robot.
-type Member { name: Name, person: Person? }
-
-fn Member.title(self) -> Text {
-  if @person is none { "{@name} (robot)" } else { @name }
-}
-
-spec fn Member.may_be_cut_short(self) -> Bool {
-  @person is some(person) and person.presence is :here(_) and person.missing_since is not none
-}
-
-spec fn has_robot(members: [Member], seat: Int) -> Bool {
-  members.get(seat) is some(member) and member.person is none
-}
-
-spec fn has_person(members: [Member], seat: Int) -> Bool {
-  members.get(seat) is some(member) and member.person is not none
-}
-
-// It's none unless a person has that seat.
-spec fn presence_in(members: [Member], seat: Int) -> Presence? {
-  members.get(seat)?.person?.presence
-}
-
-// During a game, a member's position is their seat, so one who leaves stays listed until it ends.
 pub type Workshop {
   name: Name,
-  members: List<Member> = [],
+  pub readonly seats: Seats = Seats(),
   game: Game? = none,
   game_began: MonotonicTime,
   turn_began: MonotonicTime,
   last_departure: MonotonicTime,  // when someone last left or was cut off
-  spare_allowances: SpareAllowances = SpareAllowances(),
-  ending: Ending? = none,  // of a game that has just ended, until the hall takes it
+  ending: Ending? = none,         // of a game that has just ended, until the hall takes it
 }
   // Nothing that anyone does restarts the clock of a turn that's under way.
   claim every pub method {
@@ -85,15 +40,15 @@ pub type Workshop {
   // Whatever happened in an earlier game, nobody begins a new one as missing.
   claim every pub method {
     if old @game is none and @game is not none {
-      every member in @members { member.person?.missing_since is none }
+      every member in @seats.members { member.person?.missing_since is none }
     }
   }
 
   // Nobody who's connected becomes missing in the middle of a turn, when no prompt would warn them.
   claim every pub method {
     if old @game is some(before) and @game is some(after) and not is_later(after, before) {
-      every seat, member in @members {
-        if member.may_be_cut_short() { (old @members).get(seat)?.may_be_cut_short() == true }
+      every seat in 0..@seats.members.size {
+        if @seats.may_be_cut_short(seat) { (old @seats).may_be_cut_short(seat) }
       }
     }
   }
@@ -101,9 +56,10 @@ pub type Workshop {
   // While a game lasts, no robot's seat becomes a person's, and no person's a robot's.
   claim every pub method {
     if old @game is not none and @game is not none {
-      @members.size == (old @members).size and every seat, member in old @members {
-        (@members[seat].person is none) == (member.person is none)
-      }
+      @seats.members.size == (old @seats.members).size
+        and every seat, member in old @seats.members {
+          (@seats.members[seat].person is none) == (member.person is none)
+        }
     }
   }
 
@@ -113,7 +69,7 @@ pub type Workshop {
   }
 
 spec fn waits_for_robot(shop: Workshop) -> Bool {
-  shop.game is some(game) and has_robot(shop.members, game.turn)
+  shop.game is some(game) and shop.seats.has_robot_in(game.turn)
 }
 
 spec fn is_later(a: Game, b: Game) -> Bool {
@@ -125,197 +81,104 @@ pub fn Workshop.new(name: Name) -> Workshop {
   Workshop { name, game_began: now, turn_began: now, last_departure: now }
 }
 
-// Robots don't count.
-pub fn Workshop.is_empty(self) -> Bool {
-  claim result == every member in @members { member.person?.presence is none | some(:gone) }
-
-  not @members.any(member => member.person is some(person) and person.is_attending())
-}
-
-// Nobody is connected, though someone may yet come back.
-pub fn Workshop.is_deserted(self) -> Bool {
-  @members.all(member => member.person?.presence is not some(:here(_)))
-}
-
 // How long a deserted game was played, from its start until it was last deserted.
 pub fn Workshop.time_played(self) -> Duration { @last_departure - @game_began }
 
 // ## Coming and going
 
 pub fn Workshop.join(edit self, edit mail: List<Letter>, client: ClientId, name: Name) {
-  claim spares_the_others(old @members, @members, client)
+  claim spares_the_others(old @seats, @seats, client)
 
-  @check_may_sit(name)
-  seat = @members.size
-  key = codec.hex(Random.bytes(16))
-  allowance = @spare_allowances.take_for_newcomer().after_command()
-  @sit_down(edit mail, Member { name, person: Person { key, presence: :here(client), allowance } })
-  @tell(edit mail, seat, "If your connection freezes, come back with: rejoin {@name} {key}")
+  @check_seating_is_open()
+  key = @seats.add_person(edit mail, client, name)
+  @seats.tell(
+    edit mail,
+    @seats.seat_of(client),
+    "If your connection freezes, come back with: rejoin {@name} {key}",
+  )
 }
 
 fn Workshop.seat_robot(edit self, edit mail: List<Letter>, name: Name) {
-  @check_may_sit(name)
-  @sit_down(edit mail, Member { name, person: none })
+  @check_seating_is_open()
+  @seats.add_robot(edit mail, name)
 }
 
-fn Workshop.check_may_sit(self, name: Name) {
+fn Workshop.check_seating_is_open(self) {
   if @game is not none { fail refusal("A game is under way there.") }
-  if @members.any(member => member.name == name) { fail refusal("That name is taken there.") }
-  if @members.size >= max_players { fail refusal("That workshop is full.") }
 }
 
-fn Workshop.sit_down(edit self, edit mail: List<Letter>, member: Member) {
-  @members.push(member)
-  @announce(edit mail, "{member.title()} sits down. Here now: {@roll_call()}.")
-}
-
+// During a game, the seat stays in the order of play until it ends.
 pub fn Workshop.leave(edit self, edit mail: List<Letter>, client: ClientId) {
-  claim spares_the_others(old @members, @members, client)
+  claim spares_the_others(old @seats, @seats, client)
 
-  seat = @seat_of(client)
-  @person_in(seat).presence = :gone
+  seat = @seats.seat_of(client)
+  @seats.give_up(edit mail, seat)
   @last_departure = Clock.monotonic()
-  @announce(edit mail, "{@members[seat].name} has left.")
-  if @game is none { @free_seats() } else if @game?.turn == seat { @begin_turn(edit mail) }
-}
-
-// Between games, only robots and those who are connected have seats.
-fn Workshop.free_seats(edit self) {
-  for member in @members {
-    person = member.person else continue
-    if person.presence is not :here(_) { @spare_allowances.keep(person.allowance) }
-  }
-
-  @members.retain(member => member.person?.presence is none | some(:here(_)))
+  if @game is none { @seats.free_unused() } else if @game?.turn == seat { @begin_turn(edit mail) }
 }
 
 fn Workshop.dismiss(edit self, edit mail: List<Letter>, name: Name) {
   // It removes just a robot of that name, and only between games.
   claim if succeeds {
-    old @game is none and any seat, member in old @members {
+    old @game is none and any seat, member in old @seats.members {
       member.name == name
         and member.person is none
-        and @members == (old @members)[..seat] + (old @members)[seat + 1..]
+        and @seats.members == (old @seats.members)[..seat] + (old @seats.members)[seat + 1..]
     }
   } else {
-    @members == old @members
+    @seats.members == old @seats.members
   }
 
-  claim keeps_the_connected(old @members, @members)
+  claim keeps_the_connected(old @seats, @seats)
 
   if @game is not none { fail refusal("Nobody can be dismissed during a game.") }
-  seat = @members.find_where(member => member.name == name)
-    else fail refusal("Nobody here is called {name}.")
-  if @members[seat].person is not none { fail refusal("Only a robot can be dismissed.") }
-
-  @announce(edit mail, "{@members[seat].title()} has left.")
-  _ = @members.remove(seat)
+  @seats.remove_robot(edit mail, name)
 }
 
 // During a game, the seat is kept for `rejoin`.
 pub fn Workshop.lose_connection(edit self, edit mail: List<Letter>, client: ClientId) {
-  claim spares_the_others(old @members, @members, client)
+  claim spares_the_others(old @seats, @seats, client)
 
   if @game is none { return @leave(edit mail, client) }
 
-  now = Clock.monotonic()
-  @last_departure = now
-  seat = @seat_of(client)
-  edit person = @person_in(seat)
-  person.presence = :cut_off
-  person.missing_since = person.missing_since else now
-  @announce(edit mail, "{@members[seat].name} has been cut off.")
-}
-
-// A key opens the person's seat that it was made for, unless that has been given up.
-pub spec fn Workshop.opens(self, key: Str, seat: Int) -> Bool {
-  @members.get(seat)?.person is some(person)
-    and person.key == key
-    and person.presence is :here(_) | :cut_off
-}
-
-pub fn Workshop.seat_with_key(self, key: Str) -> Seat? {
-  claim if result is some(seat) {
-    @opens(key, seat)
-  } else {
-    every seat in 0..@members.size { not @opens(key, seat) }
-  }
-
-  @members.find_where(
-    member => member.person is some(person)
-      and person.is_attending()
-      and sha256.constant_time_eq(person.key, key)
-  )
-}
-
-pub fn Workshop.key_of(self, client: ClientId) -> Text { @person_in(@seat_of(client)).key }
-
-// The keys that open a seat here.
-pub fn Workshop.keys(self) -> List<Text> {
-  @members
-    .filter_map(member => member.person)
-    .filter(person => person.is_attending())
-    .map(person => person.key)
-}
-
-pub fn Workshop.client_in(self, seat: Seat) -> ClientId? {
-  if @members[seat].person?.presence is some(:here(client)) { client } else { none }
+  @seats.cut_off(edit mail, @seats.seat_of(client))
+  @last_departure = Clock.monotonic()
 }
 
 pub fn Workshop.rejoin(edit self, edit mail: List<Letter>, client: ClientId, seat: Seat) {
-  proved require has_person(@members, seat)
+  proved require not @seats.has_robot_in(seat)
 
   // The client gets that seat, and nobody else's changes.
-  claim @members.size == (old @members).size
+  claim @seats.members.size == (old @seats.members).size
   claim if succeeds {
-    presence_in(@members, seat) == :here(client)
+    @seats.presence_in(seat) == :here(client)
   } else {
-    @members == old @members
+    @seats.members == old @seats.members
   }
 
-  claim every other, member in old @members { other == seat or @members[other] == member }
+  claim every other, member in old @seats.members {
+    other == seat or @seats.members[other] == member
+  }
 
-  @keep_pace(seat)
-  edit person = @person_in(seat)
-  person.presence = :here(client)
-  person.missing_since = none
-  @announce(edit mail, "{@members[seat].name} is back.")
+  @seats.reconnect(edit mail, seat, client)
   if @game is some(game) { @show(edit mail, game, seat, wording.whole_view) }
 }
-
-fn Workshop.seat_of(self, client: ClientId) -> Seat {
-  @members.find_where(member => member.person?.presence == :here(client))
-    else panic("the hall only passes on the commands of a workshop's own members")
-}
-
-fn Workshop.person_in(self, seat: Seat) -> edit Person {
-  @members[seat].person else panic("a seat that's found by a connection or a key is a person's")
-}
-
-fn Workshop.keep_pace(edit self, seat: Seat) {
-  edit person = @person_in(seat)
-  person.allowance = person.allowance.after_command()
-}
-
-fn Workshop.names(self) -> List<Name> { @members.map(member => member.name) }
-
-fn Workshop.roll_call(self) -> Text { @members.map(member => member.title()).join(", ") }
 
 // ## Playing
 
 // The seat comes from the connection, and never from the request, so nobody can act for another.
 pub fn Workshop.obey(edit self, edit mail: List<Letter>, client: ClientId, request: Request) {
   claim before Game.trade(_, seat, trade) {
-    spec presence = presence_in(old @members, seat)
+    spec presence = (old @seats).presence_in(seat)
     (request == :trade(trade) and presence == :here(client))
-      or (has_robot(old @members, seat) and is_robots_trade(seat, trade))
+      or ((old @seats).has_robot_in(seat) and is_robots_trade(seat, trade))
   }
 
   claim before Game.work(_, seat, job) {
-    spec presence = presence_in(old @members, seat)
+    spec presence = (old @seats).presence_in(seat)
     (request == :work(job) and presence == :here(client))
       or (job is :pass and presence == :gone)
-      or (has_robot(old @members, seat) and is_robots_job(seat, job))
+      or ((old @seats).has_robot_in(seat) and is_robots_job(seat, job))
   }
 
   // Tracing changes nothing in the game or its clock, and nobody else is told of it.
@@ -326,13 +189,14 @@ pub fn Workshop.obey(edit self, edit mail: List<Letter>, client: ClientId, reque
   }
 
   // No command takes a seat from someone who's connected.
-  claim keeps_the_connected(old @members, @members)
-  claim spares_the_others(old @members, @members, client)
+  claim keeps_the_connected(old @seats, @seats)
+  claim spares_the_others(old @seats, @seats, client)
 
-  seat = @seat_of(client)
-  @keep_pace(seat)
+  seat = @seats.seat_of(client)
+  @seats.count_command(seat)
   match request {
-    :say(words) => @announce(edit mail, wording.chat(@members[seat].name, words).join("\n"))
+    :say(words) =>
+      @seats.announce(edit mail, wording.chat(@seats.members[seat].name, words).join("\n"))
     :seat_robot(name) => @seat_robot(edit mail, name)
     :dismiss(name) => @dismiss(edit mail, name)
     :start => @start(edit mail)
@@ -346,52 +210,27 @@ pub fn Workshop.obey(edit self, edit mail: List<Letter>, client: ClientId, reque
   }
 }
 
-spec fn keeps_the_connected(before: [Member], after: [Member]) -> Bool {
-  every earlier in before {
-    if earlier.person is some(person) and person.presence is :here(_) {
-      any member in after {
-        member.name == earlier.name and member.person?.presence == person.presence
-      }
-    }
-  }
-}
-
-// Everyone else who's connected has just the allowance that they had, wherever they now sit.
-spec fn spares_the_others(before: [Member], after: [Member], actor: ClientId?) -> Bool {
-  every earlier in before {
-    if earlier.person is some(person) and person.presence is :here(client) and client != actor {
-      any member in after {
-        member.person is some(same)
-          and same.presence == person.presence
-          and identical(same.allowance, person.allowance)
-      }
-    }
-  }
-}
-
 fn Workshop.playing(self) -> edit Game fails Refusal {
   @game else fail refusal("No game is under way. Begin one with: start")
 }
 
 fn Workshop.start(edit self, edit mail: List<Letter>) {
   if @game is not none { fail refusal("The game has already begun.") }
-  if @members.size < min_players {
+  if @seats.members.size < min_players {
     fail refusal("It takes at least {min_players} to trade. Seat a robot with: robot NAME")
   }
 
   var rng = random.new(Random.below(Int.max_value()))
-  @game = Game(deal.draw(edit rng, @members.size))
+  @game = Game(deal.draw(edit rng, @seats.members.size))
   @game_began = Clock.monotonic()
-  for edit member in @members {
-    if edit member.person is some(person) { person.missing_since = none }
-  }
+  @seats.clear_missing()
 
-  @announce(edit mail, "The workshop opens. The order of play is: {@roll_call()}.")
-  @announce(edit mail, "You have {turn_time.seconds() / 60} minutes for a turn.")
-  @announce(edit mail, "Type `look` to see what everyone has and needs.")
-  for seat, member in @members {
+  @seats.announce(edit mail, "The workshop opens. The order of play is: {@seats.roll_call()}.")
+  @seats.announce(edit mail, "You have {turn_time.seconds() / 60} minutes for a turn.")
+  @seats.announce(edit mail, "Type `look` to see what everyone has and needs.")
+  for seat, member in @seats.members {
     key = member.person?.key else continue
-    @tell(edit mail, seat, "If you're cut off, come back with: rejoin {@name} {key}")
+    @seats.tell(edit mail, seat, "If you're cut off, come back with: rejoin {@name} {key}")
   }
 
   @begin_turn(edit mail)
@@ -403,27 +242,27 @@ fn Workshop.begin_turn(edit self, edit mail: List<Letter>) {
   // No turn waits for a robot, or for someone who has gone.
   claim if @game is some(after) {
     not after.is_over()
-      and presence_in(@members, after.turn) != :gone
-      and not has_robot(@members, after.turn)
+      and @seats.presence_in(after.turn) != :gone
+      and not @seats.has_robot_in(after.turn)
       and old @game is some(before)
       and not is_later(before, after)
-      and (is_later(after, before) or presence_in(old @members, before.turn) != :gone)
+      and (is_later(after, before) or (old @seats).presence_in(before.turn) != :gone)
   }
 
   // If the player is connected but missing, they've been warned.
-  claim if @game is some(after) and @members.get(after.turn)?.person is some(player) {
+  claim if @game is some(after) and @seats.members.get(after.turn)?.person is some(player) {
     if player.presence is :here(client) and player.missing_since is not none {
       mail.has(Letter { to: client, text: short_turn_warning })
     }
   }
 
-  claim keeps_the_connected(old @members, @members)
-  claim spares_the_others(old @members, @members, none)
+  claim keeps_the_connected(old @seats, @seats)
+  claim spares_the_others(old @seats, @seats, none)
 
-  while @game is some(game) and not game.is_over() and not @is_empty() {
+  while @game is some(game) and not game.is_over() and not @seats.is_empty() {
     turn = game.turn
     @turn_began = Clock.monotonic()
-    match @members[turn].person?.presence {
+    match @seats.members[turn].person?.presence {
       some(:here(_) | :cut_off) => return @prompt(edit mail, game)
       some(:gone) => @pass_for_player(edit mail)
       none => {
@@ -436,8 +275,8 @@ fn Workshop.begin_turn(edit self, edit mail: List<Letter>) {
   }
 
   @game = none
-  @free_seats()
-  @announce(edit mail, "Type `start` to play again.")
+  @seats.free_unused()
+  @seats.announce(edit mail, "Type `start` to play again.")
 }
 
 pub fn Workshop.take_ending(edit self) -> Ending? { @ending.take() }
@@ -465,7 +304,7 @@ spec fn is_robots_trade(seat: Seat, trade: Trade) -> Bool {
 }
 
 fn Workshop.play_for_robot(edit self, edit mail: List<Letter>, seat: Seat) {
-  proved require has_robot(@members, seat)
+  proved require @seats.has_robot_in(seat)
 
   // It sees only its own seat's view, and the only moves that are made are those that it chooses.
   claim before Game.view(_, viewer) { viewer == seat }
@@ -491,39 +330,36 @@ fn Workshop.play_for_robot(edit self, edit mail: List<Letter>, seat: Seat) {
 // ## The clock
 
 pub fn Workshop.is_missing(self, client: ClientId) -> Bool {
-  @person_in(@seat_of(client)).missing_since is not none
+  @seats.missing_since(@seats.seat_of(client)) is not none
 }
 
-pub fn Workshop.hear_from(edit self, client: ClientId) {
-  seat = @seat_of(client)
-  @person_in(seat).missing_since = none
-}
+pub fn Workshop.hear_from(edit self, client: ClientId) { @seats.hear_from(@seats.seat_of(client)) }
 
 pub fn Workshop.is_overdue(self, now: MonotonicTime) -> Bool {
   claim if @game is not none and now - @turn_began >= 3m { result }
   claim if now - @turn_began < 30s { not result }
 
   // A player who isn't missing has the full time.
-  claim if @game is some(game) and @members.get(game.turn)?.person?.missing_since is none {
+  claim if @game is some(game) and @seats.members.get(game.turn)?.person?.missing_since is none {
     result == (now - @turn_began >= 3m)
   }
 
   game = @game else return false
   if now - @turn_began >= turn_time { return true }
-  @members[game.turn].person?.missing_since is some(since)
+  @seats.missing_since(game.turn) is some(since)
     and now - max(since, @turn_began) >= missing_turn_time
 }
 
 // Passes for the player whose turn it is, if their time has run out.
 pub fn Workshop.check_clock(edit self, edit mail: List<Letter>) {
-  claim spares_the_others(old @members, @members, none)
+  claim spares_the_others(old @seats, @seats, none)
 
   now = Clock.monotonic()
   turn = @game?.turn else return
   if not @is_overdue(now) { return }
 
-  if edit @members[turn].person is some(person) { person.missing_since = now }
-  @announce(edit mail, "{@members[turn].name} is out of time.")
+  @seats.mark_missing(turn, now)
+  @seats.announce(edit mail, "{@seats.members[turn].name} is out of time.")
   @pass_for_player(edit mail)
   @begin_turn(edit mail)
 }
@@ -531,14 +367,12 @@ pub fn Workshop.check_clock(edit self, edit mail: List<Letter>) {
 // ## Telling
 
 fn Workshop.prompt(self, edit mail: List<Letter>, game: Game) {
-  for seat in 0..@members.size {
+  for seat in 0..@seats.members.size {
     if seat == game.turn {
       @show(edit mail, game, seat, wording.own_turn)
-      if @members[seat].person?.missing_since is not none {
-        @tell(edit mail, seat, short_turn_warning)
-      }
+      if @seats.missing_since(seat) is not none { @seats.tell(edit mail, seat, short_turn_warning) }
     } else {
-      @tell(edit mail, seat, "It's {@members[game.turn].name}'s turn.")
+      @seats.tell(edit mail, seat, "It's {@seats.members[game.turn].name}'s turn.")
     }
   }
 }
@@ -553,54 +387,40 @@ fn Workshop.show(
   // A view is only sent to the seat that it was made for.
   claim before Game.view(_, viewer) { viewer == seat }
   claim mail.size >= (old mail).size and every i, letter in mail {
-    (old mail).get(i) == letter or presence_in(@members, seat) == :here(letter.to)
+    (old mail).get(i) == letter or @seats.presence_in(seat) == :here(letter.to)
   }
 
-  @tell(edit mail, seat, layout(@names(), game.view(seat)))
+  @seats.tell(edit mail, seat, layout(@seats.names(), game.view(seat)))
 }
 
 fn Workshop.show_trace(self, edit mail: List<Letter>, game: Game, seat: Seat, id: ValveId) {
   // A trace is only sent to the seat that it was made for.
   claim before Game.trace(_, viewer, traced) { viewer == seat and traced == id }
   claim mail.size >= (old mail).size and every i, letter in mail {
-    (old mail).get(i) == letter or presence_in(@members, seat) == :here(letter.to)
+    (old mail).get(i) == letter or @seats.presence_in(seat) == :here(letter.to)
   }
 
-  @tell(edit mail, seat, wording.trace(@names(), game.trace(seat, id)))
+  @seats.tell(edit mail, seat, wording.trace(@seats.names(), game.trace(seat, id)))
 }
 
 fn Workshop.report(edit self, edit mail: List<Letter>, events: [Event]) {
   // An event is only sent to the seats that may see it.
-  claim before Workshop.tell(_, _, seat, text) {
+  claim before Seats.tell(_, _, seat, text) {
     any event in events {
-      event.is_seen_by(seat) and text == wording.event((old self).names(), event)
+      event.is_seen_by(seat) and text == wording.event((old @seats).names(), event)
     }
   }
 
-  claim never uses Workshop.announce
+  claim never uses Seats.announce
 
   for event in events {
-    text = wording.event(@names(), event)
-    for seat in 0..@members.size {
-      if event.is_seen_by(seat) { @tell(edit mail, seat, text) }
+    text = wording.event(@seats.names(), event)
+    for seat in 0..@seats.members.size {
+      if event.is_seen_by(seat) { @seats.tell(edit mail, seat, text) }
     }
 
     if event is :ended(_, _) {
-      @ending = Ending { workshop: @name, keys: @keys(), text, at: Clock.monotonic() }
+      @ending = Ending { workshop: @name, keys: @seats.keys(), text, at: Clock.monotonic() }
     }
   }
-}
-
-fn Workshop.announce(self, edit mail: List<Letter>, text: Str) {
-  for seat in 0..@members.size { @tell(edit mail, seat, text) }
-}
-
-fn Workshop.tell(self, edit mail: List<Letter>, seat: Seat, text: Str) {
-  claim if presence_in(@members, seat) is some(:here(client)) {
-    mail == old mail + [Letter { to: client, text }]
-  } else {
-    mail == old mail
-  }
-
-  if @client_in(seat) is some(client) { mail.push(Letter { to: client, text }) }
 }

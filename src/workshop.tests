@@ -1,6 +1,7 @@
 import tasks
 import ./deal { Deal, rounds }
 import ./model_robot { ModelRobot }
+import ./pace
 import ./radio { Radio }
 import ./rigged { rigged_deal }
 import ./valve { Condition }
@@ -444,7 +445,7 @@ test "robots play whole games as a plain model does, and never keep a person wai
     }
   }
 
-  names = shop.names()
+  names = shop.seats.names()
   var game = Game(luck)
   shop.game = game
   while not game.is_over() {

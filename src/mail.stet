@@ -1,0 +1,6 @@
+// What comes out of a workshop when it's changed, for the hall to deliver.
+
+// Stands for one connection, and is never used again.
+pub type ClientId = distinct Int
+
+pub data Letter { to: ClientId, text: Text }
