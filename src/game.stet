@@ -1,5 +1,5 @@
 // One game, from the deal to the last round. Its secrets are private, and only get out as views,
-// traces and events, each of which says who may see it.
+// traces and events, each of which says who may see it, and in the reckoning once it's over.
 part secrecy
 
 import ./deal { Deal, box_size, rounds }
@@ -43,6 +43,9 @@ pub data Standing { seat: Seat, coins: Int, unpaid: Int, radios_mended: Int }
 
 pub fn Standing.score(self) -> Int { @coins - @unpaid }
 
+// What everyone is shown once the game is over. The standings have the best first.
+pub data Reckoning { bad_valves: List<Travels>, standings: List<Standing> }
+
 pub type Event =
   | round_began(Int)
   | rummaged(seat: Seat, kind: Kind, valves: List<ValveId>)
@@ -56,7 +59,6 @@ pub type Event =
   | offered(Offer)
   | withdrew(Offer)
   | sold(Offer, buyer: Seat)
-  | ended(bad_valves: List<Travels>, standings: List<Standing>)
 
 pub fn Event.is_seen_by(self, viewer: Seat) -> Bool {
   if self is :read_meter(seat, _, _) { seat == viewer } else { true }
@@ -264,26 +266,8 @@ fn Game.end_round(edit self) -> List<Event> {
   for edit repairer in @repairers { repairer.purchases_this_round = 0 }
 
   @round += 1
-  events.push(if @is_over() { @reckoning() } else { :round_began(@round) })
+  if not @is_over() { events.push(:round_began(@round)) }
   events
-}
-
-// With the game over, every bad valve is revealed. The standings have the best first.
-fn Game.reckoning(self) -> Event {
-  bad_valves = List
-    .filled_by(@market.valves.size, id => ValveId(id))
-    .filter(id => @market.valves[id].condition is not :good)
-  standings = List.filled_by(@repairers.size, seat => Standing {
-    seat,
-    coins: @market.purses[seat],
-    unpaid: @market.unpaid_by(seat),
-    radios_mended: @repairers[seat].radios_mended,
-  })
-
-  :ended(
-    bad_valves.map(id => @travels(id, @market.valves[id].condition)),
-    standings.sorted_by(standing => -standing.score()),
-  )
 }
 
 fn Game.check_holds(self, seat: Seat, id: ValveId) {
@@ -555,6 +539,24 @@ pub fn Game.trace(self, viewer: Seat, id: ValveId) -> Travels {
 
   if id >= @market.valves.size { fail refusal("There's no valve {tag(id)}.") }
   @travels(id, @known_condition(viewer, id))
+}
+
+pub fn Game.reckoning(self) -> Reckoning {
+  // It reveals every bad valve, so nobody gets it while the game lasts.
+  proved require @is_over()
+
+  bad_valves = List
+    .filled_by(@market.valves.size, id => ValveId(id))
+    .filter(id => @market.valves[id].condition is not :good)
+    .map(id => @travels(id, @market.valves[id].condition))
+  standings = List.filled_by(@repairers.size, seat => Standing {
+    seat,
+    coins: @market.purses[seat],
+    unpaid: @market.unpaid_by(seat),
+    radios_mended: @repairers[seat].radios_mended,
+  })
+
+  Reckoning { bad_valves, standings: standings.sorted_by(standing => -standing.score()) }
 }
 
 // The caller says what may be shown of the condition, since the valve's own is a secret.

@@ -17,11 +17,11 @@ test "turns go round the table, for fifteen rounds" {
     if round < 15 {
       expect events == [:passed(1), :round_began(round + 1)]
     } else {
-      expect events is [:passed(1), :ended([], [_, _])]
+      expect events == [:passed(1)]
     }
   }
 
-  expect game.is_over()
+  expect game.is_over() and game.reckoning() is Reckoning { bad_valves: [], standings: [_, _] }
 }
 
 test "only the tester sees what a test shows" {
@@ -340,16 +340,6 @@ test "an onlooker's own books agree with the game's" (seed: Int, players: Player
           expect purses == after
         }
         :round_began(_) => expect due.is_empty()
-        :ended(bad_valves, standings) => {
-          expect due.is_empty()
-          expect standings.all(each => each.score() == purses[each.seat] - bad_debts[each.seat])
-          expect standings.map(each => -each.score()).is_sorted()
-          for travels in bad_valves { expect_every_sale(travels, sales) }
-
-          found = luck.conditions[..game.market.valves.size]
-          expect bad_valves.map(travels => travels.condition)
-            == found.filter(condition => condition is not :good).map(condition => some(condition))
-        }
         else => {}
       }
     }
@@ -364,6 +354,16 @@ test "an onlooker's own books agree with the game's" (seed: Int, players: Player
       }
     }
   }
+
+  Reckoning { bad_valves, standings } = game.reckoning()
+  expect due.is_empty()
+  expect standings.all(each => each.score() == purses[each.seat] - bad_debts[each.seat])
+  expect standings.map(each => -each.score()).is_sorted()
+  for travels in bad_valves { expect_every_sale(travels, sales) }
+
+  found = luck.conditions[..game.market.valves.size]
+  expect bad_valves.map(travels => travels.condition)
+    == found.filter(condition => condition is not :good).map(condition => some(condition))
 }
 
 // Its travels list every sale of the valve that was announced, in order.
@@ -454,7 +454,6 @@ fn finding(event: Event) -> Text {
     :switched_on(_, _, symptom) => symptom.name
     :proved_good(_, _) => "good"
     :proved_faulty(fault, _) => fault.name
-    :ended(bad_valves, _) => "{bad_valves.map(travels => (travels.id, travels.condition))}"
     else => ""
   }
 }
@@ -485,7 +484,10 @@ test "two games that differ in one valve look the same until it's found out" (
       else => false
     }
 
-    if (may_find_out or game.is_over()) and seen.map(finding) != other_seen.map(finding) { return }
+    if may_find_out and seen.map(finding) != other_seen.map(finding) { return }
     expect seen == other_seen
   }
+
+  // If that valve was never found, even the reckoning is the same.
+  if changed >= game.market.valves.size { expect game.reckoning() == other.reckoning() }
 }

@@ -199,7 +199,7 @@ spec fn seen_by(events: [Event], viewer: Seat) -> [Event] {
   events.filter(event => event.is_seen_by(viewer))
 }
 
-// The viewer sees the same events, except on the last turn, which reveals every bad valve.
+// The viewer sees the same events.
 pub fn a_job_shows_only_its_finding(
   edit a: Game,
   edit b: Game,
@@ -224,9 +224,7 @@ pub fn a_job_shows_only_its_finding(
   endings = both_end_turn(edit replay_a, edit replay_b, viewer)
   prove identical(a, replay_a) and identical(b, replay_b)
   prove in_a == jobs.0 + endings.0 and in_b == jobs.1 + endings.1
-  proof_only(
-    look_alike(a, b, viewer) and (a.is_over() or seen_by(in_a, viewer) == seen_by(in_b, viewer))
-  )
+  proof_only(look_alike(a, b, viewer) and seen_by(in_a, viewer) == seen_by(in_b, viewer))
 }
 
 fn both_do_job(
@@ -313,7 +311,7 @@ fn both_end_turn(edit a: Game, edit b: Game, viewer: Seat) -> (List<Event>, List
   proved require look_alike(a, b, viewer)
 
   claim look_alike(a, b, viewer)
-  claim a.is_over() or result.0 == result.1
+  claim result.0 == result.1
 
   (a.end_turn(), b.end_turn())
 }

@@ -1,8 +1,8 @@
-// Puts events, views and traces into words. It's never given a game, so it can't let a secret slip.
+// Puts what players are shown into words. It's never given a game, so it can't let a secret slip.
 import unicode
 import ./command { Name }
 import ./deal { box_size, rounds }
-import ./game { Bench, Event, Label, Offer, Standing, Travels, View }
+import ./game { Bench, Event, Label, Offer, Reckoning, Standing, Travels, View }
 import ./market { Sale, starting_coins }
 import ./radio { Model }
 import ./robot
@@ -114,9 +114,6 @@ pub fn event(names: [Name], what: Event) -> Text {
     :offered(offer) => "Offer {offer.code}: {names[offer.seller]}'s {goods(offer)}."
     :withdrew(offer) => "{names[offer.seller]} withdraws offer {offer.code}."
     :sold(offer, buyer) => "{names[buyer]} buys {names[offer.seller]}'s {goods(offer)}."
-    :ended(bad_valves, standings) => (
-      ["\n=== The workshop closes ==="] + revelations(names, bad_valves) + results(names, standings)
-    ).join("\n")
   }
 }
 
@@ -143,6 +140,13 @@ fn settlement(names: [Name], claims: [Sale], purses: [Int]) -> Text {
 
   balances = List.filled_by(names.size, seat => "{names[seat]} {purses[seat]}")
   (lines + ["Coins now: {balances.join(", ")}."]).join("\n")
+}
+
+// ## The ending
+
+pub fn ending(names: [Name], reckoning: Reckoning) -> Text {
+  lines = revelations(names, reckoning.bad_valves) + results(names, reckoning.standings)
+  (["\n=== The workshop closes ==="] + lines).join("\n")
 }
 
 // Those that were sold come last, since they have the stories.

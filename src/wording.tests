@@ -37,11 +37,10 @@ test "a proof prints the valve's travels, and the round's end prints the payment
   expect whole_view(names, game.view(0)).contains("bob has 0 coins, 8 in bad debts.")
 }
 
-fn ending(take unfinished: Game) -> Text {
-  var game = unfinished, events = List<Event>()
-  while not game.is_over() { events = game.work(game.turn, :pass) }
+fn ending_after_passes(take game: Game) -> Text {
+  while not game.is_over() { _ = game.work(game.turn, :pass) }
 
-  event(names, events[events.size - 1]).trim()
+  ending(names, game.reckoning()).trim()
 }
 
 test "the end reveals every bad valve, even one that nobody suspected" {
@@ -49,7 +48,7 @@ test "the end reveals every bad valve, even one that nobody suspected" {
   _ = game.work(2, :prove(0))
   _ = game.trade(0, :offer(1, 9, Guarantee { promise: :alive, limit: 20 }))
   _ = game.trade(2, :buy("C"))
-  expect ending(game) == """
+  expect ending_after_passes(game) == """
     === The workshop closes ===
     The bad valves, and where they went:
     #4, a dead mixer: found by bob, left with bob.
@@ -67,7 +66,7 @@ test "the end reveals every bad valve, even one that nobody suspected" {
     """
 }
 
-expect ending(Game(rigged_deal(2, []))).ends_with("ann and bob share the win!")
+expect ending_after_passes(Game(rigged_deal(2, []))).ends_with("ann and bob share the win!")
 
 test "a turn's prompt has the bench, what's been learned and what's for sale" {
   var game = Game(rigged_deal(2, [:weak]))

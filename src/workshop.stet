@@ -114,7 +114,7 @@ pub fn Workshop.leave(edit self, edit mail: List<Letter>, client: ClientId) {
   seat = @seats.seat_of(client)
   @seats.give_up(edit mail, seat)
   @last_departure = Clock.monotonic()
-  if @game is none { @seats.free_unused() } else if @game?.turn == seat { @begin_turn(edit mail) }
+  if @game is none { @seats.free_unused() } else if @game?.turn == seat { @play_on(edit mail) }
 }
 
 fn Workshop.dismiss(edit self, edit mail: List<Letter>, name: Name) {
@@ -204,7 +204,7 @@ pub fn Workshop.obey(edit self, edit mail: List<Letter>, client: ClientId, reque
     :trace(id) => @show_trace(edit mail, @playing(), seat, id)
     :work(job) => {
       @report(edit mail, @playing().work(seat, job))
-      @begin_turn(edit mail)
+      @play_on(edit mail)
     }
     :trade(trade) => @report(edit mail, [@playing().trade(seat, trade)])
   }
@@ -233,12 +233,12 @@ fn Workshop.start(edit self, edit mail: List<Letter>) {
     @seats.tell(edit mail, seat, "If you're cut off, come back with: rejoin {@name} {key}")
   }
 
-  @begin_turn(edit mail)
+  @play_on(edit mail)
 }
 
-// Plays for robots and passes for those who have gone, and then either prompts the next person or
-// clears up the game.
-fn Workshop.begin_turn(edit self, edit mail: List<Letter>) {
+// Plays for robots and passes for those who have gone, until a person can be prompted or the game
+// is finished.
+fn Workshop.play_on(edit self, edit mail: List<Letter>) {
   // No turn waits for a robot, or for someone who has gone.
   claim if @game is some(after) {
     not after.is_over()
@@ -272,6 +272,17 @@ fn Workshop.begin_turn(edit self, edit mail: List<Letter>) {
         }
       }
     }
+  }
+
+  @finish_game(edit mail)
+}
+
+// A game that all its people have left is abandoned before it's over, and has no ending.
+fn Workshop.finish_game(edit self, edit mail: List<Letter>) {
+  if @game is some(game) and game.is_over() {
+    text = wording.ending(@seats.names(), game.reckoning())
+    @seats.announce(edit mail, text)
+    @ending = Ending { workshop: @name, keys: @seats.keys(), text, at: Clock.monotonic() }
   }
 
   @game = none
@@ -361,7 +372,7 @@ pub fn Workshop.check_clock(edit self, edit mail: List<Letter>) {
   @seats.mark_missing(turn, now)
   @seats.announce(edit mail, "{@seats.members[turn].name} is out of time.")
   @pass_for_player(edit mail)
-  @begin_turn(edit mail)
+  @play_on(edit mail)
 }
 
 // ## Telling
@@ -403,11 +414,11 @@ fn Workshop.show_trace(self, edit mail: List<Letter>, game: Game, seat: Seat, id
   @seats.tell(edit mail, seat, wording.trace(@seats.names(), game.trace(seat, id)))
 }
 
-fn Workshop.report(edit self, edit mail: List<Letter>, events: [Event]) {
+fn Workshop.report(self, edit mail: List<Letter>, events: [Event]) {
   // An event is only sent to the seats that may see it.
   claim before Seats.tell(_, _, seat, text) {
     any event in events {
-      event.is_seen_by(seat) and text == wording.event((old @seats).names(), event)
+      event.is_seen_by(seat) and text == wording.event(@seats.names(), event)
     }
   }
 
@@ -417,10 +428,6 @@ fn Workshop.report(edit self, edit mail: List<Letter>, events: [Event]) {
     text = wording.event(@seats.names(), event)
     for seat in 0..@seats.members.size {
       if event.is_seen_by(seat) { @seats.tell(edit mail, seat, text) }
-    }
-
-    if event is :ended(_, _) {
-      @ending = Ending { workshop: @name, keys: @seats.keys(), text, at: Clock.monotonic() }
     }
   }
 }

@@ -465,6 +465,7 @@ test "robots play whole games as a plain model does, and never keep a person wai
       expected += model.take_turn(edit game).map(event => wording.event(names, event))
     }
 
+    if game.is_over() { expected.push(wording.ending(names, game.reckoning())) }
     expect told.starts_with(expected.join("\n"))
     expect if game.is_over() { shop.game is none } else { shop.game?.view(seat) == game.view(seat) }
   }
