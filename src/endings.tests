@@ -1,7 +1,7 @@
 import tasks
 
 fn Endings.end_game(edit self, keys: List<Text>, text: Str) {
-  @keep(Ending { workshop: "attic", keys, text, at: Clock.monotonic() })
+  @record(:game_ended(Ending { workshop: "attic", keys, text, at: Clock.monotonic() }))
 }
 
 fn Endings.shown_to(self, key: Str) -> Text? { @find("attic", key, Clock.monotonic())?.text }

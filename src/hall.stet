@@ -5,7 +5,7 @@ import shared_state { Queue, SharedState, Table, Tx, Visitor }
 import tasks
 import ./command { Command, Name }
 import ./endings { Endings }
-import ./mail { ClientId, Letter }
+import ./mail { ClientId, Mail }
 import ./refusal { refusal }
 import ./wording
 import ./workshop { Workshop }
@@ -139,11 +139,6 @@ pub fn Hall.obey(edit self, edit tx: Tx, client: ClientId, order: Command) {
     :seated(request) => {
       name = @workshop_of(client)
       @in_workshop(edit tx, name, (shop, mail) => shop.obey(edit mail, client, request))
-
-      // The new game is now its players' latest, even if it never reaches an ending.
-      if request is :start {
-        for key in @workshops.at(name).seats.keys() { @endings.revoke(key) }
-      }
     }
     :leave => {
       @leave(edit tx, client, @workshop_of(client))
@@ -196,41 +191,50 @@ fn Hall.rejoin(edit self, edit tx: Tx, client: ClientId, name: Name, key: Str) {
   }
 
   @check_has_no_seat(client)
-  opened = @workshops.get(name)?.seats.seat_with_key(key)
-  if opened is some(seat) {
-    // The old connection may be dead without the server knowing it yet.
-    if @workshops.at(name).seats.client_in(seat) is some(earlier) {
-      @clients.at_to_edit(earlier).workshop = none
-      @hang_up(edit tx, earlier, "Your seat has moved to a new connection.")
-    }
-
-    @in_workshop(edit tx, name, (shop, mail) => shop.rejoin(edit mail, client, seat))
-    @clients.at_to_edit(client).workshop = name
-  }
-
-  if @endings.find(name, key, Clock.monotonic()) is some(ending) {
-    @tell(edit tx, client, "Your last game is over.\n{ending.text}")
-  } else if opened is none {
+  has_seat = @move_seat(edit tx, client, name, key)
+  has_ending = @show_ending(edit tx, client, name, key)
+  if not has_seat and not has_ending {
     @hang_up(edit tx, client, "! No seat there has that key. Its game may be over.")
   }
 }
 
+// Returns whether the key opens a seat, which is then the client's.
+fn Hall.move_seat(edit self, edit tx: Tx, client: ClientId, name: Name, key: Str) -> Bool {
+  seat = @workshops.get(name)?.seats.seat_with_key(key) else return false
+
+  // The old connection may be dead without the server knowing it yet.
+  if @workshops.at(name).seats.client_in(seat) is some(earlier) {
+    @clients.at_to_edit(earlier).workshop = none
+    @hang_up(edit tx, earlier, "Your seat has moved to a new connection.")
+  }
+
+  @in_workshop(edit tx, name, (shop, mail) => shop.rejoin(edit mail, client, seat))
+  @clients.at_to_edit(client).workshop = name
+  true
+}
+
+// Returns whether the key has an ending to show.
+fn Hall.show_ending(edit self, edit tx: Tx, client: ClientId, name: Name, key: Str) -> Bool {
+  ending = @endings.find(name, key, Clock.monotonic()) else return false
+  @tell(edit tx, client, "Your last game is over.\n{ending.text}")
+  true
+}
+
 fn Hall.leave(edit self, edit tx: Tx, client: ClientId, name: Name) {
-  @endings.revoke(@workshops.at(name).seats.key_of(client))
   @in_workshop(edit tx, name, (shop, mail) => shop.leave(edit mail, client))
   @clients.at_to_edit(client).workshop = none
 }
 
-// Changes a workshop, delivers its letters, keeps any ending, and closes it if it's left empty.
+// Changes a workshop, delivers its mail, and closes it if it's left empty.
 fn Hall.in_workshop<E>(
   edit self,
   edit tx: Tx,
   name: Name,
-  change: fn(edit Workshop, edit List<Letter>) fails E,
+  change: fn(edit Workshop, edit Mail) fails E,
 ) {
-  var mail = List<Letter>()
+  var mail = Mail {}
   change(edit @workshops.at_to_edit(name), edit mail)
-  for letter in take mail { @tell(edit tx, letter.to, letter.text) }
-  if @workshops.at_to_edit(name).take_ending() is some(ending) { @endings.keep(ending) }
+  for letter in take mail.letters { @tell(edit tx, letter.to, letter.text) }
+  for news in take mail.for_endings { @endings.record(news) }
   if @workshops.at(name).seats.is_empty() { @workshops.remove(name) }
 }

@@ -3,7 +3,7 @@
 import codec
 import sha256
 import ./command { Name }
-import ./mail { ClientId, Letter }
+import ./mail { ClientId, Letter, Mail }
 import ./market { Seat }
 import ./pace { Allowance, SpareAllowances }
 import ./refusal { refusal }
@@ -72,7 +72,7 @@ fn Seats.person_in(self, seat: Seat) -> edit Person {
 // ## Coming and going
 
 // Returns their new key. Joining counts as a command.
-pub fn Seats.add_person(edit self, edit mail: List<Letter>, client: ClientId, name: Name) -> Text {
+pub fn Seats.add_person(edit self, edit mail: Mail, client: ClientId, name: Name) -> Text {
   @check_may_sit(name)
   key = codec.hex(Random.bytes(16))
   allowance = @spare_allowances.take_for_newcomer().after_command()
@@ -80,7 +80,7 @@ pub fn Seats.add_person(edit self, edit mail: List<Letter>, client: ClientId, na
   key
 }
 
-pub fn Seats.add_robot(edit self, edit mail: List<Letter>, name: Name) {
+pub fn Seats.add_robot(edit self, edit mail: Mail, name: Name) {
   @check_may_sit(name)
   @sit_down(edit mail, Member { name, person: none })
 }
@@ -90,12 +90,12 @@ fn Seats.check_may_sit(self, name: Name) {
   if @members.size >= max_players { fail refusal("That workshop is full.") }
 }
 
-fn Seats.sit_down(edit self, edit mail: List<Letter>, member: Member) {
+fn Seats.sit_down(edit self, edit mail: Mail, member: Member) {
   @members.push(member)
   @announce(edit mail, "{member.title()} sits down. Here now: {@roll_call()}.")
 }
 
-pub fn Seats.remove_robot(edit self, edit mail: List<Letter>, name: Name) {
+pub fn Seats.remove_robot(edit self, edit mail: Mail, name: Name) {
   seat = @members.find_where(member => member.name == name)
     else fail refusal("Nobody here is called {name}.")
   if @members[seat].person is not none { fail refusal("Only a robot can be dismissed.") }
@@ -104,12 +104,12 @@ pub fn Seats.remove_robot(edit self, edit mail: List<Letter>, name: Name) {
   _ = @members.remove(seat)
 }
 
-pub fn Seats.give_up(edit self, edit mail: List<Letter>, seat: Seat) {
+pub fn Seats.give_up(edit self, edit mail: Mail, seat: Seat) {
   @person_in(seat).presence = :gone
   @announce(edit mail, "{@members[seat].name} has left.")
 }
 
-pub fn Seats.cut_off(edit self, edit mail: List<Letter>, seat: Seat) {
+pub fn Seats.cut_off(edit self, edit mail: Mail, seat: Seat) {
   edit person = @person_in(seat)
   person.presence = :cut_off
   person.missing_since = person.missing_since else Clock.monotonic()
@@ -117,7 +117,7 @@ pub fn Seats.cut_off(edit self, edit mail: List<Letter>, seat: Seat) {
 }
 
 // Coming back counts as a command.
-pub fn Seats.reconnect(edit self, edit mail: List<Letter>, seat: Seat, client: ClientId) {
+pub fn Seats.reconnect(edit self, edit mail: Mail, seat: Seat, client: ClientId) {
   @count_command(seat)
   @person_in(seat).presence = :here(client)
   @hear_from(seat)
@@ -193,18 +193,18 @@ pub fn Seats.clear_missing(edit self) {
 
 // ## Letters
 
-pub fn Seats.announce(self, edit mail: List<Letter>, text: Str) {
+pub fn Seats.announce(self, edit mail: Mail, text: Str) {
   for seat in 0..@members.size { @tell(edit mail, seat, text) }
 }
 
-pub fn Seats.tell(self, edit mail: List<Letter>, seat: Seat, text: Str) {
+pub fn Seats.tell(self, edit mail: Mail, seat: Seat, text: Str) {
   claim if @presence_in(seat) is some(:here(client)) {
-    mail == old mail + [Letter { to: client, text }]
+    mail.letters == old mail.letters + [Letter { to: client, text }]
   } else {
-    mail == old mail
+    mail.letters == old mail.letters
   }
 
-  if @client_in(seat) is some(client) { mail.push(Letter { to: client, text }) }
+  if @client_in(seat) is some(client) { mail.letters.push(Letter { to: client, text }) }
 }
 
 // ## Terms for claims

@@ -1,11 +1,11 @@
 // One workshop, where a group of players sits and plays. Nothing here waits or touches a
-// connection: each method adds what the players should be told to a list of letters.
+// connection: each method adds what has to be passed on to the mail.
 import random
 import ./command { Name, Request }
 import ./deal
 import ./endings { Ending }
 import ./game { Event, Game, Job, Trade, View }
-import ./mail { ClientId, Letter }
+import ./mail { ClientId, Letter, Mail }
 import ./market { Seat }
 import ./refusal { Refusal, refusal }
 import ./robot
@@ -28,7 +28,6 @@ pub type Workshop {
   game_began: MonotonicTime,
   turn_began: MonotonicTime,
   last_departure: MonotonicTime,  // when someone last left or was cut off
-  ending: Ending? = none,         // of a game that has just ended, until the hall takes it
 }
   // Nothing that anyone does restarts the clock of a turn that's under way.
   claim every pub method {
@@ -86,7 +85,7 @@ pub fn Workshop.time_played(self) -> Duration { @last_departure - @game_began }
 
 // ## Coming and going
 
-pub fn Workshop.join(edit self, edit mail: List<Letter>, client: ClientId, name: Name) {
+pub fn Workshop.join(edit self, edit mail: Mail, client: ClientId, name: Name) {
   claim spares_the_others(old @seats, @seats, client)
 
   @check_seating_is_open()
@@ -98,7 +97,7 @@ pub fn Workshop.join(edit self, edit mail: List<Letter>, client: ClientId, name:
   )
 }
 
-fn Workshop.seat_robot(edit self, edit mail: List<Letter>, name: Name) {
+fn Workshop.seat_robot(edit self, edit mail: Mail, name: Name) {
   @check_seating_is_open()
   @seats.add_robot(edit mail, name)
 }
@@ -107,17 +106,22 @@ fn Workshop.check_seating_is_open(self) {
   if @game is not none { fail refusal("A game is under way there.") }
 }
 
-// During a game, the seat stays in the order of play until it ends.
-pub fn Workshop.leave(edit self, edit mail: List<Letter>, client: ClientId) {
+pub fn Workshop.leave(edit self, edit mail: Mail, client: ClientId) {
   claim spares_the_others(old @seats, @seats, client)
 
+  mail.for_endings.push(:key_given_up(@seats.key_of(client)))
+  @give_up_seat(edit mail, client)
+}
+
+// During a game, the seat stays in the order of play until it ends.
+fn Workshop.give_up_seat(edit self, edit mail: Mail, client: ClientId) {
   seat = @seats.seat_of(client)
   @seats.give_up(edit mail, seat)
   @last_departure = Clock.monotonic()
   if @game is none { @seats.free_unused() } else if @game?.turn == seat { @play_on(edit mail) }
 }
 
-fn Workshop.dismiss(edit self, edit mail: List<Letter>, name: Name) {
+fn Workshop.dismiss(edit self, edit mail: Mail, name: Name) {
   // It removes just a robot of that name, and only between games.
   claim if succeeds {
     old @game is none and any seat, member in old @seats.members {
@@ -136,16 +140,16 @@ fn Workshop.dismiss(edit self, edit mail: List<Letter>, name: Name) {
 }
 
 // During a game, the seat is kept for `rejoin`.
-pub fn Workshop.lose_connection(edit self, edit mail: List<Letter>, client: ClientId) {
+pub fn Workshop.lose_connection(edit self, edit mail: Mail, client: ClientId) {
   claim spares_the_others(old @seats, @seats, client)
 
-  if @game is none { return @leave(edit mail, client) }
+  if @game is none { return @give_up_seat(edit mail, client) }
 
   @seats.cut_off(edit mail, @seats.seat_of(client))
   @last_departure = Clock.monotonic()
 }
 
-pub fn Workshop.rejoin(edit self, edit mail: List<Letter>, client: ClientId, seat: Seat) {
+pub fn Workshop.rejoin(edit self, edit mail: Mail, client: ClientId, seat: Seat) {
   proved require not @seats.has_robot_in(seat)
 
   // The client gets that seat, and nobody else's changes.
@@ -167,7 +171,7 @@ pub fn Workshop.rejoin(edit self, edit mail: List<Letter>, client: ClientId, sea
 // ## Playing
 
 // The seat comes from the connection, and never from the request, so nobody can act for another.
-pub fn Workshop.obey(edit self, edit mail: List<Letter>, client: ClientId, request: Request) {
+pub fn Workshop.obey(edit self, edit mail: Mail, client: ClientId, request: Request) {
   claim before Game.trade(_, seat, trade) {
     spec presence = (old @seats).presence_in(seat)
     (request == :trade(trade) and presence == :here(client))
@@ -185,7 +189,9 @@ pub fn Workshop.obey(edit self, edit mail: List<Letter>, client: ClientId, reque
   claim if request is :trace(_) {
     identical(@game, old @game)
       and @turn_began == old @turn_began
-      and every i, letter in mail { (old mail).get(i) == letter or letter.to == client }
+      and every i, letter in mail.letters {
+        (old mail.letters).get(i) == letter or letter.to == client
+      }
   }
 
   // No command takes a seat from someone who's connected.
@@ -214,7 +220,7 @@ fn Workshop.playing(self) -> edit Game fails Refusal {
   @game else fail refusal("No game is under way. Begin one with: start")
 }
 
-fn Workshop.start(edit self, edit mail: List<Letter>) {
+fn Workshop.start(edit self, edit mail: Mail) {
   if @game is not none { fail refusal("The game has already begun.") }
   if @seats.members.size < min_players {
     fail refusal("It takes at least {min_players} to trade. Seat a robot with: robot NAME")
@@ -224,6 +230,7 @@ fn Workshop.start(edit self, edit mail: List<Letter>) {
   @game = Game(deal.draw(edit rng, @seats.members.size))
   @game_began = Clock.monotonic()
   @seats.clear_missing()
+  mail.for_endings.push(:game_began(@seats.keys()))
 
   @seats.announce(edit mail, "The workshop opens. The order of play is: {@seats.roll_call()}.")
   @seats.announce(edit mail, "You have {turn_time.seconds() / 60} minutes for a turn.")
@@ -238,7 +245,7 @@ fn Workshop.start(edit self, edit mail: List<Letter>) {
 
 // Plays for robots and passes for those who have gone, until a person can be prompted or the game
 // is finished.
-fn Workshop.play_on(edit self, edit mail: List<Letter>) {
+fn Workshop.play_on(edit self, edit mail: Mail) {
   // No turn waits for a robot, or for someone who has gone.
   claim if @game is some(after) {
     not after.is_over()
@@ -252,7 +259,7 @@ fn Workshop.play_on(edit self, edit mail: List<Letter>) {
   // If the player is connected but missing, they've been warned.
   claim if @game is some(after) and @seats.members.get(after.turn)?.person is some(player) {
     if player.presence is :here(client) and player.missing_since is not none {
-      mail.has(Letter { to: client, text: short_turn_warning })
+      mail.letters.has(Letter { to: client, text: short_turn_warning })
     }
   }
 
@@ -278,11 +285,12 @@ fn Workshop.play_on(edit self, edit mail: List<Letter>) {
 }
 
 // A game that all its people have left is abandoned before it's over, and has no ending.
-fn Workshop.finish_game(edit self, edit mail: List<Letter>) {
+fn Workshop.finish_game(edit self, edit mail: Mail) {
   if @game is some(game) and game.is_over() {
     text = wording.ending(@seats.names(), game.reckoning())
     @seats.announce(edit mail, text)
-    @ending = Ending { workshop: @name, keys: @seats.keys(), text, at: Clock.monotonic() }
+    ending = Ending { workshop: @name, keys: @seats.keys(), text, at: Clock.monotonic() }
+    mail.for_endings.push(:game_ended(ending))
   }
 
   @game = none
@@ -290,9 +298,7 @@ fn Workshop.finish_game(edit self, edit mail: List<Letter>) {
   @seats.announce(edit mail, "Type `start` to play again.")
 }
 
-pub fn Workshop.take_ending(edit self) -> Ending? { @ending.take() }
-
-fn Workshop.pass_for_player(edit self, edit mail: List<Letter>) {
+fn Workshop.pass_for_player(edit self, edit mail: Mail) {
   claim before Game.work(_, _, job) { job is :pass }
 
   events = @playing().work(@playing().turn, :pass) catch _ {
@@ -314,7 +320,7 @@ spec fn is_robots_trade(seat: Seat, trade: Trade) -> Bool {
     }
 }
 
-fn Workshop.play_for_robot(edit self, edit mail: List<Letter>, seat: Seat) {
+fn Workshop.play_for_robot(edit self, edit mail: Mail, seat: Seat) {
   proved require @seats.has_robot_in(seat)
 
   // It sees only its own seat's view, and the only moves that are made are those that it chooses.
@@ -362,7 +368,7 @@ pub fn Workshop.is_overdue(self, now: MonotonicTime) -> Bool {
 }
 
 // Passes for the player whose turn it is, if their time has run out.
-pub fn Workshop.check_clock(edit self, edit mail: List<Letter>) {
+pub fn Workshop.check_clock(edit self, edit mail: Mail) {
   claim spares_the_others(old @seats, @seats, none)
 
   now = Clock.monotonic()
@@ -377,7 +383,7 @@ pub fn Workshop.check_clock(edit self, edit mail: List<Letter>) {
 
 // ## Telling
 
-fn Workshop.prompt(self, edit mail: List<Letter>, game: Game) {
+fn Workshop.prompt(self, edit mail: Mail, game: Game) {
   for seat in 0..@seats.members.size {
     if seat == game.turn {
       @show(edit mail, game, seat, wording.own_turn)
@@ -388,33 +394,27 @@ fn Workshop.prompt(self, edit mail: List<Letter>, game: Game) {
   }
 }
 
-fn Workshop.show(
-  self,
-  edit mail: List<Letter>,
-  game: Game,
-  seat: Seat,
-  layout: fn([Name], View) -> Text,
-) {
+fn Workshop.show(self, edit mail: Mail, game: Game, seat: Seat, layout: fn([Name], View) -> Text) {
   // A view is only sent to the seat that it was made for.
   claim before Game.view(_, viewer) { viewer == seat }
-  claim mail.size >= (old mail).size and every i, letter in mail {
-    (old mail).get(i) == letter or @seats.presence_in(seat) == :here(letter.to)
+  claim mail.letters.size >= (old mail.letters).size and every i, letter in mail.letters {
+    (old mail.letters).get(i) == letter or @seats.presence_in(seat) == :here(letter.to)
   }
 
   @seats.tell(edit mail, seat, layout(@seats.names(), game.view(seat)))
 }
 
-fn Workshop.show_trace(self, edit mail: List<Letter>, game: Game, seat: Seat, id: ValveId) {
+fn Workshop.show_trace(self, edit mail: Mail, game: Game, seat: Seat, id: ValveId) {
   // A trace is only sent to the seat that it was made for.
   claim before Game.trace(_, viewer, traced) { viewer == seat and traced == id }
-  claim mail.size >= (old mail).size and every i, letter in mail {
-    (old mail).get(i) == letter or @seats.presence_in(seat) == :here(letter.to)
+  claim mail.letters.size >= (old mail.letters).size and every i, letter in mail.letters {
+    (old mail.letters).get(i) == letter or @seats.presence_in(seat) == :here(letter.to)
   }
 
   @seats.tell(edit mail, seat, wording.trace(@seats.names(), game.trace(seat, id)))
 }
 
-fn Workshop.report(self, edit mail: List<Letter>, events: [Event]) {
+fn Workshop.report(self, edit mail: Mail, events: [Event]) {
   // An event is only sent to the seats that may see it.
   claim before Seats.tell(_, _, seat, text) {
     any event in events {

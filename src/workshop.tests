@@ -10,7 +10,7 @@ type Players = Int where 2 <= it <= 6
 
 // The player in each seat is the client of the same number.
 fn workshop_playing(luck: Deal) -> Workshop {
-  var shop = Workshop("attic"), mail = List<Letter>()
+  var shop = Workshop("attic"), mail = Mail {}
   for seat in 0..luck.radios.size { shop.join(edit mail, ClientId(seat), Name("p{seat}")) }
 
   shop.game = Game(luck)
@@ -24,7 +24,7 @@ type Act = send(Text) | drop_and_rejoin | keep_quiet
 // Returns what each client is sent. As in the hall, a refused command changes nothing.
 fn Workshop.act(edit self, seat: Seat, act: Act) -> List<Letter> {
   client = ClientId(seat)
-  var draft = copy self, mail = List<Letter>()
+  var draft = copy self, mail = Mail {}
   match act {
     :send(line) => {
       :seated(request) = command.parse(line) else panic("{line} isn't for a workshop")
@@ -43,7 +43,7 @@ fn Workshop.act(edit self, seat: Seat, act: Act) -> List<Letter> {
   }
 
   self = draft
-  mail
+  mail.letters
 }
 
 // What a player does in each of two games, and the valves that it names in each.
@@ -187,7 +187,7 @@ fn model_chat(name: Str, remark: Str) -> Text {
 }
 
 test "a remark arrives whole and in one piece, with its speaker's name on every row" (seed: Int) {
-  var rng = random.new(seed), shop = Workshop("attic"), mail = List<Letter>()
+  var rng = random.new(seed), shop = Workshop("attic"), mail = Mail {}
   name = Name("b".repeat(rng.between(1, 16)))
   shop.join(edit mail, ClientId(0), "ann")
   shop.join(edit mail, ClientId(1), name)
@@ -221,7 +221,7 @@ fn Workshop.allowance_of(self, client: Seat) -> Int {
 }
 
 test "seating and dismissing count toward the sender's pace, and a robot's moves toward nobody's" {
-  var shop = Workshop("attic"), mail = List<Letter>()
+  var shop = Workshop("attic"), mail = Mail {}
   shop.join(edit mail, ClientId(0), "ann")
   for name in ["rex", "sal"] { _ = shop.send(0, "robot {name}") }
 
@@ -243,7 +243,7 @@ test "seating and dismissing count toward the sender's pace, and a robot's moves
 
 // Ann plays first, and the robots after her.
 fn playing_with_robots(luck: Deal) -> Workshop {
-  var shop = Workshop("attic"), mail = List<Letter>()
+  var shop = Workshop("attic"), mail = Mail {}
   shop.join(edit mail, ClientId(0), "ann")
   for name in ["rex", "sal"][..luck.radios.size - 1] { _ = shop.send(0, "robot {name}") }
 
@@ -426,7 +426,7 @@ test "robots play whole games as a plain model does, and never keep a person wai
   seed: Int,
   players: Players,
 ) {
-  var rng = random.new(seed), shop = Workshop("attic"), mail = List<Letter>()
+  var rng = random.new(seed), shop = Workshop("attic"), mail = Mail {}
   var luck = deal.draw(edit rng, players)
   spoiled = rng.float() / 2
   for edit condition in luck.conditions {
@@ -475,7 +475,7 @@ test "robots play whole games as a plain model does, and never keep a person wai
 
 // Returns whether they got a seat. Each client has a name of its own.
 fn Workshop.try_to_join(edit self, client: Seat) -> Bool {
-  var draft = copy self, mail = List<Letter>()
+  var draft = copy self, mail = Mail {}
   draft.join(edit mail, ClientId(client), Name("p{client}")) catch _ { return false }
 
   self = draft
@@ -483,7 +483,7 @@ fn Workshop.try_to_join(edit self, client: Seat) -> Bool {
 }
 
 fn Workshop.depart(edit self, edit rng: random.Rng, client: Seat) {
-  var mail = List<Letter>()
+  var mail = Mail {}
   if rng.chance(0.5) {
     @leave(edit mail, ClientId(client))
   } else {
@@ -577,7 +577,7 @@ const cy: Seat = 2
 
 // They have rectifiers, mixers and detectors, in that order, and the next box has outputs.
 fn three_playing(first: [Condition]) -> Workshop {
-  var luck = rigged_deal(3, first), shop = Workshop("attic"), mail = List<Letter>()
+  var luck = rigged_deal(3, first), shop = Workshop("attic"), mail = Mail {}
   luck.boxes[2] = :detector
   luck.boxes[3] = :output
   for seat, name in ["ann", "bob", "cy"] { shop.join(edit mail, ClientId(seat), Name(name)) }
