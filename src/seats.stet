@@ -40,6 +40,8 @@ pub fn Seats.new() -> Seats { Seats {} }
 
 // ## Who's there
 
+pub fn Seats.name_in(self, seat: Seat) -> read Name { @members[seat].name }
+
 pub fn Seats.names(self) -> List<Name> { @members.map(member => member.name) }
 
 pub fn Seats.roll_call(self) -> Text { @members.map(member => member.title()).join(", ") }
@@ -106,14 +108,14 @@ pub fn Seats.remove_robot(edit self, edit mail: Mail, name: Name) {
 
 pub fn Seats.give_up(edit self, edit mail: Mail, seat: Seat) {
   @person_in(seat).presence = :gone
-  @announce(edit mail, "{@members[seat].name} has left.")
+  @announce(edit mail, "{@name_in(seat)} has left.")
 }
 
 pub fn Seats.cut_off(edit self, edit mail: Mail, seat: Seat) {
   edit person = @person_in(seat)
   person.presence = :cut_off
   person.missing_since = person.missing_since else Clock.monotonic()
-  @announce(edit mail, "{@members[seat].name} has been cut off.")
+  @announce(edit mail, "{@name_in(seat)} has been cut off.")
 }
 
 // Coming back counts as a command.
@@ -121,7 +123,7 @@ pub fn Seats.reconnect(edit self, edit mail: Mail, seat: Seat, client: ClientId)
   @count_command(seat)
   @person_in(seat).presence = :here(client)
   @hear_from(seat)
-  @announce(edit mail, "{@members[seat].name} is back.")
+  @announce(edit mail, "{@name_in(seat)} is back.")
 }
 
 // Keeps just the robots and those who are connected, who move up to fill the gaps.

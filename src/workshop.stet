@@ -1,5 +1,7 @@
 // One workshop, where a group of players sits and plays. Nothing here waits or touches a
-// connection: each method adds what has to be passed on to the mail.
+// connection: each method puts what has to be passed on in the mail.
+part robot_turns, telling, turn_clock
+
 import random
 import ./command { Name, Request }
 import ./deal
@@ -14,12 +16,6 @@ import ./valve { ValveId }
 import ./wording
 
 const min_players = 2
-const turn_time = 3m
-const missing_turn_time = 30s  // for a player who's cut off or ran out of time, until they're back
-
-const short_turn_warning: Text =
-  "You have only {missing_turn_time.seconds()} seconds for this turn. "
-    + "Press Enter to get {turn_time.seconds() / 60} minutes."
 
 pub type Workshop {
   name: Name,
@@ -90,20 +86,8 @@ pub fn Workshop.join(edit self, edit mail: Mail, client: ClientId, name: Name) {
 
   @check_seating_is_open()
   key = @seats.add_person(edit mail, client, name)
-  @seats.tell(
-    edit mail,
-    @seats.seat_of(client),
-    "If your connection freezes, come back with: rejoin {@name} {key}",
-  )
-}
-
-fn Workshop.seat_robot(edit self, edit mail: Mail, name: Name) {
-  @check_seating_is_open()
-  @seats.add_robot(edit mail, name)
-}
-
-fn Workshop.check_seating_is_open(self) {
-  if @game is not none { fail refusal("A game is under way there.") }
+  seat = @seats.seat_of(client)
+  @seats.tell(edit mail, seat, "If your connection freezes, come back with: rejoin {@name} {key}")
 }
 
 pub fn Workshop.leave(edit self, edit mail: Mail, client: ClientId) {
@@ -119,24 +103,6 @@ fn Workshop.give_up_seat(edit self, edit mail: Mail, client: ClientId) {
   @seats.give_up(edit mail, seat)
   @last_departure = Clock.monotonic()
   if @game is none { @seats.free_unused() } else if @game?.turn == seat { @play_on(edit mail) }
-}
-
-fn Workshop.dismiss(edit self, edit mail: Mail, name: Name) {
-  // It removes just a robot of that name, and only between games.
-  claim if succeeds {
-    old @game is none and any seat, member in old @seats.members {
-      member.name == name
-        and member.person is none
-        and @seats.members == (old @seats.members)[..seat] + (old @seats.members)[seat + 1..]
-    }
-  } else {
-    @seats.members == old @seats.members
-  }
-
-  claim keeps_the_connected(old @seats, @seats)
-
-  if @game is not none { fail refusal("Nobody can be dismissed during a game.") }
-  @seats.remove_robot(edit mail, name)
 }
 
 // During a game, the seat is kept for `rejoin`.
@@ -168,7 +134,34 @@ pub fn Workshop.rejoin(edit self, edit mail: Mail, client: ClientId, seat: Seat)
   if @game is some(game) { @show(edit mail, game, seat, wording.whole_view) }
 }
 
-// ## Playing
+fn Workshop.seat_robot(edit self, edit mail: Mail, name: Name) {
+  @check_seating_is_open()
+  @seats.add_robot(edit mail, name)
+}
+
+fn Workshop.dismiss(edit self, edit mail: Mail, name: Name) {
+  // It removes just a robot of that name, and only between games.
+  claim if succeeds {
+    old @game is none and any seat, member in old @seats.members {
+      member.name == name
+        and member.person is none
+        and @seats.members == (old @seats.members)[..seat] + (old @seats.members)[seat + 1..]
+    }
+  } else {
+    @seats.members == old @seats.members
+  }
+
+  claim keeps_the_connected(old @seats, @seats)
+
+  if @game is not none { fail refusal("Nobody can be dismissed during a game.") }
+  @seats.remove_robot(edit mail, name)
+}
+
+fn Workshop.check_seating_is_open(self) {
+  if @game is not none { fail refusal("A game is under way there.") }
+}
+
+// ## Commands
 
 // The seat comes from the connection, and never from the request, so nobody can act for another.
 pub fn Workshop.obey(edit self, edit mail: Mail, client: ClientId, request: Request) {
@@ -201,8 +194,7 @@ pub fn Workshop.obey(edit self, edit mail: Mail, client: ClientId, request: Requ
   seat = @seats.seat_of(client)
   @seats.count_command(seat)
   match request {
-    :say(words) =>
-      @seats.announce(edit mail, wording.chat(@seats.members[seat].name, words).join("\n"))
+    :say(words) => @seats.announce(edit mail, wording.chat(@seats.name_in(seat), words).join("\n"))
     :seat_robot(name) => @seat_robot(edit mail, name)
     :dismiss(name) => @dismiss(edit mail, name)
     :start => @start(edit mail)
@@ -219,6 +211,8 @@ pub fn Workshop.obey(edit self, edit mail: Mail, client: ClientId, request: Requ
 fn Workshop.playing(self) -> edit Game fails Refusal {
   @game else fail refusal("No game is under way. Begin one with: start")
 }
+
+// ## A game, from start to finish
 
 fn Workshop.start(edit self, edit mail: Mail) {
   if @game is not none { fail refusal("The game has already begun.") }
@@ -284,6 +278,16 @@ fn Workshop.play_on(edit self, edit mail: Mail) {
   @finish_game(edit mail)
 }
 
+fn Workshop.pass_for_player(edit self, edit mail: Mail) {
+  claim before Game.work(_, _, job) { job is :pass }
+
+  events = @playing().work(@playing().turn, :pass) catch _ {
+    panic("a game is under way, and the player whose turn it is can always pass")
+  }
+
+  @report(edit mail, events)
+}
+
 // A game that all its people have left is abandoned before it's over, and has no ending.
 fn Workshop.finish_game(edit self, edit mail: Mail) {
   if @game is some(game) and game.is_over() {
@@ -296,138 +300,4 @@ fn Workshop.finish_game(edit self, edit mail: Mail) {
   @game = none
   @seats.free_unused()
   @seats.announce(edit mail, "Type `start` to play again.")
-}
-
-fn Workshop.pass_for_player(edit self, edit mail: Mail) {
-  claim before Game.work(_, _, job) { job is :pass }
-
-  events = @playing().work(@playing().turn, :pass) catch _ {
-    panic("a game is under way, and the player whose turn it is can always pass")
-  }
-
-  @report(edit mail, events)
-}
-
-// The robot chose this move, from a view that was made for that seat.
-spec fn is_robots_job(seat: Seat, job: Job) -> Bool {
-  any robot.job(view) returned chosen { view.viewer == seat and chosen == job }
-}
-
-spec fn is_robots_trade(seat: Seat, trade: Trade) -> Bool {
-  any robot.sales(view) returned chosen { view.viewer == seat and chosen.has(trade) }
-    or any robot.purchases(view) returned chosen {
-      view.viewer == seat and any offer in chosen { trade == :buy(offer.code) }
-    }
-}
-
-fn Workshop.play_for_robot(edit self, edit mail: Mail, seat: Seat) {
-  proved require @seats.has_robot_in(seat)
-
-  // It sees only its own seat's view, and the only moves that are made are those that it chooses.
-  claim before Game.view(_, viewer) { viewer == seat }
-  claim before robot.purchases(view) { last Game.view returned view }
-  claim before robot.job(view) { last Game.view returned view }
-  claim before robot.sales(view) { last Game.view returned view }
-  claim before Game.work(_, mover, job) { mover == seat and is_robots_job(seat, job) }
-  claim before Game.trade(_, mover, trade) { mover == seat and is_robots_trade(seat, trade) }
-
-  purchases = robot.purchases(@playing().view(seat))
-  for offer in purchases {
-    @report(edit mail, [@playing().trade(seat, :buy(offer.code))])
-  }
-
-  job = robot.job(@playing().view(seat))
-  @report(edit mail, @playing().work(seat, job))
-  if @playing().is_over() { return }
-
-  sales = robot.sales(@playing().view(seat))
-  for trade in sales { @report(edit mail, [@playing().trade(seat, trade)]) }
-}
-
-// ## The clock
-
-pub fn Workshop.is_missing(self, client: ClientId) -> Bool {
-  @seats.missing_since(@seats.seat_of(client)) is not none
-}
-
-pub fn Workshop.hear_from(edit self, client: ClientId) { @seats.hear_from(@seats.seat_of(client)) }
-
-pub fn Workshop.is_overdue(self, now: MonotonicTime) -> Bool {
-  claim if @game is not none and now - @turn_began >= 3m { result }
-  claim if now - @turn_began < 30s { not result }
-
-  // A player who isn't missing has the full time.
-  claim if @game is some(game) and @seats.members.get(game.turn)?.person?.missing_since is none {
-    result == (now - @turn_began >= 3m)
-  }
-
-  game = @game else return false
-  if now - @turn_began >= turn_time { return true }
-  @seats.missing_since(game.turn) is some(since)
-    and now - max(since, @turn_began) >= missing_turn_time
-}
-
-// Passes for the player whose turn it is, if their time has run out.
-pub fn Workshop.check_clock(edit self, edit mail: Mail) {
-  claim spares_the_others(old @seats, @seats, none)
-
-  now = Clock.monotonic()
-  turn = @game?.turn else return
-  if not @is_overdue(now) { return }
-
-  @seats.mark_missing(turn, now)
-  @seats.announce(edit mail, "{@seats.members[turn].name} is out of time.")
-  @pass_for_player(edit mail)
-  @play_on(edit mail)
-}
-
-// ## Telling
-
-fn Workshop.prompt(self, edit mail: Mail, game: Game) {
-  for seat in 0..@seats.members.size {
-    if seat == game.turn {
-      @show(edit mail, game, seat, wording.own_turn)
-      if @seats.missing_since(seat) is not none { @seats.tell(edit mail, seat, short_turn_warning) }
-    } else {
-      @seats.tell(edit mail, seat, "It's {@seats.members[game.turn].name}'s turn.")
-    }
-  }
-}
-
-fn Workshop.show(self, edit mail: Mail, game: Game, seat: Seat, layout: fn([Name], View) -> Text) {
-  // A view is only sent to the seat that it was made for.
-  claim before Game.view(_, viewer) { viewer == seat }
-  claim mail.letters.size >= (old mail.letters).size and every i, letter in mail.letters {
-    (old mail.letters).get(i) == letter or @seats.presence_in(seat) == :here(letter.to)
-  }
-
-  @seats.tell(edit mail, seat, layout(@seats.names(), game.view(seat)))
-}
-
-fn Workshop.show_trace(self, edit mail: Mail, game: Game, seat: Seat, id: ValveId) {
-  // A trace is only sent to the seat that it was made for.
-  claim before Game.trace(_, viewer, traced) { viewer == seat and traced == id }
-  claim mail.letters.size >= (old mail.letters).size and every i, letter in mail.letters {
-    (old mail.letters).get(i) == letter or @seats.presence_in(seat) == :here(letter.to)
-  }
-
-  @seats.tell(edit mail, seat, wording.trace(@seats.names(), game.trace(seat, id)))
-}
-
-fn Workshop.report(self, edit mail: Mail, events: [Event]) {
-  // An event is only sent to the seats that may see it.
-  claim before Seats.tell(_, _, seat, text) {
-    any event in events {
-      event.is_seen_by(seat) and text == wording.event(@seats.names(), event)
-    }
-  }
-
-  claim never uses Seats.announce
-
-  for event in events {
-    text = wording.event(@seats.names(), event)
-    for seat in 0..@seats.members.size {
-      if event.is_seen_by(seat) { @seats.tell(edit mail, seat, text) }
-    }
-  }
 }
