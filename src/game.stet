@@ -345,6 +345,12 @@ fn Game.prove(edit self, seat: Seat, id: ValveId) -> Event {
     succeeds and @market.valves[id].fate is :condemned
   }
 
+  // It scraps no valve but that one, and only for its holder.
+  claim @market.valves.size == (old @market.valves).size
+  claim every other, valve in old @market.valves {
+    @market.valves[other] == valve or (other == id and valve.holder == seat)
+  }
+
   @check_holds(seat, id)
   condition = @market.valves[id].condition
   if condition is not :good {
@@ -491,11 +497,10 @@ fn Game.bench(self, viewer: Seat, seat: Seat) -> Bench {
 fn Game.label(self, viewer: Seat, id: ValveId) -> Label {
   require viewer < @repairers.size
 
-  proved require @market.valves.get(id)?.fate == :in_hand
-
-  // A condition is shown only to someone who tested the valve, unless it was proved in public.
-  claim (result.condition is not none)
-    == (@repairers[viewer].tested.has(id) or @proved_good.has(id))
+  // A condition is shown only to someone who tested the valve, unless everyone has seen it. A bench
+  // only lists valves that are in hand, where that takes a public proof.
+  spec is_public = @proved_good.has(id) or @market.valves[id].fate is not :in_hand
+  claim (result.condition is not none) == (@repairers[viewer].tested.has(id) or is_public)
 
   // The meter never lies.
   claim if result.condition is some(shown) { shown == @market.valves[id].condition }

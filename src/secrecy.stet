@@ -75,7 +75,7 @@ proof fn same_bench(a: Game, b: Game, viewer: Seat, seat: Seat) {
   }
 
   same_hand(a.market, b.market, seat)
-  prove every id in a.market.hand(seat) { a.label(viewer, id) == b.label(viewer, id) }
+  prove every id in 0..a.market.valves.size { a.label(viewer, id) == b.label(viewer, id) }
 }
 
 proof fn same_hand(a: Market, b: Market, seat: Seat) {

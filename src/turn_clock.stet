@@ -40,5 +40,6 @@ pub fn Workshop.check_clock(edit self, edit mail: Mail) {
   @seats.mark_missing(turn, now)
   @seats.announce(edit mail, "{@seats.name_in(turn)} is out of time.")
   @pass_for_player(edit mail)
+  prove old @game is some(before) and @game is some(after) and is_later(after, before)
   @play_on(edit mail)
 }

@@ -257,10 +257,14 @@ fn Workshop.play_on(edit self, edit mail: Mail) {
     }
   }
 
+  // Seats only change hands once the game is finished.
+  claim if @game is not none { identical(@seats, old @seats) }
   claim keeps_the_connected(old @seats, @seats)
   claim spares_the_others(old @seats, @seats, none)
 
   while @game is some(game) and not game.is_over() and not @seats.is_empty() {
+    invariant if @game is some(now) { old @game is some(before) and not is_later(before, now) }
+
     turn = game.turn
     @turn_began = Clock.monotonic()
     match @seats.members[turn].person?.presence {
