@@ -1,12 +1,14 @@
 import random
+import ./fixtures { Players, good, pass_on, rigged_deal }
 import ./market { starting_coins }
 import ./refusal { Refusal }
-import ./rigged { rigged_deal }
 import ./valve { Promise, no_guarantee }
 
 fn Game.pass_until(edit self, seat: Seat) {
   while @turn != seat { _ = @work(@turn, :pass) }
 }
+
+// ## Turns and jobs
 
 test "turns go round the table, for fifteen rounds" {
   var game = Game(rigged_deal(2, []))
@@ -92,7 +94,7 @@ test "a repairer's radios need 2, 3, 3 and then 4 valves, and pay more for more"
       .map(id => ValveId(id))
     if ids.size == sockets.size {
       for id in ids {
-        if game.market.holds(1, id) { game.pass_on(id, 0, 0, no_guarantee) }
+        if game.market.holds(1, id) { pass_on(edit game, id, 0, 0, no_guarantee) }
       }
 
       _ = game.work(0, :switch_on(ids))
@@ -113,25 +115,20 @@ test "a repairer's radios need 2, 3, 3 and then 4 valves, and pay more for more"
 expect [0, 25, 26, 27, 701, 702].map(n => offer_code(Size(n)))
   == ["A", "Z", "AA", "AB", "ZZ", "AAA"]
 
-// The holder offers the valve, and the buyer accepts.
-fn Game.pass_on(edit self, id: ValveId, buyer: Seat, price: Coins, guarantee: Guarantee) {
-  :offered(offer) = @trade(@market.valves[id].holder, :offer(id, price, guarantee))
-    else panic("an offer is announced")
-  _ = @trade(buyer, :buy(offer.code))
-}
-
 test "a sale takes no turn, and doesn't pass on what the seller knew" {
   var game = Game(rigged_deal(2, [:dead]))
   _ = game.work(0, :test(0))
-  game.pass_on(0, 1, starting_coins, no_guarantee)
+  pass_on(edit game, 0, 1, starting_coins, no_guarantee)
   expect game.turn == 1 and game.market.purses == [2 * starting_coins, 0]
   expect game.label(0, 0).condition == :dead and game.label(1, 0).condition is none
-  expect game.pass_on(1, 1, 1, no_guarantee) fails Refusal { reason: "You can't afford that." }
+  expect pass_on(edit game, 1, 1, 1, no_guarantee) fails Refusal {
+    reason: "You can't afford that.",
+  }
 }
 
 test "an offer ends when it's replaced, withdrawn or taken, or its valve is used" {
   var game = Game(rigged_deal(3, []))
-  game.pass_on(3, 0, 0, no_guarantee)
+  pass_on(edit game, 3, 0, 0, no_guarantee)
   _ = game.trade(0, :offer(0, 1, no_guarantee))
   match each(0..4) {
     0 => _ = game.trade(0, :offer(0, 9, no_guarantee))
@@ -139,7 +136,7 @@ test "an offer ends when it's replaced, withdrawn or taken, or its valve is used
     2 => _ = game.work(0, :switch_on([0, 3]))
     else => {
       _ = game.trade(2, :buy("B"))
-      game.pass_on(0, 0, 0, no_guarantee)
+      pass_on(edit game, 0, 0, 0, no_guarantee)
     }
   }
 
@@ -164,24 +161,22 @@ test "withdrawing one offer leaves the seller's others open" {
 
 test "a repairer can buy ten valves in each round" {
   var game = Game(rigged_deal(2, []))
-  for sale in 1..=20 { game.pass_on(0, sale % 2, 0, no_guarantee) }
+  for sale in 1..=20 { pass_on(edit game, 0, sale % 2, 0, no_guarantee) }
 
-  expect game.pass_on(0, 1, 0, no_guarantee) fails Refusal {
+  expect pass_on(edit game, 0, 1, 0, no_guarantee) fails Refusal {
     reason: "You can buy only 10 valves in a round.",
   }
 
   for seat in 0..2 { _ = game.work(seat, :pass) }
 
-  game.pass_on(0, 1, 0, no_guarantee)
+  pass_on(edit game, 0, 1, 0, no_guarantee)
 }
 
 // ## Proving
 
-fn good(limit: Coins) -> Guarantee { Guarantee { promise: :good, limit } }
-
 test "a valve that's proved good is known to all, and claims nothing" {
   var game = Game(rigged_deal(2, []))
-  game.pass_on(3, 0, 2, good(9))
+  pass_on(edit game, 3, 0, 2, good(9))
   expect game.work(0, :prove(3)) == [:proved_good(0, 3)]
   expect game.label(1, 3).condition == :good
   expect game.work(1, :pass) == [:passed(1), :round_began(2)]
@@ -190,8 +185,8 @@ test "a valve that's proved good is known to all, and claims nothing" {
 
 test "a proved fault is paid for when the round ends, and the valve is gone" {
   var game = Game(rigged_deal(3, [:weak]))
-  game.pass_on(0, 2, 0, good(5))
-  game.pass_on(0, 1, 0, good(8))
+  pass_on(edit game, 0, 2, 0, good(5))
+  pass_on(edit game, 0, 1, 0, good(8))
   game.pass_until(1)
   _ = game.trade(1, :offer(0, 1, no_guarantee))
   _ = game.work(1, :prove(0))
@@ -205,7 +200,7 @@ test "a proved fault is paid for when the round ends, and the valve is gone" {
 
 test "a fault that's proved on the very last turn is still paid for" {
   var game = Game(rigged_deal(2, [:dead]))
-  game.pass_on(0, 1, 0, good(5))
+  pass_on(edit game, 0, 1, 0, good(5))
   while game.round < rounds or game.turn == 0 { _ = game.work(game.turn, :pass) }
 
   _ = game.work(1, :prove(0))
@@ -214,20 +209,20 @@ test "a fault that's proved on the very last turn is still paid for" {
 
 test "a debtor can't spend what's claimed from them" {
   var game = Game(rigged_deal(2, [:good, :good, :good, :dead]))
-  game.pass_on(3, 0, 0, good(12))
+  pass_on(edit game, 3, 0, 0, good(12))
   _ = game.work(0, :prove(3))
-  expect game.pass_on(0, 1, 4, no_guarantee) fails Refusal {
+  expect pass_on(edit game, 0, 1, 4, no_guarantee) fails Refusal {
     reason: "You can't spend coins that are claimed from you.",
   }
 
-  game.pass_on(0, 1, 3, no_guarantee)
+  pass_on(edit game, 0, 1, 3, no_guarantee)
 }
 
 test "a debtor who owes more than they have can still take a gift" {
   var game = Game(rigged_deal(2, [:good, :good, :good, :dead]))
-  game.pass_on(3, 0, 0, good(99))
+  pass_on(edit game, 3, 0, 0, good(99))
   _ = game.work(0, :prove(3))
-  game.pass_on(0, 1, 0, no_guarantee)
+  pass_on(edit game, 0, 1, 0, no_guarantee)
   expect game.market.holds(1, 0)
 }
 
@@ -239,13 +234,13 @@ test "a trace shows a tested condition only to its tester, even once it's sold" 
   expect game.trace(0, 0).condition is none
 
   _ = game.work(0, :test(0))
-  game.pass_on(0, 1, 2, good(9))
+  pass_on(edit game, 0, 1, 2, good(9))
   expect List.filled_by(3, viewer => game.trace(viewer, 0).condition) == [condition, none, none]
 }
 
 test "a trace doesn't show which valves were in a radio that failed" {
   var game = Game(rigged_deal(2, [:dead]))
-  game.pass_on(3, 0, 0, no_guarantee)
+  pass_on(edit game, 3, 0, 0, no_guarantee)
   before = copy game
   _ = game.work(0, :switch_on([0, 3]))
   (viewer, id) = (each(0..2), each(0..6))
@@ -296,8 +291,6 @@ fn Game.play(edit self, move: Move) -> List<Event> {
     }
   }
 }
-
-type Players = Int where 2 <= it <= 6
 
 test "an onlooker's own books agree with the game's" (seed: Int, players: Players) {
   var rng = random.new(seed)

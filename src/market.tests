@@ -1,3 +1,4 @@
+import ./fixtures { alive, good }
 import ./valve { no_guarantee }
 
 test "a sale swaps a valve for coins, and leaves its condition alone" {
@@ -18,10 +19,6 @@ test "a delivered radio takes its valves away, and earns its fee" {
   expect market.hand(1) == [1, 3]
   expect market.purses == [starting_coins, starting_coins + 12]
 }
-
-fn good(limit: Coins) -> Guarantee { Guarantee { promise: :good, limit } }
-
-fn alive(limit: Coins) -> Guarantee { Guarantee { promise: :alive, limit } }
 
 // Seat 0 gives a valve to seat 1, who gives it to seat 2 and so on. The last proves it faulty.
 fn after_chain(fault: Condition, guarantees: [Guarantee]) -> Market {

@@ -1,6 +1,5 @@
+import ./fixtures { good, pass_on, rigged_deal }
 import ./game { Game }
-import ./market { Seat }
-import ./rigged { rigged_deal }
 import ./valve { Condition, no_guarantee }
 
 // The robot is in seat 0, and starts with rectifiers. Returns its first jobs.
@@ -36,11 +35,6 @@ test "a robot withdraws its wrong offers before it makes the missing ones" {
     == [:withdraw(2), :withdraw(8), :offer(1, price, guarantee), :offer(7, price, guarantee)]
 }
 
-fn Game.hand_over(edit self, id: ValveId, seller: Seat, buyer: Seat, terms: Guarantee) {
-  :offered(offer) = @trade(seller, :offer(id, 0, terms)) else panic("an offer is announced")
-  _ = @trade(buyer, :buy(offer.code))
-}
-
 test "a robot buys to sell on until round 12, with coins that aren't claimed from it" {
   (round, owed, asked, is_bought): (Int, Coins, Coins, Bool) = each(
     (12, 0, 4, true),
@@ -53,8 +47,8 @@ test "a robot buys to sell on until round 12, with coins that aren't claimed fro
 
   // The robot is in seat 1, with one rectifier and two mixers. It sold its dead mixer to seat 0.
   var game = Game(rigged_deal(2, [:good, :good, :good, :dead]))
-  game.hand_over(0, 0, 1, no_guarantee)
-  game.hand_over(3, 1, 0, Guarantee { promise: :good, limit: owed })
+  pass_on(edit game, 0, 1, 0, no_guarantee)
+  pass_on(edit game, 3, 0, 0, good(owed))
   while game.round < round { _ = game.work(game.turn, :pass) }
 
   _ = game.trade(0, :offer(1, asked, guarantee))

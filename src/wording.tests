@@ -1,5 +1,5 @@
+import ./fixtures { alive, good, pass_on, rigged_deal }
 import ./game { Game, Job }
-import ./rigged { rigged_deal }
 import ./valve { Condition }
 
 const names: List<Name> = ["ann", "bob", "cy"]
@@ -9,10 +9,8 @@ fn told(events: [Event]) -> Text { events.map(what => event(names, what)).join("
 // Ann's weak rectifier goes to bob, and then to cy, whose turn it is.
 fn after_two_sales() -> Game {
   var game = Game(rigged_deal(3, [:weak, :dead, :good, :dead]))
-  _ = game.trade(0, :offer(0, 2, Guarantee { promise: :good, limit: 4 }))
-  _ = game.trade(1, :buy("A"))
-  _ = game.trade(1, :offer(0, 5, Guarantee { promise: :good, limit: 30 }))
-  _ = game.trade(2, :buy("B"))
+  pass_on(edit game, 0, 1, 2, good(4))
+  pass_on(edit game, 0, 2, 5, good(30))
   for seat in 0..2 { _ = game.work(seat, :pass) }
 
   game
@@ -46,8 +44,7 @@ fn ending_after_passes(take game: Game) -> Text {
 test "the end reveals every bad valve, even one that nobody suspected" {
   var game = after_two_sales()
   _ = game.work(2, :prove(0))
-  _ = game.trade(0, :offer(1, 9, Guarantee { promise: :alive, limit: 20 }))
-  _ = game.trade(2, :buy("C"))
+  pass_on(edit game, 1, 2, 9, alive(20))
   expect ending_after_passes(game) == """
     === The workshop closes ===
     The bad valves, and where they went:
@@ -70,9 +67,8 @@ expect ending_after_passes(Game(rigged_deal(2, []))).ends_with("ann and bob shar
 
 test "a turn's prompt has the bench, what's been learned and what's for sale" {
   var game = Game(rigged_deal(2, [:weak]))
-  _ = game.trade(1, :offer(3, 5, Guarantee { promise: :good, limit: 8 }))
-  _ = game.trade(0, :buy("A"))
-  _ = game.trade(1, :offer(4, 3, Guarantee { promise: :alive, limit: 20 }))
+  pass_on(edit game, 3, 0, 5, good(8))
+  _ = game.trade(1, :offer(4, 3, alive(20)))
   for job in [Job.switch_on([0, 3]), :pass, :test(0), :pass] { _ = game.work(game.turn, job) }
 
   expect own_turn(names, game.view(0)).trim() == """
@@ -108,8 +104,7 @@ test "a valve that's proved good is labeled so on everyone's view" {
 
 test "a claim is shown on its debtor's bench until it's settled" {
   var game = Game(rigged_deal(3, [:good, :good, :good, :dead, :dead]))
-  _ = game.trade(1, :offer(3, 0, Guarantee { promise: :alive, limit: 9 }))
-  _ = game.trade(0, :buy("A"))
+  pass_on(edit game, 3, 0, 0, alive(9))
   _ = game.work(0, :prove(3))
   expect whole_view(names, game.view(0)).contains("bob has 15 coins, 9 to pay this round.")
   expect told(game.work(1, :prove(4))).contains("proved by bob.\nThere's nothing to claim.")

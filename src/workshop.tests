@@ -1,12 +1,10 @@
 import tasks
 import ./deal { Deal, rounds }
+import ./fixtures { Players, rigged_deal }
 import ./model_robot { ModelRobot }
 import ./pace
 import ./radio { Radio }
-import ./rigged { rigged_deal }
 import ./valve { Condition }
-
-type Players = Int where 2 <= it <= 6
 
 // The player in each seat is the client of the same number.
 fn workshop_playing(luck: Deal) -> Workshop {
