@@ -4,6 +4,7 @@ import ./deal { rounds }
 import ./pace
 import ./refusal { Refusal }
 import ./talk
+import ./transcript { ending_in, no_seat, rejoin_in, text_after }
 
 test "a client that doesn't read is let go, and its outbox stops growing" {
   var hall = Hall {}, tx = Tx.for_test()
@@ -42,7 +43,7 @@ data Pair { players: List<ClientId>, rejoins: List<Text> }
 fn Hall.begin_game(edit self, edit tx: Tx, name: Str) -> Pair {
   players = [@sit_down(edit tx, name, "ann"), @sit_down(edit tx, name, "bob")]
   @obey(edit tx, players[0], :seated(:start))
-  rejoins = players.map(player => text_after(@take_output(player).text, "come back with: "))
+  rejoins = players.map(player => rejoin_in(@take_output(player).text))
   Pair { players, rejoins }
 }
 
@@ -311,14 +312,6 @@ fn expect_to_be_heard(speaker: ClientId, clients: [ClientId], seats: [ModelSeat]
 
 // ## Endings
 
-// The ending in what a player was told, as `rejoin` would show it.
-fn ending_in(news: Str) -> Text? {
-  rest = try news.cut_text("=== The workshop closes ===").1
-  "Your last game is over.\n\n=== The workshop closes ==={rest.cut_text("Type `start`").0}"
-}
-
-const no_seat = "! No seat there has that key. Its game may be over.\n"
-
 test "only the 1,000 latest endings are kept" {
   var hall = Hall {}, tx = Tx.for_test(), games = List<(Text, Text?)>()
   for number in 0..1001 {
@@ -328,7 +321,7 @@ test "only the 1,000 latest endings are kept" {
     for _ in 0..rounds { hall.obey(edit tx, player, :seated(:work(:pass))) }
 
     news = hall.take_output(player).text
-    games.push((text_after(news, "come back with: "), ending_in(news)))
+    games.push((rejoin_in(news), ending_in(news)))
     hall.disconnect(edit tx, player)
   }
 
@@ -448,11 +441,6 @@ test "a key shows the ending of its own player's latest game for 10 minutes, and
 
 // ## Limits
 
-// Returns the rest of the line that follows `marker`.
-fn text_after(text: Str, marker: Str) -> Text {
-  Text((text.cut_text(marker).1 else panic("{marker} wasn't sent")).cut('\n').0)
-}
-
 // Seats six players with the longest names, and deals until the first one finds that #1 is bad.
 // Returns them, and the line that would bring the last one back.
 fn begin_with_a_bad_valve() -> (List<ClientId>, Text) {
@@ -463,7 +451,7 @@ fn begin_with_a_bad_valve() -> (List<ClientId>, Text) {
     obey(players[0], "start")
     obey(players[0], "test 1")
     if not receive(players[0]).contains("#1 is GOOD") {
-      return (players, text_after(receive(players[5]), "come back with: "))
+      return (players, rejoin_in(receive(players[5])))
     }
 
     for player in players { obey(player, "leave") }

@@ -2,6 +2,7 @@
 import random
 import tasks
 import server/scenarios { checkpoint, close, send_sigterm, wait, write_bytes, write_bytes_until }
+import ./transcript { no_seat, rejoin_in }
 
 fn with_server(scenario: fn()) {
   scenarios.run(main, settings: ["--listen", "127.0.0.1:8090"], scenario)
@@ -14,10 +15,12 @@ fn send(connection: Str, line: Str) -> Text {
 
 fn receive(connection: Str) -> Text { write_bytes(connection, "", 200ms).bytes().utf8_lossy() }
 
-// Each player joins on a connection of the same name, and reads all that's been said.
-fn seat(workshop: Str, players: [Str]) {
-  for player in players { _ = send(player, "join {workshop} {player}") }
-  for player in players { _ = receive(player) }
+// Each person joins on a connection of the same name, the first of them seats the robots, and they
+// all read what has been said.
+fn seat(workshop: Str, people: [Str], robots: [Str] = []) {
+  for person in people { _ = send(person, "join {workshop} {person}") }
+  for name in robots { _ = send(people[0], "robot {name}") }
+  for person in people { _ = receive(person) }
 }
 
 // The player joins the attic, and is told just who's there and how to come back. Returns that line.
@@ -29,6 +32,39 @@ fn sit_down(connection: Str, player: Str, here: Str) -> Text {
   expect key?.size == 33 and key?.ends_with("\n") == true
   "rejoin attic {(key else "").trim()}"
 }
+
+// Seats them in the attic and starts a game. The first has the rectifiers #1 to #3, and the second
+// has the mixers #4 to #6. Returns the line that would bring each person back, which only they get.
+fn begin_game(people: [Str], robots: [Str] = []) -> List<Text> {
+  seat("attic", people, robots)
+  openings = [send(people[0], "start")] + people[1..].map(person => receive(person))
+  expect openings.all(opening => opening.count("come back with: ") == 1)
+
+  rejoins = openings.map(opening => rejoin_in(opening))
+  for rejoin in rejoins {
+    key = rejoin.trim_prefix("rejoin attic ")
+    expect key.size == 32 and openings.count(opening => opening.contains(key)) == 1
+  }
+
+  rejoins
+}
+
+// As begin_game, and the two then pass until only the second one's last turn is left.
+fn play_to_the_last_turn(people: [Str; 2]) -> List<Text> {
+  rejoins = begin_game(people)
+  for turn in 0..29 { _ = send(people[turn % 2], "pass") }
+
+  rejoins
+}
+
+const long_say = "say {"x".repeat(390)}\n"
+
+// The six lines that it's sent as, from a speaker whose name has three letters.
+fn long_chat(speaker: Str) -> Text {
+  "<{speaker}> {"x".repeat(73)}\n".repeat(5) + "<{speaker}> {"x".repeat(25)}\n"
+}
+
+// ## Connecting and sitting down
 
 test "talk stays in its workshop" with scenarios {
   with_server(() => {
@@ -165,13 +201,6 @@ test "a line may have 400 bytes, counting the spaces that are dropped" with scen
   })
 }
 
-const long_say = "say {"x".repeat(390)}\n"
-
-// The six lines that it's sent as, from a speaker whose name has three letters.
-fn long_chat(speaker: Str) -> Text {
-  "<{speaker}> {"x".repeat(73)}\n".repeat(5) + "<{speaker}> {"x".repeat(25)}\n"
-}
-
 test "a remark counts once toward the pace, however many lines it takes" with scenarios {
   with_server(() => {
     seat("attic", ["ann", "bob"])
@@ -193,14 +222,6 @@ test "the lines of remarks that are made at once aren't mixed" with scenarios {
 
 // ## Playing
 
-// Seats the players in the attic and starts a game. The first has the rectifiers #1 to #3, and the
-// second has the mixers #4 to #6.
-fn begin_game(players: [Str]) {
-  seat("attic", players)
-  _ = send(players[0], "start")
-  for player in players { _ = receive(player) }
-}
-
 test "a game needs two players, and takes no latecomers" with scenarios {
   with_server(() => {
     seat("attic", ["ann"])
@@ -217,7 +238,7 @@ test "a game needs two players, and takes no latecomers" with scenarios {
 
 test "a test's result goes only to the tester" with scenarios {
   with_server(() => {
-    begin_game(["ann", "bob"])
+    _ = begin_game(["ann", "bob"])
     expect send("bob", "test 4") == "! It isn't your turn.\n"
     expect send("ann", "test 2").contains("Only you see the meter: #2 is ")
     expect send("ann", "look").contains("#2  rectifier  tested ")
@@ -230,7 +251,7 @@ test "a test's result goes only to the tester" with scenarios {
 
 test "a refusal goes only to its sender, since it may name their secret" with scenarios {
   with_server(() => {
-    begin_game(["ann", "bob"])
+    _ = begin_game(["ann", "bob"])
     _ = send("ann", "test 2")
     _ = send("bob", "pass")
     _ = receive("ann")
@@ -241,7 +262,7 @@ test "a refusal goes only to its sender, since it may name their secret" with sc
 
 test "only its seller can withdraw an offer, whoever's turn it is" with scenarios {
   with_server(() => {
-    begin_game(["ann", "bob"])
+    _ = begin_game(["ann", "bob"])
     _ = send("ann", "sell 1 for 4")
     _ = send("bob", "sell 4 for 4")
     expect send("bob", "withdraw 1") == "! You aren't offering #1.\n"
@@ -251,7 +272,7 @@ test "only its seller can withdraw an offer, whoever's turn it is" with scenario
 
 test "a game goes on without someone who leaves, and can be played again" with scenarios {
   with_server(() => {
-    begin_game(["ann", "bob"])
+    _ = begin_game(["ann", "bob"])
     _ = send("ann", "leave")
     expect receive("bob").starts_with("ann has left.\nann passes.\n\nYOUR TURN")
     for _ in 1..15 { expect send("bob", "pass").contains("ann passes.") }
@@ -264,7 +285,7 @@ test "a game goes on without someone who leaves, and can be played again" with s
 
 test "someone who leaves can still sell a valve, and win" with scenarios {
   with_server(() => {
-    begin_game(["ann", "bob"])
+    _ = begin_game(["ann", "bob"])
     _ = send("bob", "sell 4 for 6 alive 9\nleave")
     _ = receive("ann")
     expect send("ann", "buy A") == "ann buys bob's mixer #4 for 6, guaranteed alive up to 9.\n"
@@ -282,7 +303,7 @@ test "every game has its own luck, so the last one's end gives nothing away" wit
   with_server(() => {
     var endings = Set<Text>(), boxes = Set<List<Text>>()
     for _ in 0..3 {
-      begin_game(["ann", "bob"])
+      _ = begin_game(["ann", "bob"])
       _ = send("bob", "leave")
       (play, ending) = send("ann", "rummage\n".repeat(15)).cut_text("The bad valves")
       boxes.add(play.lines().filter(line => line.contains("turns up")).map(line => Text(line)))
@@ -299,7 +320,7 @@ test "every game has its own luck, so the last one's end gives nothing away" wit
 
 test "a workshop closes when everyone has left" with scenarios {
   with_server(() => {
-    begin_game(["ann", "bob"])
+    _ = begin_game(["ann", "bob"])
     _ = send("bob", "leave")
     _ = send("ann", "leave")
     _ = sit_down("ann", "ann", here: "ann")
@@ -309,7 +330,7 @@ test "a workshop closes when everyone has left" with scenarios {
 test "of those who accept an offer at once, one gets the valve and only they pay" with scenarios {
   with_server(() => {
     players = ["ann", "bob", "cy", "di"]
-    begin_game(players)
+    _ = begin_game(players)
     expect send("ann", "sell 1 for 4 good 9")
       == "Offer A: ann's rectifier #1 for 4, guaranteed good up to 9.\n"
 
@@ -347,7 +368,7 @@ test "a trace needs a seat and a game" with scenarios {
 test "a trace that's made as its valve is sold agrees with what its sender has heard"
     with scenarios {
   with_server(() => {
-    begin_game(["ann", "bob", "cy"])
+    _ = begin_game(["ann", "bob", "cy"])
     _ = send("ann", "sell 1 for 4")
     _ = receive("cy")
     moves = [("bob", "buy A"), ("cy", "trace 1")]
@@ -366,7 +387,7 @@ test "a trace that's made as its valve is sold agrees with what its sender has h
 
 test "a turn ends after three minutes, however much its player talks and trades" with scenarios {
   with_server(() => {
-    begin_game(["ann", "bob"])
+    _ = begin_game(["ann", "bob"])
     wait(170s)
     _ = send("ann", "say One moment\nsell 1 for 9")
     expect not receive("bob").contains("out of time")
@@ -501,11 +522,7 @@ test "a connected player's turn is cut short just if they were warned, and have 
 test "someone who ran out of time in the last game begins the next with three minutes"
     with scenarios {
   with_server(() => {
-    begin_game(["ann", "bob"])
-    for turn in 0..29 {
-      _ = send(if turn % 2 == 0 { "ann" } else { "bob" }, "pass")
-    }
-
+    _ = play_to_the_last_turn(["ann", "bob"])
     wait(181s)
     ending = receive("ann")
     expect ending.starts_with("bob is out of time.\n") and ending.ends_with("to play again.\n")
@@ -527,7 +544,7 @@ test "someone who ran out of time in the last game begins the next with three mi
 
 test "a turn ends after three minutes, whoever comes and goes during it" with scenarios {
   with_server(() => {
-    rejoins = begin_game_with_keys(["ann", "bob", "cy"])
+    rejoins = begin_game(["ann", "bob", "cy"])
     wait(160s)
     match each(0..3) {
       0 => {
@@ -547,7 +564,7 @@ test "a turn ends after three minutes, whoever comes and goes during it" with sc
 
 test "hanging up doesn't give a missing player more time" with scenarios {
   with_server(() => {
-    begin_game(["ann", "bob"])
+    _ = begin_game(["ann", "bob"])
     wait(181s)
     _ = send("bob", "pass")
     wait(20s)
@@ -559,7 +576,7 @@ test "hanging up doesn't give a missing player more time" with scenarios {
 
 test "a player who stops reading is cut off, and holds nobody up" with scenarios {
   with_server(() => {
-    begin_game(["ann", "bob"])
+    _ = begin_game(["ann", "bob"])
     var heard = ""
     for _ in 0..20 {
       heard += send("bob", long_say.repeat(90))
@@ -576,7 +593,7 @@ test "a player who stops reading is cut off, and holds nobody up" with scenarios
 test "a player who reads keeps their connection, however far behind the others fall"
     with scenarios {
   with_server(() => {
-    begin_game(["ann", "bob", "cy", "di", "ed", "flo"])
+    _ = begin_game(["ann", "bob", "cy", "di", "ed", "flo"])
     for _ in 0..15 {
       expect send("ann", long_say.repeat(80)) == long_chat("ann").repeat(80)
       wait(4s)
@@ -622,32 +639,14 @@ test "between games, a connection that closes gives up its seat" with scenarios 
     _ = sit_down("bob", "bob", here: "ann, bob")
     close("ann")
     expect receive("bob") == "ann has left.\n"
-    expect send("new", rejoin).ends_with("! No seat there has that key. Its game may be over.\n")
+    expect send("new", rejoin).ends_with(no_seat)
   })
 }
-
-// Starts a game, and returns the line that would bring each player back. Nobody is sent another's.
-fn begin_game_with_keys(players: [Str]) -> List<Text> {
-  seat("attic", players)
-  openings = [send(players[0], "start")] + players[1..].map(player => receive(player))
-  lines = openings.map(
-    opening => Text(opening.lines().filter_map(each => each.cut_text("come back with: ").1)[0])
-  )
-  for line in lines {
-    key = line.trim_prefix("rejoin attic ")
-    expect key.size == 32 and openings.count(opening => opening.contains(key)) == 1
-  }
-
-  lines
-}
-
-// Starts a game between ann and bob, and returns the line that would bring ann back.
-fn begin_game_with_key() -> Text { begin_game_with_keys(["ann", "bob"])[0] }
 
 test "each key leads to its own seat and its own secrets, whoever's turn it is" with scenarios {
   with_server(() => {
     players = ["ann", "bob", "cy"]
-    rejoins = begin_game_with_keys(players)
+    rejoins = begin_game(players)
     for at, player in players { _ = send(player, "test {3 * at + 1}") }
 
     (returning, turn) = (each(0..3), each(0..3))
@@ -673,11 +672,8 @@ test "each key leads to its own seat and its own secrets, whoever's turn it is" 
 
 test "a key lasts into the next game, while its player stays seated" with scenarios {
   with_server(() => {
-    rejoin = begin_game_with_key()
-    for _ in 0..15 {
-      for player in ["ann", "bob"] { _ = send(player, "pass") }
-    }
-
+    rejoin = play_to_the_last_turn(["ann", "bob"])[0]
+    _ = send("bob", "pass")
     expect send("ann", "start").contains("come back with: {rejoin}\n")
     expect send("new", rejoin).contains("ann is back.\nRound 1 of 15")
   })
@@ -685,17 +681,17 @@ test "a key lasts into the next game, while its player stays seated" with scenar
 
 test "the same name at the same table gets a new key" with scenarios {
   with_server(() => {
-    earlier = begin_game_with_key()
+    earlier = begin_game(["ann", "bob"])[0]
     for player in ["ann", "bob"] { _ = send(player, "leave") }
 
-    expect begin_game_with_key() != earlier
-    expect send("thief", earlier).ends_with("! No seat there has that key. Its game may be over.\n")
+    expect begin_game(["ann", "bob"])[0] != earlier
+    expect send("thief", earlier).ends_with(no_seat)
   })
 }
 
 test "a player who's cut off comes back to their turn and their secrets" with scenarios {
   with_server(() => {
-    rejoin = begin_game_with_key()
+    rejoin = begin_game(["ann", "bob"])[0]
     _ = send("ann", "test 1")
     _ = send("bob", "pass")
     close("ann")
@@ -710,7 +706,7 @@ test "a player who's cut off comes back to their turn and their secrets" with sc
 
 test "a game waits only 30 seconds for a player who's cut off" with scenarios {
   with_server(() => {
-    begin_game(["ann", "bob"])
+    _ = begin_game(["ann", "bob"])
     close("ann")
     wait(32s)
     expect receive("bob").starts_with("ann has been cut off.\nann is out of time.\n")
@@ -719,7 +715,7 @@ test "a game waits only 30 seconds for a player who's cut off" with scenarios {
 
 test "a wrong key, or the key of a seat that was given up, ends the connection" with scenarios {
   with_server(() => {
-    rejoin = begin_game_with_key()
+    rejoin = begin_game(["ann", "bob"])[0]
     seat("cellar", ["cy"])
     line = each(
       rejoin,
@@ -732,14 +728,14 @@ test "a wrong key, or the key of a seat that was given up, ends the connection" 
     if line == rejoin { _ = send("ann", "quit") }
 
     reply = write_bytes("thief", "{line}\nlook\n", 1s)
-    expect reply.bytes().ends_with("! No seat there has that key. Its game may be over.\n")
+    expect reply.bytes().ends_with(no_seat)
     expect reply.is_closed()
   })
 }
 
 test "someone who has a seat can't rejoin by any key, and keeps their connection" with scenarios {
   with_server(() => {
-    rejoins = begin_game_with_keys(["ann", "bob"])
+    rejoins = begin_game(["ann", "bob"])
     for line in [rejoins[0], rejoins[1], "rejoin attic 0"] {
       expect send("ann", line) == "! You already have a seat.\n"
     }
@@ -751,7 +747,7 @@ test "someone who has a seat can't rejoin by any key, and keeps their connection
 
 test "when several connections show one key at once, just one keeps the seat" with scenarios {
   with_server(() => {
-    rejoin = begin_game_with_key()
+    rejoin = begin_game(["ann", "bob"])[0]
     replies = simulate(only: [], () => tasks.map_index(3, i => send("new{i}", rejoin)))
     expect replies.count(reply => reply.ends_with("Your seat has moved to a new connection.\n"))
       == 2
@@ -762,7 +758,7 @@ test "when several connections show one key at once, just one keeps the seat" wi
 
 test "a deserted game plays itself out, and its workshop closes" with scenarios {
   with_server(() => {
-    begin_game(["ann", "bob"])
+    _ = begin_game(["ann", "bob"])
     close("ann")
     close("bob")
     wait(8m)
@@ -774,24 +770,15 @@ test "a deserted game plays itself out, and its workshop closes" with scenarios 
 
 // ## Endings
 
-const no_seat = "! No seat there has that key. Its game may be over.\n"
-
-// Bob passes on the last turn. Returns what a key would be shown of the ending that he's told.
+// Bob passes on the last turn, while the connection "new" stands by with nothing left to read.
+// Returns what a key would be shown of the ending that he's told.
 fn end_game() -> Text {
+  for connection in ["bob", "new"] { _ = receive(connection) }
+
   ending = send("bob", "pass").trim_prefix("bob passes.\n").cut_text("Type `start`").0
   expect ending.starts_with("\n=== The workshop closes ===\n")
   expect ending.ends_with("\nann and bob share the win!\n")
   "Your last game is over.\n{ending}"
-}
-
-// Ann and bob pass until only his last turn is left. Returns the line that would bring ann back.
-fn play_to_the_last_turn() -> Text {
-  rejoin = begin_game_with_key()
-  for turn in 0..29 {
-    _ = send(if turn % 2 == 0 { "ann" } else { "bob" }, "pass")
-  }
-
-  rejoin
 }
 
 fn expect_to_be_turned_away(connection: Str, rejoin: Str) {
@@ -803,10 +790,8 @@ fn expect_to_be_turned_away(connection: Str, rejoin: Str) {
 test "a player who's cut off as the game ends is shown its ending, and can sit down again"
     with scenarios {
   with_server(() => {
-    rejoin = play_to_the_last_turn()
+    rejoin = play_to_the_last_turn(["ann", "bob"])[0]
     close("ann")
-    for connection in ["bob", "new"] { _ = receive(connection) }
-
     ending = end_game()
     for _ in 0..2 { expect send("new", rejoin) == ending }
 
@@ -817,8 +802,7 @@ test "a player who's cut off as the game ends is shown its ending, and can sit d
 
 test "an ending is kept for 10 minutes, and holds no workshop" with scenarios {
   with_server(() => {
-    seat_ann_and(["rex"])
-    rejoin = start_with_key()
+    rejoin = begin_game(["ann"], robots: ["rex"])[0]
     _ = send("ann", "pass\n".repeat(14))
     close("ann")
     ended = checkpoint().at + 30_000
@@ -842,9 +826,7 @@ test "an ending is kept for 10 minutes, and holds no workshop" with scenarios {
 test "a seat moves before its ending is shown, until another game begins or it's given up"
     with scenarios {
   with_server(() => {
-    rejoin = play_to_the_last_turn()
-    for connection in ["bob", "new"] { _ = receive(connection) }
-
+    rejoin = play_to_the_last_turn(["ann", "bob"])[0]
     ending = end_game()
     match each("stay", "start", "leave", "quit") {
       "stay" => {
@@ -868,9 +850,7 @@ test "a seat moves before its ending is shown, until another game begins or it's
 
 test "a key can be typed in capitals" with scenarios {
   with_server(() => {
-    rejoin = play_to_the_last_turn()
-    for connection in ["bob", "new"] { _ = receive(connection) }
-
+    rejoin = play_to_the_last_turn(["ann", "bob"])[0]
     ending = end_game()
     expect send("new", rejoin.upper_ascii()) == "ann is back.\n{ending}"
   })
@@ -878,9 +858,7 @@ test "a key can be typed in capitals" with scenarios {
 
 test "a `start` that's refused leaves the last ending to be shown" with scenarios {
   with_server(() => {
-    rejoin = play_to_the_last_turn()
-    for connection in ["bob", "new"] { _ = receive(connection) }
-
+    rejoin = play_to_the_last_turn(["ann", "bob"])[0]
     ending = end_game()
     _ = send("bob", "leave")
     _ = receive("ann")
@@ -891,11 +869,7 @@ test "a `start` that's refused leaves the last ending to be shown" with scenario
 
 test "leaving on the last turn ends the game, for all but the one who left" with scenarios {
   with_server(() => {
-    rejoins = begin_game_with_keys(["ann", "bob"])
-    for turn in 0..29 {
-      _ = send(if turn % 2 == 0 { "ann" } else { "bob" }, "pass")
-    }
-
+    rejoins = play_to_the_last_turn(["ann", "bob"])
     close("ann")
     for connection in ["bob", "new"] { _ = receive(connection) }
 
@@ -909,7 +883,7 @@ test "leaving on the last turn ends the game, for all but the one who left" with
 
 test "a player who comes back just as the game ends sees its ending once" with scenarios {
   with_server(() => {
-    rejoin = play_to_the_last_turn()
+    rejoin = play_to_the_last_turn(["ann", "bob"])[0]
     close("ann")
     moves = [("new", rejoin[..]), ("bob", "pass")]
     replies = simulate(only: [], () => tasks.map(moves, ((player, line)) => send(player, line)))
@@ -921,7 +895,7 @@ test "a player who comes back just as the game ends sees its ending once" with s
 
 test "a player can't flood a rival off the server by reconnecting" with scenarios {
   with_server(() => {
-    rejoin = begin_game_with_keys(["ann", "bob"])[1]
+    rejoin = begin_game(["ann", "bob"])[1]
     chat = long_say.repeat(99)
     for i in 0..20 { _ = write_bytes("again{i}", "{rejoin}\n{chat}", 1ms) }
 
@@ -937,7 +911,7 @@ test "however they come and go, five rivals can't outdo the pace of five seats" 
   with_server(() => {
     var rng = random.new(seed), heard = 0
     ways_in = if is_playing {
-      begin_game_with_keys(["ann", "bob", "cy", "di", "ed", "flo"])[1..].map(line => Text(line))
+      copy begin_game(["ann", "bob", "cy", "di", "ed", "flo"])[1..]
     } else {
       seat("attic", ["ann"])
       List.filled_by(5, rival => "join attic p{rival}")
@@ -966,7 +940,7 @@ test "however they come and go, five rivals can't outdo the pace of five seats" 
 
 test "a seat that was flooded works again in a moment, and the others never stop" with scenarios {
   with_server(() => {
-    rejoin = begin_game_with_keys(["ann", "bob"])[0]
+    rejoin = begin_game(["ann", "bob"])[0]
     _ = write_bytes("ann", "say hi\n".repeat(90), 1ms)
     expect send("new", "{rejoin}\n{"say hi\n".repeat(90)}").contains("! Too much has come from")
 
@@ -980,10 +954,7 @@ test "a flooder who leaves doesn't pass their pace on to the next in line" with 
   is_playing = each(false, true)
   with_server(() => {
     if is_playing {
-      begin_game(["mal", "ann"])
-      for turn in 0..29 {
-        _ = send(if turn % 2 == 0 { "mal" } else { "ann" }, "pass")
-      }
+      _ = play_to_the_last_turn(["mal", "ann"])
     } else {
       seat("attic", ["mal", "ann"])
     }
@@ -1005,19 +976,6 @@ test "a line counts toward a client's pace, even if it's refused" with scenarios
 }
 
 // ## Robots
-
-// Ann sits down in the attic, and seats the robots after her.
-fn seat_ann_and(robots: [Str]) {
-  seat("attic", ["ann"])
-  for name in robots { _ = send("ann", "robot {name}") }
-}
-
-// Ann starts a game. Returns the line that would bring her back.
-fn start_with_key() -> Text {
-  opening = send("ann", "start")
-  expect opening.count("come back with: ") == 1
-  Text(opening.lines().filter_map(line => line.cut_text("come back with: ").1)[0])
-}
 
 test "the welcome, the help and the rules tell of robots" with scenarios {
   with_server(() => {
@@ -1054,7 +1012,7 @@ test "a robot is seated by the rules of `join`" with scenarios {
 test "anyone seated can dismiss a robot between games, and nobody can dismiss a person"
     with scenarios {
   with_server(() => {
-    seat_ann_and(["rex", "r2", "r3", "r4", "r5"])
+    seat("attic", ["ann"], robots: ["rex", "r2", "r3", "r4", "r5"])
     expect send("bob", "dismiss rex").ends_with("! Sit down first, with: join WORKSHOP NAME\n")
     expect send("ann", "dismiss ann") == "! Only a robot can be dismissed.\n"
     expect send("ann", "dismiss zed") == "! Nobody here is called zed.\n"
@@ -1078,8 +1036,7 @@ test "when several seat and dismiss robots at once, each seat is filled or freed
     with scenarios {
   with_server(() => {
     people = ["ann", "bob", "cy", "di"]
-    seat("attic", people)
-    _ = send("ann", "robot rex")
+    seat("attic", people, robots: ["rex"])
     seated = simulate(only: [], () => tasks.map(people, person => send(person, "robot {person}2")))
     expect seated.count(reply => reply.contains("! That workshop is full.\n")) == 3
 
@@ -1093,7 +1050,7 @@ test "one person plays a whole game with five robots, who stay for the next" wit
   with_server(() => {
     robots = ["r1", "r2", "r3", "r4", "r5"]
     order = "The order of play is: ann, {robots.map(name => "{name} (robot)").join(", ")}.\n"
-    seat_ann_and(robots)
+    seat("attic", ["ann"], robots)
     expect send("ann", "start").contains(order)
 
     play = List.filled_by(15, _ => send("ann", "pass")).join("")
@@ -1109,8 +1066,7 @@ test "one person plays a whole game with five robots, who stay for the next" wit
 
 test "a game with robots waits 30 seconds a turn for a person who's cut off" with scenarios {
   with_server(() => {
-    seat_ann_and(["r1", "r2", "r3", "r4", "r5"])
-    rejoin = start_with_key()
+    rejoin = begin_game(["ann"], robots: ["r1", "r2", "r3", "r4", "r5"])[0]
     close("ann")
     (away, round) = each((28s, 1), (32s, 2), (64s, 3))
     wait(away)
@@ -1120,7 +1076,7 @@ test "a game with robots waits 30 seconds a turn for a person who's cut off" wit
 
 test "robots don't keep a workshop open" with scenarios {
   with_server(() => {
-    seat_ann_and(["r1", "r2", "r3", "r4", "r5"])
+    seat("attic", ["ann"], robots: ["r1", "r2", "r3", "r4", "r5"])
     is_playing = each(false, true)
     if is_playing { _ = send("ann", "start") }
 
@@ -1139,7 +1095,7 @@ test "robots don't keep a workshop open" with scenarios {
 
 test "a robot in the first seat moves as soon as the keys have been shown" with scenarios {
   with_server(() => {
-    seat_ann_and(["rex"])
+    seat("attic", ["ann"], robots: ["rex"])
     seat("attic", ["bob"])
     _ = send("ann", "leave")
     opening = send("bob", "start")
