@@ -1,7 +1,7 @@
 import clock { FakeRandom }
 import random
 import ./deal { rounds }
-import ./pace
+import ./pace { wait_as_a_connection_would }
 import ./refusal { Refusal }
 import ./talk
 import ./transcript { ending_in, no_seat, rejoin_in, text_after }
@@ -218,9 +218,8 @@ test "a new workshop ends just the least played of 1,000 or more deserted games"
 
 // ## Seats
 
-// This keeps to the pace, as a connection does.
 fn obey(client: ClientId, line: Str) {
-  _ = tasks.sleep(pace.per_connection.per / pace.per_connection.n)
+  wait_as_a_connection_would()
   order = command.parse(line)
   shared_state.change(Shared, (hall, tx) => hall.obey(edit tx, client, order))
 }

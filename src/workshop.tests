@@ -2,17 +2,31 @@ import tasks
 import ./deal { Deal, rounds }
 import ./fixtures { Players, rigged_deal }
 import ./model_robot { ModelRobot }
-import ./pace
+import ./pace { wait_as_a_connection_would }
 import ./radio { Radio }
 import ./valve { Condition }
 
-// The player in each seat is the client of the same number.
-fn workshop_playing(luck: Deal) -> Workshop {
+// These people's connections, in a workshop that's made by workshop_playing.
+const ann = ClientId(0)
+const bob = ClientId(1)
+const cy = ClientId(2)
+
+// The robots have the last seats, and people have the rest.
+fn workshop_playing(luck: Deal, robots: [Str] = []) -> Workshop {
   var shop = Workshop("attic"), mail = Mail {}
-  for seat in 0..luck.radios.size { shop.join(edit mail, ClientId(seat), Name("p{seat}")) }
+  names: List<Name> = ["ann", "bob", "cy", "di", "ed", "flo"]
+  for number, name in names[..luck.radios.size - robots.size] {
+    shop.join(edit mail, ClientId(number), name)
+  }
+
+  for name in robots { shop.carry_out([(ann, "robot {name}")]) }
 
   shop.game = Game(luck)
   shop
+}
+
+fn Workshop.person_at(self, seat: Seat) -> ClientId {
+  @seats.client_in(seat) else panic("nobody is connected to seat {seat}")
 }
 
 // ## Secrets
@@ -20,8 +34,7 @@ fn workshop_playing(luck: Deal) -> Workshop {
 type Act = send(Text) | drop_and_rejoin | keep_quiet
 
 // Returns what each client is sent. As in the hall, a refused command changes nothing.
-fn Workshop.act(edit self, seat: Seat, act: Act) -> List<Letter> {
-  client = ClientId(seat)
+fn Workshop.act(edit self, client: ClientId, act: Act) -> List<Letter> {
   var draft = copy self, mail = Mail {}
   match act {
     :send(line) => {
@@ -31,6 +44,7 @@ fn Workshop.act(edit self, seat: Seat, act: Act) -> List<Letter> {
       }
     }
     :drop_and_rejoin => {
+      seat = @seats.seat_of(client)
       draft.lose_connection(edit mail, client)
       draft.rejoin(edit mail, client, seat)
     }
@@ -118,27 +132,29 @@ test "all that a player is sent is the same, whatever is being kept from them" (
   lucks = [luck, other_luck]
   viewer = Seat(rng.below(players))
   var shops = [workshop_playing(luck), workshop_playing(other_luck)]
+  watcher = shops[0].person_at(viewer)
 
   // The last round is left out, because its end reveals every bad valve.
   while shops[0].game is some(game) and game.round < rounds {
-    _ = tasks.sleep(pace.per_connection.per / pace.per_connection.n)  // as a connection would
+    wait_as_a_connection_would()
     seat = if rng.chance(0.5) { game.turn } else { Seat(rng.below(players)) }
     twin = random_twin(edit rng, game.view(seat), seat != viewer and rng.chance(0.5))
     var next = copy shops
-    mails = [next[0].act(seat, twin.acts[0]), next[1].act(seat, twin.acts[1])]
+    mover = shops[0].person_at(seat)
+    mails = [next[0].act(mover, twin.acts[0]), next[1].act(mover, twin.acts[1])]
     refusals = mails.count(mail => mail.any(letter => letter.text.starts_with("! ")))
 
     // These moves are taken back, so that the two games can go on being compared.
     if refusals == 1 and seat != viewer { continue }
     if refusals == 0 and may_tell_apart(twin, lucks, seat == viewer) { continue }
 
-    seen = mails.map(mail => mail.filter(letter => letter.to == ClientId(viewer)))
+    seen = mails.map(mail => mail.filter(letter => letter.to == watcher))
     expect seen[0] == seen[1]
 
     // Nor does a trace tell them apart. It's of a valve that the move named, if there is one.
-    _ = tasks.sleep(pace.per_connection.per / pace.per_connection.n)
+    wait_as_a_connection_would()
     tracing = Act.send("trace {(rng.choice(twin.valves[0]) else rng.below(40)) + 1}")
-    expect next[0].act(viewer, tracing) == next[1].act(viewer, tracing)
+    expect next[0].act(watcher, tracing) == next[1].act(watcher, tracing)
     shops = next
   }
 }
@@ -187,31 +203,31 @@ fn model_chat(name: Str, remark: Str) -> Text {
 test "a remark arrives whole and in one piece, with its speaker's name on every row" (seed: Int) {
   var rng = random.new(seed), shop = Workshop("attic"), mail = Mail {}
   name = Name("b".repeat(rng.between(1, 16)))
-  shop.join(edit mail, ClientId(0), "ann")
-  shop.join(edit mail, ClientId(1), name)
+  shop.join(edit mail, ann, "ann")
+  shop.join(edit mail, bob, name)
   for _ in 0..20 {
     remark = random_remark(edit rng)
-    letters = shop.act(1, :send("say {remark}"))
+    letters = shop.act(bob, :send("say {remark}"))
     rows = letters[0].text.lines()
     expect rows.all(row => row.size < 80 and row.starts_with("<{name}> "))
     expect rows.map(row => row.cut(' ').1 else "").join("").replace(" ", "")
       == remark.replace(" ", "")
 
     text = model_chat(name, remark)
-    expect letters == [Letter { to: ClientId(0), text }, Letter { to: ClientId(1), text }]
+    expect letters == [Letter { to: ann, text }, Letter { to: bob, text }]
   }
 }
 
 // ## Robots
 
 // Returns all that the sender is told.
-fn Workshop.send(edit self, client: Seat, line: Str) -> Text {
-  letters = @act(client, :send(line)).filter(letter => letter.to == ClientId(client))
+fn Workshop.send(edit self, client: ClientId, line: Str) -> Text {
+  letters = @act(client, :send(line)).filter(letter => letter.to == client)
   letters.map(letter => letter.text).join("\n")
 }
 
 // How many more commands the client could send at this moment.
-fn Workshop.allowance_of(self, client: Seat) -> Int {
+fn Workshop.allowance_of(self, client: ClientId) -> Int {
   var draft = copy self, count = 0
   while not draft.send(client, "say hi").starts_with("! Too much") { count += 1 }
 
@@ -220,44 +236,33 @@ fn Workshop.allowance_of(self, client: Seat) -> Int {
 
 test "seating and dismissing count toward the sender's pace, and a robot's moves toward nobody's" {
   var shop = Workshop("attic"), mail = Mail {}
-  shop.join(edit mail, ClientId(0), "ann")
-  for name in ["rex", "sal"] { _ = shop.send(0, "robot {name}") }
+  shop.join(edit mail, ann, "ann")
+  for name in ["rex", "sal"] { _ = shop.send(ann, "robot {name}") }
 
-  shop.join(edit mail, ClientId(1), "bob")
-  expect shop.allowance_of(0) == 117 and shop.allowance_of(1) == 119
+  shop.join(edit mail, bob, "bob")
+  expect shop.allowance_of(ann) == 117 and shop.allowance_of(bob) == 119
 
-  for _ in 0..10 { _ = shop.send(1, "say hi") }
+  for _ in 0..10 { _ = shop.send(bob, "say hi") }
 
-  _ = shop.send(1, "dismiss rex")
-  expect shop.allowance_of(0) == 117 and shop.allowance_of(1) == 108
+  _ = shop.send(bob, "dismiss rex")
+  expect shop.allowance_of(ann) == 117 and shop.allowance_of(bob) == 108
 
-  _ = shop.send(0, "start")
+  _ = shop.send(ann, "start")
   for _ in 0..rounds {
-    for client in 0..2 { _ = shop.send(client, "pass") }
+    for client in [ann, bob] { _ = shop.send(client, "pass") }
   }
 
-  expect shop.game is none and shop.allowance_of(0) == 101 and shop.allowance_of(1) == 93
-}
-
-// Ann plays first, and the robots after her.
-fn playing_with_robots(luck: Deal) -> Workshop {
-  var shop = Workshop("attic"), mail = Mail {}
-  shop.join(edit mail, ClientId(0), "ann")
-  for name in ["rex", "sal"][..luck.radios.size - 1] { _ = shop.send(0, "robot {name}") }
-
-  shop.game = Game(luck)
-  shop
+  expect shop.game is none and shop.allowance_of(ann) == 101 and shop.allowance_of(bob) == 93
 }
 
 // Ann sends the lines and passes. Returns what she sees from then until her next turn.
 fn Workshop.pass_after(edit self, lines: [Str]) -> Text {
-  for line in lines { expect not @send(0, line).starts_with("! ") }
-
-  Text(@send(0, "pass").cut_text("\n\nYOUR TURN").0)
+  @carry_out(lines.map(line => (ann, line)))
+  Text(@send(ann, "pass").cut_text("\n\nYOUR TURN").0)
 }
 
 test "a robot's offer stays open between its turns, and is replaced once it's taken" {
-  var shop = playing_with_robots(rigged_deal(2, []))
+  var shop = workshop_playing(rigged_deal(2, []), robots: ["rex"])
   expect shop.pass_after([]) == """
     ann passes.
     It's rex's turn.
@@ -272,7 +277,7 @@ test "a robot's offer stays open between its turns, and is replaced once it's ta
 }
 
 test "a robot doesn't sell once its job has ended the game" {
-  var shop = playing_with_robots(rigged_deal(2, []))
+  var shop = workshop_playing(rigged_deal(2, []), robots: ["rex"])
   for _ in 1..rounds { _ = shop.pass_after([]) }
 
   expect shop.pass_after(["buy A"]).ends_with("\nrex wins!\nType `start` to play again.")
@@ -294,7 +299,7 @@ const two_purchases = """
 test "a robot buys what its radio lacks and one more, mends the radio and offers its spares" {
   var luck = rigged_deal(2, [])
   luck.radios[1][1] = Radio { model: :fireside, sockets: [:mixer, :detector, :output] }
-  var shop = playing_with_robots(luck)
+  var shop = workshop_playing(luck, robots: ["rex"])
   expect shop.pass_after(three_offers) == """
     {two_purchases}
     rex switches on the Bijou Two... it PLAYS! The customer pays 12 coins.
@@ -314,7 +319,7 @@ const first_silence = """
   """
 
 test "a robot claims on a dead valve that it bought, and takes its replacement off sale" {
-  var shop = playing_with_robots(rigged_deal(2, [:dead]))
+  var shop = workshop_playing(rigged_deal(2, [:dead]), robots: ["rex"])
   expect shop.pass_after(three_offers) == "{two_purchases}\n{first_silence}"
 
   second_turn = shop.pass_after([])
@@ -326,11 +331,11 @@ test "a robot claims on a dead valve that it bought, and takes its replacement o
     === Round 3 of 15 ===
     rex withdraws offer D.
     """)
-  expect shop.send(0, "buy E").starts_with("ann buys rex's mixer #5 ")
+  expect shop.send(ann, "buy E").starts_with("ann buys rex's mixer #5 ")
 }
 
 test "a robot proves a valve that it bought before one that it found" {
-  var shop = playing_with_robots(rigged_deal(2, [:good, :good, :good, :dead]))
+  var shop = workshop_playing(rigged_deal(2, [:good, :good, :good, :dead]), robots: ["rex"])
   expect shop.pass_after(three_offers) == "{two_purchases}\n{first_silence}"
   expect shop.pass_after([]).contains("turn.\nrex hands #1 to the inspector... it's GOOD.\n")
   expect shop.pass_after([]).contains("turn.\nrex hands #4 to the inspector... it's DEAD!\n")
@@ -348,7 +353,7 @@ fn deal_for_selling_on() -> Deal {
 }
 
 test "robots sell a valve on, and the claim comes back along the chain" {
-  var shop = playing_with_robots(deal_for_selling_on())
+  var shop = workshop_playing(deal_for_selling_on(), robots: ["rex", "sal"])
   expect shop.pass_after(["sell 1 for 2 good 12"]) == """
     ann passes.
     It's rex's turn.
@@ -391,13 +396,13 @@ test "robots sell a valve on, and the claim comes back along the chain" {
 }
 
 test "a robot doesn't buy on worse terms than it sells on" {
-  var shop = playing_with_robots(rigged_deal(2, []))
+  var shop = workshop_playing(rigged_deal(2, []), robots: ["rex"])
   expect shop.pass_after(["sell 1 for 5 good 99", "sell 2 for 0 alive 99", "sell 3 for 0"])
     .starts_with("ann passes.\nIt's rex's turn.\nrex turns up a box")
 }
 
 test "a robot buys the cheapest first, and keeps the lowest numbered" {
-  var shop = playing_with_robots(rigged_deal(2, [:weak]))
+  var shop = workshop_playing(rigged_deal(2, [:weak]), robots: ["rex"])
   expect shop.pass_after(["sell 1 for 4 good 10", "sell 2 for 3 good 10"]).starts_with("""
     ann passes.
     It's rex's turn.
@@ -438,7 +443,7 @@ test "robots play whole games as a plain model does, and never keep a person wai
       shop.join(edit mail, ClientId(seat), Name("p{seat}"))
       people.push(Seat(seat))
     } else {
-      _ = shop.send(0, "robot p{seat}")
+      _ = shop.send(ClientId(0), "robot p{seat}")
       models[Seat(seat)] = ModelRobot { seat: Seat(seat) }
     }
   }
@@ -447,10 +452,10 @@ test "robots play whole games as a plain model does, and never keep a person wai
   var game = Game(luck)
   shop.game = game
   while not game.is_over() {
-    _ = tasks.sleep(pace.per_connection.per / pace.per_connection.n)  // as a connection would
+    wait_as_a_connection_would()
     seat = if rng.chance(0.7) { game.turn } else { people[rng.below(people.size)] }
     line = random_line(edit rng, game.view(seat))
-    told = shop.send(seat, line)
+    told = shop.send(shop.person_at(seat), line)
     own_events: List<Event> = match command.parse(line) {
       :seated(:work(job)) => game.work(seat, job) catch _ { continue }
       :seated(:trade(trade)) => [game.trade(seat, trade) catch _ { continue }]
@@ -472,26 +477,22 @@ test "robots play whole games as a plain model does, and never keep a person wai
 // ## The pace
 
 // Returns whether they got a seat. Each client has a name of its own.
-fn Workshop.try_to_join(edit self, client: Seat) -> Bool {
+fn Workshop.try_to_join(edit self, client: ClientId) -> Bool {
   var draft = copy self, mail = Mail {}
-  draft.join(edit mail, ClientId(client), Name("p{client}")) catch _ { return false }
+  draft.join(edit mail, client, Name("p{Int(client)}")) catch _ { return false }
 
   self = draft
   true
 }
 
-fn Workshop.depart(edit self, edit rng: random.Rng, client: Seat) {
+fn Workshop.depart(edit self, edit rng: random.Rng, client: ClientId) {
   var mail = Mail {}
-  if rng.chance(0.5) {
-    @leave(edit mail, ClientId(client))
-  } else {
-    @lose_connection(edit mail, ClientId(client))
-  }
+  if rng.chance(0.5) { @leave(edit mail, client) } else { @lose_connection(edit mail, client) }
 }
 
 // Ends any game by the clock, which takes no command.
 fn Workshop.run_out(edit self) {
-  while @game is not none { _ = @act(0, :keep_quiet) }
+  while @game is not none { _ = @act(ann, :keep_quiet) }
 }
 
 // A flood, or a command that changes who sits where.
@@ -503,12 +504,13 @@ fn random_burst(edit rng: random.Rng) -> List<Text> {
 }
 
 test "once I'm seated, only my own commands use up my pace" (seed: Int) {
-  var rng = random.new(seed), shop = Workshop("attic"), allowances = Map<Seat, Int>()
+  var rng = random.new(seed), shop = Workshop("attic"), allowances = Map<ClientId, Int>()
   for step in 0..60 {
     match (rng.below(10), rng.choice(allowances.keys())) {
       (0..=2, _) | (_, none) => {
         shop.run_out()
-        if shop.try_to_join(step) { allowances[step] = shop.allowance_of(step) }
+        client = ClientId(step)
+        if shop.try_to_join(client) { allowances[client] = shop.allowance_of(client) }
       }
       (3, _) => {
         _ = tasks.sleep(1s)
@@ -535,10 +537,10 @@ test "a flooder is held to one seat's pace, however they come and go" (
   players: Players,
 ) {
   var rng = random.new(seed), shop = Workshop("attic")
-  var others = List.filled_by(players, client => Seat(client))
+  var others = List.filled_by(players, number => ClientId(number))
   for client in others { expect shop.try_to_join(client) }
 
-  var flooder: Seat? = others.remove(rng.below(players)), carried_out = 1, seconds = 0
+  var flooder: ClientId? = others.remove(rng.below(players)), carried_out = 1, seconds = 0
   for step in players..60 {
     match (rng.below(10), flooder) {
       (0, _) => if others.size > 1 { shop.depart(edit rng, others.remove(rng.below(others.size))) }
@@ -549,8 +551,8 @@ test "a flooder is held to one seat's pace, however they come and go" (
       (2, _) => _ = shop.send(others[0], "{if rng.chance(0.7) { "robot" } else { "dismiss" }} r0")
       (_, none) => {
         shop.run_out()
-        if shop.try_to_join(step) {
-          flooder = step
+        if shop.try_to_join(ClientId(step)) {
+          flooder = ClientId(step)
           carried_out += 1
         }
       }
@@ -569,34 +571,28 @@ test "a flooder is held to one seat's pace, however they come and go" (
 
 // ## Tracing
 
-const ann: Seat = 0
-const bob: Seat = 1
-const cy: Seat = 2
-
-// They have rectifiers, mixers and detectors, in that order, and the next box has outputs.
-fn three_playing(first: [Condition]) -> Workshop {
-  var luck = rigged_deal(3, first), shop = Workshop("attic"), mail = Mail {}
+// The seats have rectifiers, mixers and detectors, in that order, and the next box has outputs.
+fn deal_for_three(first: [Condition]) -> Deal {
+  var luck = rigged_deal(3, first)
   luck.boxes[2] = :detector
   luck.boxes[3] = :output
-  for seat, name in ["ann", "bob", "cy"] { shop.join(edit mail, ClientId(seat), Name(name)) }
-
-  shop.game = Game(luck)
-  shop
+  luck
 }
 
-fn Workshop.carry_out(edit self, lines: [(Seat, Str)]) {
-  for (seat, line) in lines { expect not @send(seat, line).starts_with("! ") }
+// None of the lines is refused.
+fn Workshop.carry_out(edit self, lines: [(ClientId, Str)]) {
+  for (client, line) in lines { expect not @send(client, line).starts_with("! ") }
 }
 
 // The sender is told just this, nobody else is told anything, and the game is as it was.
-fn Workshop.expect_reply(edit self, seat: Seat, line: Str, text: Str) {
+fn Workshop.expect_reply(edit self, client: ClientId, line: Str, text: Str) {
   before = copy self
-  expect @act(seat, :send(line)) == [Letter { to: ClientId(seat), text }]
+  expect @act(client, :send(line)) == [Letter { to: client, text }]
   expect @game == before.game and @turn_began == before.turn_began
 }
 
 test "a trace shows the claims that are waiting, and then what was paid" {
-  var shop = three_playing([:weak])
+  var shop = workshop_playing(deal_for_three([:weak]))
   shop.carry_out([(ann, "sell 1 for 2 good 4"), (cy, "buy A")])
   shop.carry_out([(cy, "sell 1 for 5 good 30"), (bob, "buy B"), (ann, "pass"), (bob, "prove 1")])
   shop.expect_reply(
@@ -622,7 +618,7 @@ test "a trace shows the claims that are waiting, and then what was paid" {
 }
 
 test "a trace has every sale, even back to the finder, and no open offer" {
-  var shop = three_playing([])
+  var shop = workshop_playing(deal_for_three([]))
   shop.carry_out([(bob, "sell 4 for 3 alive 6"), (ann, "buy A")])
   shop.carry_out([(ann, "prove 4"), (ann, "sell 4 for 6")])
   shop.expect_reply(
@@ -648,7 +644,7 @@ test "a trace has every sale, even back to the finder, and no open offer" {
 }
 
 test "a valve can be traced once it has gone in a radio that played" {
-  var shop = three_playing([])
+  var shop = workshop_playing(deal_for_three([]))
   shop.carry_out([(bob, "sell 4 for 3"), (ann, "buy A"), (ann, "switch 1 4")])
   shop.expect_reply(cy, "trace 1", "#1, a good rectifier: found by ann, fitted by ann.")
   shop.expect_reply(
@@ -662,7 +658,7 @@ test "a valve can be traced once it has gone in a radio that played" {
 }
 
 test "a valve can't be traced until it has been found" {
-  var shop = three_playing(List.filled(9, Condition.good) + [Condition.dead])
+  var shop = workshop_playing(deal_for_three(List.filled(9, Condition.good) + [Condition.dead]))
   shop.expect_reply(ann, "trace 10", "! There's no valve #10.")
   shop.carry_out([(ann, "rummage"), (bob, "pass"), (cy, "pass")])
   shop.expect_reply(bob, "trace 10", "#10, an output: found by ann, held by ann.")
@@ -676,9 +672,9 @@ test "a valve can't be traced until it has been found" {
 
 test "a trace isn't a free test, and doesn't pass on another's" {
   condition = each(Condition.all)
-  var shop = three_playing([condition])
+  var shop = workshop_playing(deal_for_three([condition]))
   unknown = "#1, a rectifier: found by ann, held by ann."
-  for seat in [ann, bob] { shop.expect_reply(seat, "trace 1", unknown) }
+  for client in [ann, bob] { shop.expect_reply(client, "trace 1", unknown) }
 
   shop.carry_out([(ann, "test 1")])
   shop.expect_reply(ann, "trace 1", "#1, a {condition} rectifier: found by ann, held by ann.")
@@ -686,7 +682,7 @@ test "a trace isn't a free test, and doesn't pass on another's" {
 }
 
 test "a trace follows a valve through robots' hands" {
-  var shop = playing_with_robots(deal_for_selling_on())
+  var shop = workshop_playing(deal_for_selling_on(), robots: ["rex", "sal"])
   shop.carry_out([(ann, "sell 1 for 2 good 12"), (ann, "pass"), (ann, "pass")])
   shop.expect_reply(
     ann,
@@ -700,7 +696,7 @@ test "a trace follows a valve through robots' hands" {
 }
 
 test "a trace counts toward its sender's pace" {
-  var shop = three_playing([])
+  var shop = workshop_playing(deal_for_three([]))
   shop.carry_out([(bob, "trace 1")])
   expect shop.allowance_of(ann) == 119 and shop.allowance_of(bob) == 118
 }
