@@ -1,3 +1,7 @@
+// These tests drive the hall in two ways. Calling a Hall's methods with Tx.for_test() is quicker,
+// so it suits a crowd of games. But there's no draft, so what a refused command has changed isn't
+// undone. A test that needs it undone, or that measures a command's memory, goes through Shared, as
+// a connection does.
 import clock { FakeRandom }
 import random
 import ./deal { rounds }
@@ -5,6 +9,41 @@ import ./pace { wait_as_a_connection_would }
 import ./refusal { Refusal }
 import ./talk
 import ./transcript { ending_in, no_seat, rejoin_in, text_after }
+
+// ## Calling a Hall directly
+
+fn Hall.sit_down(edit self, edit tx: Tx, name: Str, player: Name) -> ClientId {
+  client = @connect()
+  @obey(edit tx, client, :join(Name(name), player))
+  client
+}
+
+// Returns what a new connection is told when it sends the line.
+fn Hall.reply_to(edit self, edit tx: Tx, line: Str) -> Text {
+  client = @connect()
+  @obey(edit tx, client, command.parse(line))
+  @take_output(client).text
+}
+
+// ## Going through Shared
+
+fn connect() -> ClientId { shared_state.change(Shared, (hall, _) => hall.connect()) }
+
+fn disconnect(client: ClientId) {
+  shared_state.change(Shared, (hall, tx) => hall.disconnect(edit tx, client))
+}
+
+fn obey(client: ClientId, line: Str) {
+  wait_as_a_connection_would()
+  order = command.parse(line)
+  shared_state.change(Shared, (hall, tx) => hall.obey(edit tx, client, order))
+}
+
+fn receive(client: ClientId) -> Text {
+  shared_state.change(Shared, (hall, _) => hall.take_output(client)).text
+}
+
+// ## Outboxes
 
 test "a client that doesn't read is let go, and its outbox stops growing" {
   var hall = Hall {}, tx = Tx.for_test()
@@ -17,12 +56,6 @@ test "a client that doesn't read is let go, and its outbox stops growing" {
 }
 
 // ## Making room
-
-fn Hall.sit_down(edit self, edit tx: Tx, name: Str, player: Name) -> ClientId {
-  client = @connect()
-  @obey(edit tx, client, :join(Name(name), player))
-  client
-}
 
 test "deserted games make way for new workshops, and a game with a player in it doesn't" {
   var hall = Hall {}, tx = Tx.for_test()
@@ -49,13 +82,6 @@ fn Hall.begin_game(edit self, edit tx: Tx, name: Str) -> Pair {
 
 fn Hall.desert(edit self, edit tx: Tx, pair: Pair) {
   for player in pair.players { @disconnect(edit tx, player) }
-}
-
-// Returns what a new connection is told when it sends the line.
-fn Hall.reply_to(edit self, edit tx: Tx, line: Str) -> Text {
-  client = @connect()
-  @obey(edit tx, client, command.parse(line))
-  @take_output(client).text
 }
 
 fn Hall.count_working_keys(edit self, edit tx: Tx, pair: Pair) -> Int {
@@ -218,18 +244,6 @@ test "a new workshop ends just the least played of 1,000 or more deserted games"
 
 // ## Seats
 
-fn obey(client: ClientId, line: Str) {
-  wait_as_a_connection_would()
-  order = command.parse(line)
-  shared_state.change(Shared, (hall, tx) => hall.obey(edit tx, client, order))
-}
-
-fn connect() -> ClientId { shared_state.change(Shared, (hall, _) => hall.connect()) }
-
-fn receive(client: ClientId) -> Text {
-  shared_state.change(Shared, (hall, _) => hall.take_output(client)).text
-}
-
 // A seat that hasn't been given up.
 data ModelSeat {
   workshop: Text,
@@ -273,7 +287,7 @@ test "a connection speaks for the seat that it took or has the key of, and for n
         _ = seats.remove(at)
       }
       (1..=2, some(at)) => {
-        shared_state.change(Shared, (hall, tx) => hall.disconnect(edit tx, client))
+        disconnect(client)
         clients[slot] = connect()
         if seats[at].is_playing { seats[at].client = none } else { _ = seats.remove(at) }
       }
@@ -427,9 +441,7 @@ test "a key shows the ending of its own player's latest game for 10 minutes, and
         guests[at].is_playing = false
         guests[at].ending = none
       }
-      (9, some(at)) => if guests[at].client.take() is some(client) {
-        shared_state.change(Shared, (hall, tx) => hall.disconnect(edit tx, client))
-      }
+      (9, some(at)) => if guests[at].client.take() is some(client) { disconnect(client) }
       (10, some(at)) => guests[at].come_back(host.workshop)
       (_, some(at)) => guests[at].come_back(guests[at].workshop)
     }
