@@ -3,6 +3,11 @@ import exec
 import net
 import server/listener { Connection }
 
+pub const rounds = 15
+
+// Names of the greatest length make the longest reports.
+pub fn name(seat: Int) -> Text { "repairernumber0{seat}" }
+
 pub fn start_server(port: net.Port) -> exec.Child {
   program = Env.get("PROGRAM") else panic("PROGRAM isn't set")
   command = exec.any_program(program, ["--listen", "127.0.0.1:{port}"])
@@ -11,6 +16,13 @@ pub fn start_server(port: net.Port) -> exec.Child {
   if Exec.stream(server, :output)?.next() is none { panic("the server didn't start") }
   server
 }
+
+pub fn stop_server(take server: exec.Child) {
+  if exec.stop(server, :term, 10s) is not :exited(0) { panic("the server didn't stop cleanly") }
+}
+
+// The caller keeps the socket, since dropping it hangs up.
+pub fn talk_on(socket: net.Conn) -> Connection { listener.wrap_outgoing(socket.id(), 30s) }
 
 // Returns all that arrives, up to the end of the first line that has `marker`.
 pub fn read_to(edit client: Connection, marker: Str) -> Text {
@@ -45,7 +57,14 @@ pub fn ask_for_ending(edit client: Connection, rejoin: Str, announced: Str) {
 }
 
 pub fn sit_down(socket: net.Conn, workshop: Str, player: Str) -> Connection {
-  var client = listener.wrap_outgoing(socket.id(), 30s)
+  var client = talk_on(socket)
   _ = ask(edit client, "join {workshop} {player}", "{player} sits down")
   client
+}
+
+// The seller gives the valve away with the largest guarantee. Each player has their seat's `name`.
+pub fn sell(edit players: List<Connection>, valve: Int, seller: Int, buyer: Int) {
+  offer = ask(edit players[seller], "sell {valve} for 0 good 99", ": {name(seller)}'s ")
+  code = offer.trim_prefix("Offer ").cut(':').0
+  _ = ask(edit players[buyer], "buy {code}", "{name(buyer)} buys")
 }

@@ -3,23 +3,15 @@
 // sixth buys it last, and proves it on the last turn, so that the claims, their settlement and the
 // final report all arrive at once. Just before that, they trace it many times at once, and
 // afterward they ask many times for the ending.
-import exec
 import net
 import settings
 import server/listener { Connection }
-import ./client { ask, ask_for_ending, read_rejoin, read_to, sit_down, start_server }
-
-const rounds = 15
-const sales_per_round = 50
-
-// Names of the greatest length make the longest reports.
-fn name(seat: Int) -> Text { "repairernumber0{seat}" }
-
-fn sell(edit players: List<Connection>, valve: Int, seller: Int, buyer: Int) {
-  offer = ask(edit players[seller], "sell {valve} for 0 good 99", ": {name(seller)}'s ")
-  code = offer.trim_prefix("Offer ").cut(':').0
-  _ = ask(edit players[buyer], "buy {code}", "{name(buyer)} buys")
+import ./client {
+  ask, ask_for_ending, name, read_rejoin, read_to, rounds, sell, sit_down, start_server,
+  stop_server, talk_on,
 }
+
+const sales_per_round = 50
 
 // Everyone tests and rummages until a bad valve turns up, and then they pass it around. Returns the
 // final report.
@@ -120,17 +112,17 @@ fn main() {
   // The seat moves to this connection, which gives it up by closing.
   {
     socket = net.connect("127.0.0.1", port)
-    var returning = listener.wrap_outgoing(socket.id(), 30s)
+    var returning = talk_on(socket)
     ask_for_ending(edit returning, rejoin, report)
   }
 
   _ = read_to(edit players[0], "{name(5)} has left.")
   socket = net.connect("127.0.0.1", port)
-  var unseated = listener.wrap_outgoing(socket.id(), 30s)
+  var unseated = talk_on(socket)
   began = Clock.monotonic()
   for _ in 0..50 { ask_for_ending(edit unseated, rejoin, report) }
 
   Console.print("its ending was shown 50 times in {Clock.monotonic() - began}")
 
-  if exec.stop(server, :term, 10s) is not :exited(0) { panic("the server didn't stop cleanly") }
+  stop_server(server)
 }

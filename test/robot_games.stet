@@ -1,15 +1,13 @@
 // Plays robots through the built server at both extremes: 1,001 games of one person with five
 // robots, whose keys then show the last 1,000 endings, and a game in which the robot's view has as
 // many sales as five people can make.
-import exec
 import net
 import settings
 import server/listener { Connection }
-import ./client { ask, ask_for_ending, read_rejoin, read_to, sit_down, start_server }
-
-const rounds = 15
-
-fn name(seat: Int) -> Text { "repairernumber0{seat}" }
+import ./client {
+  ask, ask_for_ending, name, read_rejoin, read_to, rounds, sell, sit_down, start_server,
+  stop_server, talk_on,
+}
 
 // Returns all that was read.
 fn expect_six_scores(edit player: Connection) -> Text {
@@ -36,7 +34,7 @@ fn play_alone(port: net.Port, workshop: Str) -> Played {
 
 fn come_back(port: net.Port, game: Played, is_kept: Bool) {
   socket = net.connect("127.0.0.1", port)
-  var player = listener.wrap_outgoing(socket.id(), 30s)
+  var player = talk_on(socket)
   if is_kept {
     return ask_for_ending(edit player, game.rejoin, game.last_news)
   }
@@ -53,12 +51,7 @@ fn play_with_the_most_sales(port: net.Port) {
   _ = ask(edit players[0], "robot {name(5)}", "(robot) sits down")
   _ = ask(edit players[0], "start", "YOUR TURN")
   for _ in 0..rounds {
-    for sale in 0..50 {
-      (seller, buyer) = (sale % 5, (sale + 1) % 5)
-      offer = ask(edit players[seller], "sell 1 for 0 good 99", ": {name(seller)}'s ")
-      code = offer.trim_prefix("Offer ").cut(':').0
-      _ = ask(edit players[buyer], "buy {code}", "{name(buyer)} buys")
-    }
+    for sale in 0..50 { sell(edit players, 1, sale % 5, (sale + 1) % 5) }
 
     for seat in 0..5 {
       _ = ask(edit players[seat], "rummage", "{name(seat)} turns up")
@@ -79,5 +72,5 @@ fn main() {
 
   play_with_the_most_sales(port)
 
-  if exec.stop(server, :term, 10s) is not :exited(0) { panic("the server didn't stop cleanly") }
+  stop_server(server)
 }
