@@ -3,6 +3,27 @@ import tasks
 import server/scenarios
 import ../main { begin_game, receive, seat, send, sit_down, with_server }
 
+test "README.md's first game runs as shown" with scenarios {
+  with_server(() => {
+    for (player, line, reply) in [
+      ("ann", "join attic ann", "ann sits down. Here now: ann."),
+      ("bob", "join attic bob", "bob sits down. Here now: ann, bob."),
+      ("ann", "start", "The workshop opens. The order of play is: ann, bob."),
+      ("bob", "sell 4 for 5 good 8", "Offer A: bob's mixer #4 for 5, guaranteed good up to 8."),
+      ("ann", "buy A", "ann buys bob's mixer #4 for 5, guaranteed good up to 8."),
+    ] {
+      _ = receive(player)
+      expect send(player, line).starts_with("{reply}\n")
+    }
+
+    expect send("ann", "trace 4") == """
+      #4, a mixer: found by bob, held by ann.
+        bob -> ann  for 5  guaranteed good up to 8\n
+      """
+    expect send("ann", "prove 4").starts_with("ann hands #4 to the inspector... it's ")
+  })
+}
+
 test "a game needs two players, and takes no latecomers" with scenarios {
   with_server(() => {
     seat("attic", ["ann"])
