@@ -14,10 +14,11 @@ import ./wording
 import ./workshop { Workshop }
 
 // A game's views, traces and events each have one way out, whose claims say who gets them. A
-// robot's view goes only to that robot.
+// robot's view goes only to that robot, and the reckoning only into the game's ending.
 claim never uses Game.view except [Workshop.show, Workshop.play_for_robot]
 claim never uses Game.trace except [Workshop.show_trace]
 claim never uses wording.event except [Workshop.report]
+claim never uses Game.reckoning except [Workshop.finish_game]
 
 // And these are the only ways to make a move, or to take over a seat.
 claim never uses Game.trade except [Workshop.obey, Workshop.play_for_robot]

@@ -16,8 +16,7 @@ pub data Person {
   key: Text,  // Whoever shows it can take over their seat.
   presence: Presence,
   allowance: Allowance,
-  // when they were cut off or ran out of time, until they're back
-  missing_since: MonotonicTime? = none,
+  missing_since: MonotonicTime? = none,  // when they were cut off or ran out of time
 }
 
 // They're seated, or able to rejoin.
