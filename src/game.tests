@@ -481,6 +481,6 @@ test "two games that differ in one valve look the same until it's found out" (
     expect seen == other_seen
   }
 
-  // If that valve was never found, even the reckoning is the same.
-  if changed >= game.market.valves.size { expect game.reckoning() == other.reckoning() }
+  // The reckoning then tells them apart, unless that valve was never found.
+  expect (game.reckoning() == other.reckoning()) == (changed >= game.market.valves.size)
 }
